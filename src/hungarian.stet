@@ -4,9 +4,8 @@
 //
 // Riders are added one at a time. Each starts a shortest-path search, by slack, for a chain of
 // riders who swap drivers. The chain ends at a free driver, or at a rider who goes without.
-import ./matching { Matching, Problem }
-
-pub data Solution { matching: Matching, rider_prices: List<Int>, driver_prices: List<Int> }
+import ./certificate { Solution }
+import ./matching { Problem }
 
 type Rider { edges: List<Size> = [], price: Int = 0, matched_edge: Size? = none }
 

@@ -1,7 +1,7 @@
 import random
 import ./problems { best_score, problem_of, random_problem, score }
 
-fn picks(entries: [(Size, Size, Int)]) -> Matching {
+fn picks(entries: [(Size, Size, Int)]) -> List<Size> {
   problem = problem_of(entries)
   solve(problem, problem.reward()).matching
 }
