@@ -1,0 +1,137 @@
+// The book of offers. An offer is live until it's answered, expires or is withdrawn. If it's
+// accepted, it stays in the book as a trip, so that neither person can be offered another.
+//
+// Times are measured from the start of the run.
+import ./people { DriverId, Pair, RiderId }
+
+pub type OfferId = Int
+
+pub data Offer {
+  id: OfferId,
+  pair: Pair,
+  pickup_seconds: Int,
+  deadline: Duration,
+  is_accepted: Bool = false,
+}
+
+pub type Offers {
+  pub readonly open: Map<OfferId, Offer> = Map(),
+  pub readonly declined: Set<Pair> = Set(),
+  by_rider: Map<RiderId, OfferId> = Map(),
+  by_driver: Map<DriverId, OfferId> = Map(),
+  // Offers that ended with no answer, kept because a decline may still be on its way.
+  unanswered: Map<OfferId, Pair> = Map(),
+  // This also has offers that have been answered, until their deadlines pass.
+  deadlines: Heap<(Duration, OfferId)> = Heap(),
+  last_id: OfferId = 0,
+}
+  // Nobody has two offers or trips.
+  claim every id, offer in @open {
+    every other_id, other in @open {
+      id == other_id
+        or (offer.pair.rider != other.pair.rider and offer.pair.driver != other.pair.driver)
+    }
+  }
+  // No live offer is for a declined pairing, and a decline is never forgotten.
+  claim every _, offer in @open { offer.is_accepted or not @declined.has(offer.pair) }
+  claim every method {
+    every pair in (old self).declined { @declined.has(pair) }
+  }
+  // The indexes agree with the offers, and no id is used twice.
+  claim every id, offer in @open {
+    offer.id == id
+      and id <= @last_id
+      and @by_rider.get(offer.pair.rider) == id
+      and @by_driver.get(offer.pair.driver) == id
+  }
+
+pub fn Offers.new() -> Offers { Offers {} }
+
+pub fn Offers.of_rider(self, rider: RiderId) -> Offer? { @open.get(try @by_rider.get(rider)) }
+
+pub fn Offers.of_driver(self, driver: DriverId) -> Offer? { @open.get(try @by_driver.get(driver)) }
+
+pub fn Offers.allows(self, pair: Pair) -> Bool {
+  not @by_rider.has(pair.rider) and not @by_driver.has(pair.driver) and not @declined.has(pair)
+}
+
+pub fn Offers.make(edit self, pair: Pair, pickup_seconds: Int, deadline: Duration) -> Offer {
+  require @allows(pair)
+  claim result.pair == pair and not result.is_accepted and @open.get(result.id) == result
+
+  @last_id += 1
+  offer = Offer { id: @last_id, pair, pickup_seconds, deadline }
+  @open[offer.id] = offer
+  @by_rider[pair.rider] = offer.id
+  @by_driver[pair.driver] = offer.id
+  @deadlines.push((deadline, offer.id), is_sooner)
+  offer
+}
+
+// Turns a live offer into a trip. Returns none if it's too late, or the offer isn't live.
+pub fn Offers.accept(edit self, id: OfferId, now: Duration) -> Offer? {
+  claim (result is not none)
+    == ((old @open).get(id) is some(offer) and not offer.is_accepted and now < offer.deadline)
+  claim if result is some(trip) { trip.is_accepted and @open.get(id) == trip }
+
+  edit offer = try @open.get(id)
+  if offer.is_accepted or now >= offer.deadline { return none }
+  offer.is_accepted = true
+  offer
+}
+
+// Bars the offer's pairing, even if the offer has expired or been withdrawn. Returns the live offer
+// that this ends, which is a later one if the same two people have been paired again.
+pub fn Offers.decline(edit self, id: OfferId) -> Offer? {
+  claim if (old @open).get(id) is some(offer) and not offer.is_accepted {
+    result == offer and @declined.has(offer.pair) and not @open.has(id)
+  }
+
+  pair = if @live(id) is some(offer) { copy offer.pair } else { try @unanswered.swap_remove(id) }
+  var ended: Offer? = none
+  if @of_rider(pair.rider) is some(offer) and offer.pair == pair and not offer.is_accepted {
+    ended = @remove(offer.id)
+  }
+
+  @declined.add(pair)
+  ended
+}
+
+// Ends a trip, or a live offer that hasn't been answered.
+pub fn Offers.close(edit self, id: OfferId) {
+  claim not @open.has(id)
+
+  if @remove(id) is some(offer) and not offer.is_accepted { @unanswered[id] = offer.pair }
+}
+
+// Closes and returns the live offers whose deadlines have come, oldest first.
+pub fn Offers.expire(edit self, now: Duration) -> List<Offer> {
+  var expired = List<Offer>()
+  while @deadlines.peek() is some((deadline, id)) and deadline <= now {
+    if @live(id) is some(offer) {
+      expired.push(offer)
+      @close(id)
+    }
+
+    @deadlines.pop(is_sooner)
+  }
+
+  expired
+}
+
+// No offer expires before this.
+pub fn Offers.next_deadline(self) -> Duration? { (try @deadlines.peek()).0 }
+
+fn is_sooner(a: (Duration, OfferId), b: (Duration, OfferId)) -> Bool { a < b }
+
+fn Offers.live(self, id: OfferId) -> Offer? {
+  offer = try @open.get(id)
+  if offer.is_accepted { none } else { offer }
+}
+
+fn Offers.remove(edit self, id: OfferId) -> Offer? {
+  offer = try @open.swap_remove(id)
+  @by_rider.swap_remove(offer.pair.rider)
+  @by_driver.swap_remove(offer.pair.driver)
+  offer
+}
