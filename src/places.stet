@@ -1,0 +1,43 @@
+// Places on the Earth, and straight-line distances between them.
+import json { Json }
+import math { pi }
+
+const earth_radius_meters = 6_371_000.0
+
+pub type Latitude = F64 where -90.0 <= it <= 90.0, "must be -90 to 90"
+pub type Longitude = F64 where -180.0 <= it <= 180.0, "must be -180 to 180"
+
+pub data Place is Json { lat: Latitude, lon: Longitude }
+
+// A place on a sphere of radius 1. Comparing these needs no trigonometry, and the poles and the
+// 180th meridian aren't special.
+pub data Point { x: F64, y: F64, z: F64 }
+
+pub fn Place.point(self) -> Point {
+  lat = @lat.to_radians()
+  lon = @lon.to_radians()
+  Point { x: lat.cos() * lon.cos(), y: lat.cos() * lon.sin(), z: lat.sin() }
+}
+
+// The square of the chord between two points, which grows with their distance.
+pub fn Point.gap(self, other: Point) -> F64 {
+  (x, y, z) = (@x - other.x, @y - other.y, @z - other.z)
+  x * x + y * y + z * z
+}
+
+// The gap between points that are this far apart on the ground.
+pub fn gap_of_meters(meters: Int) -> F64 {
+  angle = F64(meters) / earth_radius_meters
+  if angle >= pi { F64.infinity() } else { (2.0 * (angle / 2.0).sin()).powi(2) }
+}
+
+test "a hundredth of a degree at the equator is 1,112 m, even across the 180th meridian" {
+  (west, east) = each((0.0, 0.01), (179.995, -179.995))
+  gap = Place { lat: 0.0, lon: west }.point().gap(Place { lat: 0.0, lon: east }.point())
+  expect gap_of_meters(1111) < gap < gap_of_meters(1113)
+}
+
+test "a radius of half the globe reaches everywhere" {
+  gap = Place { lat: 90.0, lon: 0.0 }.point().gap(Place { lat: -90.0, lon: 0.0 }.point())
+  expect gap <= gap_of_meters(30_000_000)
+}
