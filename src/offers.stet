@@ -80,11 +80,20 @@ pub fn Offers.accept(edit self, id: OfferId, now: Duration) -> Offer? {
   offer
 }
 
+// Whether this offer was made, and hasn't been answered.
+pub fn Offers.can_decline(self, id: OfferId) -> Bool {
+  @live(id) is not none or @unanswered.has(id)
+}
+
 // Bars the offer's pairing, even if the offer has expired or been withdrawn. Returns the live offer
 // that this ends, which is a later one if the same two people have been paired again.
 pub fn Offers.decline(edit self, id: OfferId) -> Offer? {
   claim if (old @open).get(id) is some(offer) and not offer.is_accepted {
     result == offer and @declined.has(offer.pair) and not @open.has(id)
+  }
+
+  claim if (old self).live(id) is none and (old @unanswered).get(id) is some(pair) {
+    @declined.has(pair)
   }
 
   pair = if @live(id) is some(offer) { copy offer.pair } else { try @unanswered.swap_remove(id) }

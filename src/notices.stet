@@ -1,0 +1,36 @@
+// What goes out: one JSON object on each line, whose "type" names the case.
+import json { Json }
+import ./offers { Offer, OfferId }
+import ./people { DriverId, RiderId }
+
+pub type Notice =
+  | offer(Pairing)
+  | offer_ended(Ending)
+  | pickup(Pairing)
+  | pickup_canceled(Ending)
+  | refused(Refused)
+
+pub Notice is Json { tag = :member("type") }
+
+pub data Pairing { offer: OfferId, rider: RiderId, driver: DriverId, pickup_seconds: Int }
+
+pub type EndReason = declined | expired | rider_canceled | driver_offline | stopped
+pub data Ending { offer: OfferId, rider: RiderId, driver: DriverId, reason: EndReason }
+
+// Why a well-formed event had no effect. Most are races, such as an accept that comes too late.
+pub type Refusal = already_requested | unknown_rider | unknown_driver | not_on_trip | offer_not_live
+pub data Refused { line: Int, reason: Refusal }
+
+pub fn pairing(offer: Offer) -> Pairing {
+  Pairing {
+    offer: offer.id,
+    rider: offer.pair.rider,
+    driver: offer.pair.driver,
+    pickup_seconds: offer.pickup_seconds,
+  }
+}
+
+pub fn ended(offer: Offer, reason: EndReason) -> Notice {
+  ending = Ending { offer: offer.id, rider: offer.pair.rider, driver: offer.pair.driver, reason }
+  if offer.is_accepted { :pickup_canceled(ending) } else { :offer_ended(ending) }
+}

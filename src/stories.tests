@@ -1,0 +1,35 @@
+// Short ways for tests to write events and to read notices.
+import ./events { ByDriver, ByRider, Event, Position, Reply, Request }
+import ./notices { Notice }
+import ./people { DriverId, RiderId }
+import ./places { Place }
+
+// Places are along the equator, where a block is about 111 m.
+pub fn at_block(block: Int) -> Place { Place { lat: 0.0, lon: F64(block) / 1000.0 } }
+
+pub fn request(rider: Str, block: Int) -> Event {
+  :request(Request { rider: RiderId(rider), at: at_block(block) })
+}
+
+pub fn position(driver: Str, block: Int) -> Event {
+  :position(Position { driver: DriverId(driver), at: at_block(block) })
+}
+
+pub fn cancel(rider: Str) -> Event { :cancel(ByRider { rider: RiderId(rider) }) }
+pub fn dropoff(driver: Str) -> Event { :dropoff(ByDriver { driver: DriverId(driver) }) }
+pub fn offline(driver: Str) -> Event { :offline(ByDriver { driver: DriverId(driver) }) }
+pub fn accept(offer: Int) -> Event { :accept(Reply { offer }) }
+pub fn decline(offer: Int) -> Event { :decline(Reply { offer }) }
+
+// For example, "offer 1 ann cab, declined 1".
+pub fn told(notices: [Notice]) -> Text {
+  notices
+    .map(notice => match notice {
+      :offer(pairing) => "offer {pairing.offer} {pairing.rider} {pairing.driver}"
+      :pickup(pairing) => "pickup {pairing.offer} {pairing.rider} {pairing.driver}"
+      :offer_ended(ending) => "{ending.reason.name} {ending.offer}"
+      :pickup_canceled(ending) => "{ending.reason.name} pickup {ending.offer}"
+      :refused(refused) => "refused {refused.reason.name}"
+    })
+    .join(", ")
+}
