@@ -41,8 +41,11 @@ fn Batch.edges(self) -> List<Edge> {
   @times.map(time => Edge { rider: time.rider, driver: time.driver, cost: @cost(time) })
 }
 
+// The most matches that the known times allow, at the lowest weighted cost for that many.
+pub spec fn Batch.is_solved_by(self, matching: [Size]) -> Bool { is_best(@edges(), matching) }
+
 pub fn Batch.best(self) -> Assignment {
-  claim is_best(@edges(), result.matching)
+  claim @is_solved_by(result.matching)
 
   // allow(slow-guard): one pass over the edges is little beside solving them.
   assign(Problem { riders: @riders.size, drivers: @driver_weights.size, edges: @edges() })

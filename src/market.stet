@@ -1,15 +1,27 @@
 // The riders, the drivers and their offers, and what each event does to them. Nothing here uses a
 // port: the time is passed in, measured from the start of the run, and notices are queued.
+part rounds
+
+import ./assignment { Assignment }
+import ./batches { Batch, BatchRider, PickupTime, Seconds }
 import ./events { Event }
-import ./notices { EndReason, Notice, Refusal, Refused }
+import ./notices { Calls, EndReason, Notice, Refusal, Refused, RoundReport }
 import ./offers { Offer, OfferId, Offers }
 import ./people { DriverId, Pair, RiderId }
 import ./places { Place }
+import ./questions { Answer, Question }
+import ./shortlists { Reach, shortlists }
+
+// A place in a queue. Later tickets are higher.
+type Ticket = Int
 
 // One request, from when it's made until its dropoff or cancellation. Whether the rider is waiting
 // isn't stored here, since the book of offers says so.
 type Rider {
   place: Place,
+  ticket: Ticket,
+  // The rider's place in the queue for the routing service.
+  routing_turn: Ticket,
   // When the rider last began to wait for a round.
   held_since: Duration,
   times_carried: Int = 0,
@@ -23,6 +35,8 @@ pub type Market {
   drivers: Map<DriverId, Driver> = Map(),
   offers: Offers = Offers.new(),
   outbox: List<Notice> = [],
+  last_ticket: Ticket = 0,
+  rounds: Int = 0,
 }
 
 pub fn Market.new() -> Market { Market {} }
@@ -57,7 +71,13 @@ pub fn Market.expire_offers(edit self, now: Duration) {
 
 fn Market.request(edit self, rider: RiderId, place: Place, now: Duration) {
   if @riders.has(rider) { fail Refusal.already_requested }
-  @riders[rider] = Rider { place, held_since: now }
+  ticket = @next_ticket()
+  @riders[rider] = Rider { place, ticket, routing_turn: ticket, held_since: now }
+}
+
+fn Market.next_ticket(edit self) -> Ticket {
+  @last_ticket += 1
+  @last_ticket
 }
 
 fn Market.cancel(edit self, rider: RiderId) {

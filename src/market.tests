@@ -62,3 +62,109 @@ test "an event about nobody, or about a trip that hasn't begun, is refused" {
   expect market.hear([cancel("bo"), offline("van"), dropoff("cab"), decline(2)])
     == "refused unknown_rider, refused unknown_driver, refused not_on_trip, refused offer_not_live"
 }
+
+// ## Rounds
+
+const policy = Policy {
+  reach: Reach { candidates: 8, radius_meters: 5000 },
+  offer_time: 15s,
+  rider_weight: 15,
+  driver_weight: 2,
+}
+
+// A car takes 10 s for each block.
+fn answer(question: Question) -> Answer {
+  :times(
+    question.from.map(
+      car => Seconds(
+        ((car.lon - question.to.lon).abs() * 10_000.0).round().to_int() else panic("it's finite")
+      )
+    )
+  )
+}
+
+fn Market.finish_round(edit self, round: OpenRound, answers: [Answer], now: Duration) {
+  gathered = @gather(round, answers, policy, now)
+  @close_round(gathered, gathered.batch.best(), policy, now)
+}
+
+// Runs a round, in which `meanwhile` happens while the routing service is being asked.
+fn Market.play_round(edit self, meanwhile: [Event] = []) -> Text {
+  round = @open_round(policy.reach)
+  for event in meanwhile { @apply(event, 1, 0s) }
+  @finish_round(round, round.questions.map(answer), 0s)
+  told(@take_notices())
+}
+
+fn market_of(events: [Event]) -> Market {
+  var market = Market.new()
+  expect market.hear(events) == ""
+  market
+}
+
+test "a round makes the best pairing, and reports what it saved and how long it held people" {
+  var market =
+    market_of([request("ann", 10), request("bo", 14), position("cab", 12), position("van", 7)])
+  round = market.open_round(policy.reach)
+  market.finish_round(round, round.questions.map(answer), 3s)
+  notices = market.take_notices()
+  expect told(notices) == "offer 1 ann van, offer 2 bo cab, round 1"
+  expect notices[2] is :round(report)
+    and report.comparison.both.seconds_saved == 40
+    and report.comparison.both.ms_held == 6000
+  expect market.next_deadline() == 18s
+}
+
+test "a declined rider gets the next best car, and never the same one" {
+  var market = market_of([request("ann", 0), position("cab", 1), position("van", 9)])
+  expect market.play_round() == "offer 1 ann cab, round 1"
+  expect market.hear([decline(1)]) == "declined 1"
+  expect market.play_round() == "offer 2 ann van, round 2"
+  expect market.hear([decline(2)]) == "declined 2" and market.play_round() == "round 3"
+}
+
+test "whoever leaves during a round is left out of it, and the rest are matched without them" {
+  people = [request("ann", 0), request("bo", 5), position("cab", 1), position("van", 9)]
+  var first = market_of(people), second = market_of(people)
+  expect first.play_round([cancel("ann"), offline("van")]) == "offer 1 bo cab, round 1"
+  expect second.play_round([cancel("ann"), request("ann", 200), cancel("bo")]) == "round 1"
+}
+
+test "a late decline during a round keeps that pairing out of it" {
+  var market = with_one_offer()
+  expect market.hear([cancel("ann"), request("ann", 0)]) == "rider_canceled 1"
+  expect market.play_round([decline(1)]) == "round 1"
+}
+
+test "a far rider gains weight until they beat a stream of nearer ones" {
+  var market = market_of([request("far", 5), position("cab", 0)])
+  for n in 1..=3 {
+    expect market.hear([request("near", 1)]) == ""
+    expect market.play_round() == "offer {n} near cab, round {n}"
+    _ = market.hear([accept(n), dropoff("cab")])
+  }
+
+  expect market.hear([request("near", 1)]) == ""
+  expect market.play_round() == "offer 4 far cab, round 4"
+}
+
+test "a driver who is passed over gains weight too" {
+  var market = market_of([position("cab", 0), position("van", 1)])
+  var winners = List<Bool>()
+  for n in 1..=7 {
+    _ = market.hear([request("ann", 0)])
+    winners.push(market.play_round().contains("van"))
+    _ = market.hear([accept(n), dropoff("cab"), dropoff("van")])
+  }
+
+  // In the sixth round, the van's 10 s of weight ties with its 10 s of extra driving.
+  expect not winners[..5].has(true) and winners[5..].has(true)
+}
+
+test "a rider whose call gave nothing is asked last next time, unless it was never made" {
+  (outcome, next_first) = each((Answer.failed, 20), (:times([none]), 20), (:not_asked, 0))
+  var market = market_of([request("ann", 0), request("bo", 20), position("cab", 1)])
+  market.finish_round(market.open_round(policy.reach), [outcome, :not_asked], 0s)
+  expect market.hear([]) == "round 1"
+  expect market.open_round(policy.reach).questions[0].to == stories.at_block(next_first)
+}

@@ -1,5 +1,6 @@
 // What goes out: one JSON object on each line, whose "type" names the case.
 import json { Json }
+import ./batches { Comparison }
 import ./offers { Offer, OfferId }
 import ./people { DriverId, RiderId }
 
@@ -9,6 +10,7 @@ pub type Notice =
   | pickup(Pairing)
   | pickup_canceled(Ending)
   | refused(Refused)
+  | round(RoundReport)
 
 pub Notice is Json { tag = :member("type") }
 
@@ -20,6 +22,18 @@ pub data Ending { offer: OfferId, rider: RiderId, driver: DriverId, reason: EndR
 // Why a well-formed event had no effect. Most are races, such as an accept that comes too late.
 pub type Refusal = already_requested | unknown_rider | unknown_driver | not_on_trip | offer_not_live
 pub data Refused { line: Int, reason: Refusal }
+
+pub data Calls { answered: Int, failed: Int, not_asked: Int }
+
+pub data RoundReport {
+  round: Int,
+  riders: Int,
+  drivers: Int,
+  known_times: Int,
+  clusters: Int,
+  calls: Calls,
+  comparison: Comparison,
+}
 
 pub fn pairing(offer: Offer) -> Pairing {
   Pairing {

@@ -30,6 +30,7 @@ pub fn told(notices: [Notice]) -> Text {
       :offer_ended(ending) => "{ending.reason.name} {ending.offer}"
       :pickup_canceled(ending) => "{ending.reason.name} pickup {ending.offer}"
       :refused(refused) => "refused {refused.reason.name}"
+      :round(report) => "round {report.round}"
     })
     .join(", ")
 }
