@@ -162,7 +162,7 @@ test "a driver who is passed over gains weight too" {
 }
 
 test "a rider whose call gave nothing is asked last next time, unless it was never made" {
-  (outcome, next_first) = each((Answer.failed, 20), (:times([none]), 20), (:not_asked, 0))
+  (outcome, next_first) = each((Answer.failed("down"), 20), (:times([none]), 20), (:not_asked, 0))
   var market = market_of([request("ann", 0), request("bo", 20), position("cab", 1)])
   market.finish_round(market.open_round(policy.reach), [outcome, :not_asked], 0s)
   expect market.hear([]) == "round 1"

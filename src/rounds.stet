@@ -115,7 +115,7 @@ fn Market.usable_times(self, subject: Subject, answer: Answer) -> List<(DriverId
 fn count_calls(answers: [Answer]) -> Calls {
   Calls {
     answered: answers.count(answer => answer is :times(_)),
-    failed: answers.count(answer => answer is :failed),
+    failed: answers.count(answer => answer is :failed(_)),
     not_asked: answers.count(answer => answer is :not_asked),
   }
 }

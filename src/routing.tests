@@ -1,0 +1,47 @@
+import sim
+import ./stories { at_block }
+
+const two_a_second = Limits { calls_per_second: 2, calls_at_once: 1, time_per_round: 500ms }
+
+// Plays rounds 400 ms apart, each with this many questions about two cars.
+fn answers_to(rounds: [Size], take replies: List<web.SendResult>) -> List<List<Answer>> {
+  sim.set_max_delay(0ms)
+  question = Question { from: [at_block(1), at_block(2)], to: at_block(0) }
+  var left = rounds.reversed(), answers = List<List<Answer>>()
+  with Http = web.FakeHttp { replies } {
+    serve(
+      "http://routing.example",
+      two_a_second,
+      () => {
+        _ = tasks.sleep(400ms)
+        List.filled(try left.pop(), question)
+      },
+      round => answers.push(round),
+    )
+  }
+
+  answers
+}
+
+fn good_reply() -> web.SendResult { web.reply(200, `{"seconds":[40,null]}`) }
+
+test "the limit holds across rounds, and what doesn't fit isn't asked" {
+  known = Answer.times([40, none])
+  expect answers_to([3, 1, 1], List.filled(3, good_reply()))
+    == [[known, known, :not_asked], [:not_asked], [known]]
+}
+
+test "a reply that can't be trusted gives no times, and spoils no other call" {
+  bad = each(
+    web.reply(500),
+    web.reply(200, "<html>"),
+    web.reply(200, `{"seconds":[40]}`),
+    web.reply(200, `{"seconds":[40,-1]}`),
+  )
+  expect answers_to([2], [bad, good_reply()])[0] is [:failed(_), :times(_)]
+}
+
+test "after a 429, nothing is asked for a second" {
+  expect answers_to([2, 1, 1], [web.reply(429), good_reply()])
+    == [[:not_asked, :not_asked], [:not_asked], [:times([40, none])]]
+}
