@@ -1,4 +1,4 @@
-// Splits a problem into its connected clusters, solves them side by side, and checks the whole.
+// Splits a problem into its connected clusters, solves each, and checks the whole.
 import graph
 import ./certificate { Solution, is_certified }
 import ./hungarian
@@ -21,7 +21,7 @@ pub fn assign(problem: Problem) -> Assignment {
 
   var clusters = split(problem)
   reward = problem.reward()
-  clusters.parallel_each((_, edit cluster) => cluster.solve(reward))
+  for edit cluster in clusters { cluster.solve(reward) }
   solution = join(problem, clusters)
   if not is_certified(problem, solution) { panic("the solver's matching isn't the best") }
 

@@ -212,7 +212,7 @@ fn Story.play_round(edit self) {
   })
 
   gathered = @market.gather(round, answers, policy, @now)
-  @market.close_round(gathered, gathered.batch.best(), policy, @now)
+  @market.close_round(gathered.solve(), policy, @now)
   @model.check_round(opening, @market.take_notices(), @now)
 }
 

@@ -69,6 +69,13 @@ pub fn Market.expire_offers(edit self, now: Duration) {
   }
 }
 
+// Withdraws the live offers, since nobody will hear their replies. Trips go on.
+pub fn Market.stop(edit self) {
+  for offer in @offers.open.values().sorted_by(offer => offer.id) {
+    if not offer.is_accepted { @withdraw(offer, :stopped) }
+  }
+}
+
 fn Market.request(edit self, rider: RiderId, place: Place, now: Duration) {
   if @riders.has(rider) { fail Refusal.already_requested }
   ticket = @next_ticket()

@@ -85,7 +85,7 @@ fn answer(question: Question) -> Answer {
 
 fn Market.finish_round(edit self, round: OpenRound, answers: [Answer], now: Duration) {
   gathered = @gather(round, answers, policy, now)
-  @close_round(gathered, gathered.batch.best(), policy, now)
+  @close_round(gathered.solve(), policy, now)
 }
 
 // Runs a round, in which `meanwhile` happens while the routing service is being asked.

@@ -24,12 +24,13 @@ pub type OpenRound {
 }
 
 // `riders` and `drivers` name the people that the batch numbers.
-pub type Gathered {
-  pub readonly batch: Batch,
-  riders: List<RiderId>,
-  drivers: Set<DriverId>,
-  calls: Calls,
-}
+pub type Gathered { batch: Batch, riders: List<RiderId>, drivers: Set<DriverId>, calls: Calls }
+
+// A round can only be closed with the best matching of its own batch.
+pub type Solved { round: Gathered, best: Assignment }
+  claim @round.batch.is_solved_by(@best.matching)
+
+pub fn Gathered.solve(self) -> Solved { Solved { round: self, best: @batch.best() } }
 
 pub fn Market.has_waiting_rider(self) -> Bool { @riders.any((id, _) => @is_waiting(id)) }
 
@@ -121,15 +122,8 @@ fn count_calls(answers: [Answer]) -> Calls {
 }
 
 // No event may be applied between `gather` and this.
-pub fn Market.close_round(
-  edit self,
-  round: Gathered,
-  best: Assignment,
-  policy: Policy,
-  now: Duration,
-) {
-  proved require round.batch.is_solved_by(best.matching)
-
+pub fn Market.close_round(edit self, solved: Solved, policy: Policy, now: Duration) {
+  Solved { round, best } = solved
   for at in best.matching {
     time = round.batch.times[at]
     pair = Pair { rider: round.riders[time.rider], driver: round.drivers.key_at(time.driver) }

@@ -17,12 +17,12 @@ data Reply is Json { seconds: List<Seconds?> }
 // Answers each round's questions in turn, until `next` returns none. The earlier questions are
 // asked first, and a call isn't retried, since the next round asks again from fresher positions.
 pub fn serve(
-  url: Url,
+  site: web.Site,
   limits: Limits,
   next: fn() -> List<Question>?,
   reply: fn(take List<Answer>),
 ) {
-  api = web.Client { site: web.site(url), timeout: limits.time_per_round }
+  api = web.Client { site, timeout: limits.time_per_round }
   rate = rate_limit.WindowLimit { n: limits.calls_per_second, per: 1s }
   with Turns = rate_limit.Limiter.new(rate) {
     while next() is some(questions) {

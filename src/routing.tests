@@ -10,7 +10,7 @@ fn answers_to(rounds: [Size], take replies: List<web.SendResult>) -> List<List<A
   var left = rounds.reversed(), answers = List<List<Answer>>()
   with Http = web.FakeHttp { replies } {
     serve(
-      "http://routing.example",
+      web.site("http://routing.example"),
       two_a_second,
       () => {
         _ = tasks.sleep(400ms)

@@ -1,0 +1,175 @@
+// Three tasks run at once. One reads events, one calls the routing service, and the dispatcher,
+// which owns the market, hears from both through its inbox. So replies to earlier offers are
+// handled while a round waits for its pickup times.
+import cores
+import format
+import io
+import json { Json }
+import queue
+import tasks
+import web
+import ./events { Event }
+import ./market { Market, OpenRound, Policy }
+import ./notices { Notice }
+import ./questions { Answer, Question }
+import ./routing
+
+// When the inbox is full, reading waits for the dispatcher.
+const inbox_size = 4096
+
+pub data Config { window: Duration, policy: Policy, routing_site: web.Site, limits: routing.Limits }
+
+// An event has the time at which it was read, so that a reply which came in time still counts if
+// the dispatcher was busy.
+type Message =
+  | event(event: Event, line: Int, read_at: Duration)
+  | answers(List<Answer>)
+  | input_ended(was_clean: Bool)
+
+shared port Inbox = queue.Queue<Message> { handle }
+shared port ToRoute = queue.Queue<List<Question>> { handle }
+
+fn inbox(take request: queue.Request<Message>) -> queue.Response<Message> { Inbox.handle(request) }
+
+fn to_route(take request: queue.Request<List<Question>>) -> queue.Response<List<Question>> {
+  ToRoute.handle(request)
+}
+
+// Runs until the input ends. Returns false if some of it couldn't be read.
+pub fn run(config: Config) -> Bool {
+  started = Clock.monotonic()
+  var dispatcher = Dispatcher { config, started, phase: :gathering, next_round: config.window }
+  with Inbox = queue.Queue<Message>.new(inbox_size), ToRoute = queue.Queue<List<Question>>.new(1) {
+    tasks.cancel_when(
+      () => dispatcher.run(),
+      () => {
+        _ = tasks.all(() => read_events(started), () => answer_questions(config))
+      },
+    )
+  }
+
+  dispatcher.was_input_clean
+}
+
+// A bad line is reported and skipped, so that it can't strand everyone else.
+fn read_events(started: MonotonicTime) {
+  var line_number = 0, was_clean = true
+  io.each_stdin_line(line => {
+    line_number += 1
+    if line.trim().is_empty() { return }
+    event = json.decode<Event>(line) catch e {
+      Log.line("ride-rounds: line {line_number}: {e}")
+      was_clean = false
+      return
+    }
+
+    if not queue.put(inbox, :event(event, line_number, Clock.monotonic() - started)) {
+      fail io.error("standard input", :canceled)
+    }
+  }) catch e {
+    if tasks.is_canceled() { return }
+    Log.line("ride-rounds: {e}")
+    was_clean = false
+  }
+
+  _ = queue.put(inbox, :input_ended(was_clean))
+}
+
+fn answer_questions(config: Config) {
+  routing.serve(
+    config.routing_site,
+    config.limits,
+    () => if queue.pop(to_route) is :ok(questions) { questions } else { none },
+    answers => { _ = queue.put(inbox, :answers(answers)) },
+  )
+}
+
+type Phase = gathering | routing(round: OpenRound, is_last: Bool) | finished
+
+type Dispatcher {
+  config: Config,
+  started: MonotonicTime,
+  phase: Phase,
+  next_round: Duration,
+  market: Market = Market.new(),
+  has_input_ended: Bool = false,
+  was_input_clean: Bool = true,
+}
+
+data OutputLine is Json { ms: Int, notice: format.Flat<Notice> }
+
+fn Dispatcher.now(self) -> Duration { Clock.monotonic() - @started }
+
+fn Dispatcher.run(edit self) {
+  while @phase is not :finished and not tasks.is_canceled() {
+    _ = tasks.limit_waits(@time_to_next_timer(), () => queue.wait_for_item(inbox))
+    answers = @handle_messages()
+    @print_notices()
+    if answers is some(times) { @close_round(times) }
+    if @phase is :gathering and (@has_input_ended or @now() >= @next_round) { @open_round() }
+  }
+
+  @market.stop()
+  @print_notices()
+}
+
+fn Dispatcher.time_to_next_timer(self) -> Duration {
+  to_round = if @phase is :gathering { @next_round - @now() } else { forever }
+  to_expiry = if @market.next_deadline() is some(deadline) { deadline - @now() } else { forever }
+  max(min(to_round, to_expiry), 0s)
+}
+
+// Returns the round's answers, if they've come.
+fn Dispatcher.handle_messages(edit self) -> List<Answer>? {
+  // This is taken first, so that no offer expires ahead of a reply that's already in the inbox.
+  now = @now()
+  var answers: List<Answer>? = none
+  for message in queue.drain(inbox) {
+    match message {
+      :event(event, line, read_at) => @market.apply(event, line, read_at)
+      :answers(times) => answers = times
+      :input_ended(was_clean) => {
+        @has_input_ended = true
+        @was_input_clean = was_clean
+      }
+    }
+  }
+
+  @market.expire_offers(now)
+  answers
+}
+
+// The long computations run on other threads, so that events are still read, and timed, meanwhile.
+fn Dispatcher.open_round(edit self) {
+  @next_round = @now() + @config.window
+  if not @market.has_waiting_rider() {
+    if @has_input_ended { @phase = :finished }
+    return
+  }
+
+  round = cores.compute(() => @market.open_round(@config.policy.reach)) else return
+  if queue.put(to_route, round.questions) { @phase = :routing(round, @has_input_ended) }
+}
+
+fn Dispatcher.close_round(edit self, answers: [Answer]) {
+  :routing(round, is_last) = replace(edit @phase, :gathering) else panic("answers are for a round")
+  if is_last { @phase = :finished }
+  if answers.first_where(answer => answer is :failed(_)) is some(:failed(reason)) {
+    Log.line("ride-rounds: some routing calls failed, the first with: {reason}")
+  }
+
+  gathered = @market.gather(round, answers, @config.policy, @now())
+  solved = cores.compute(() => gathered.solve()) else return
+  @market.close_round(solved, @config.policy, @now())
+  @print_notices()
+}
+
+fn Dispatcher.print_notices(edit self) {
+  ms = @now().ms()
+  var lines = ""
+  for notice in @market.take_notices() {
+    lines.add("{json.encode(OutputLine { ms, notice: format.Flat(notice) })}\n")
+  }
+
+  if not lines.is_empty() { io.write_stdout(lines) }
+}
