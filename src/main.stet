@@ -7,6 +7,7 @@ import client
 import error
 import io
 import settings
+import sockets
 import web
 import ./market { Policy }
 import ./routing { CallCount }
@@ -68,5 +69,7 @@ fn run(config: worker.Config) -> u8 {
 fn main() -> u8 {
   options = cli.read<Options>("ride-rounds") catch e { return cli.report(e) }
   site = configured_site() catch e { return io.report(2, "ride-rounds: {e}") }
-  run(options.config(site))
+  (exit_code, received) = sockets.until_signal([:int, :term], 5s, () => run(options.config(site)))
+  if received is some(signal) { Signals.exit_with_signal(signal) }
+  exit_code
 }

@@ -59,6 +59,10 @@ test "a round's offers are accepted, declined and ignored" {
 
     process.close_input()
     expect process.wait_for_exit(1s) == 0
+    expect notices_in(process.stdout()).last() is some(:summary(summary))
+      and summary.rounds == 3  // Nobody was waiting at 30 s.
+      and summary.comparison.batch.pickup_seconds == 30 + 20 + 160
+      and summary.comparison.first_come.pickup_seconds == 20 + 70 + 160
   })
 }
 
@@ -67,7 +71,7 @@ test "at the end of the input there's a last round, and live offers are withdraw
     run = run_command("--window 1h", input: two_riders_and_two_cars())
     expect run.exit_code == 0 and run.stderr == ""
     expect stories.told(notices_in(run.stdout))
-      == "offer 1 ann van, offer 2 bo cab, round 1, stopped 1, stopped 2"
+      == "offer 1 ann van, offer 2 bo cab, round 1, stopped 1, stopped 2, 0 picked up and 2 waiting"
   })
 }
 
@@ -75,8 +79,10 @@ test "a bad line is reported and skipped" {
   with_routing(() => {
     run = run_command("", input: "\{\"type\":\"cancel\"\}\n\n" + lines_of([accept(9)]))
     expect run.exit_code == 1 and run.stderr.starts_with("ride-rounds: line 1: ")
-    expect notices_in(run.stdout)
-      == [:refused(notices.Refused { line: 3, reason: :offer_not_live })]
+    expect notices_in(run.stdout) == [
+      :refused(notices.Refused { line: 3, reason: :offer_not_live }),
+      :summary(notices.Summary {}),
+    ]
   })
 }
 
@@ -91,5 +97,28 @@ test "without a routing service, it says so" {
   scenarios.run(main, autostart: false, () => {
     expect run_command("")
       == CommandResult { exit_code: 2, stderr: "ride-rounds: ROUTING_URL isn't set\n" }
+  })
+}
+
+test "a signal withdraws the live offers and sums up, even in the middle of a round" {
+  with_routing(() => {
+    process = start_command("--routing-time 1m")
+    process.type_text(two_riders_and_two_cars())
+    wait(4s)
+    Peers.delay_ms = 30_000
+    process.type_text(lines_of([accept(1), request("cy", 0), position("bus", 1)]))
+    wait(4s)
+    process.signal(:term)
+    expect process.wait_for_exit(1s) == 143
+    expect story_of(process).ends_with("pickup 1 ann van, stopped 2, 1 picked up and 2 waiting")
+  })
+}
+
+test "if nobody reads its output, it stops with 3" {
+  with_routing(() => {
+    process = start_command("")
+    process.close_output()
+    process.type_text(two_riders_and_two_cars())
+    expect process.wait_for_exit(5s) == 3
   })
 }

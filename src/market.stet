@@ -5,7 +5,7 @@ part rounds
 import ./assignment { Assignment }
 import ./batches { Batch, BatchRider, PickupTime, Seconds }
 import ./events { Event }
-import ./notices { Calls, EndReason, Notice, Refusal, Refused, RoundReport }
+import ./notices { Calls, EndReason, Notice, Refusal, Refused, RoundReport, Summary }
 import ./offers { Offer, OfferId, Offers }
 import ./people { DriverId, Pair, RiderId }
 import ./places { Place }
@@ -36,7 +36,7 @@ pub type Market {
   offers: Offers = Offers.new(),
   outbox: List<Notice> = [],
   last_ticket: Ticket = 0,
-  rounds: Int = 0,
+  summary: Summary = Summary {},
 }
 
 pub fn Market.new() -> Market { Market {} }
@@ -69,11 +69,14 @@ pub fn Market.expire_offers(edit self, now: Duration) {
   }
 }
 
-// Withdraws the live offers, since nobody will hear their replies. Trips go on.
+// Withdraws the live offers, since nobody will hear their replies, and sums up the run.
 pub fn Market.stop(edit self) {
   for offer in @offers.open.values().sorted_by(offer => offer.id) {
     if not offer.is_accepted { @withdraw(offer, :stopped) }
   }
+
+  @summary.waiting = @riders.count((id, _) => @is_waiting(id))
+  @outbox.push(:summary(@summary))
 }
 
 fn Market.request(edit self, rider: RiderId, place: Place, now: Duration) {
@@ -115,6 +118,7 @@ fn Market.sign_off(edit self, driver: DriverId, now: Duration) {
 
 fn Market.accept(edit self, id: OfferId, now: Duration) {
   trip = @offers.accept(id, now) else fail Refusal.offer_not_live
+  @summary.pickups += 1
   @outbox.push(:pickup(notices.pairing(trip)))
 }
 

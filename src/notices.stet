@@ -11,6 +11,7 @@ pub type Notice =
   | pickup_canceled(Ending)
   | refused(Refused)
   | round(RoundReport)
+  | summary(Summary)
 
 pub Notice is Json { tag = :member("type") }
 
@@ -33,6 +34,14 @@ pub data RoundReport {
   clusters: Int,
   calls: Calls,
   comparison: Comparison,
+}
+
+// `comparison` adds up those of the rounds, and `waiting` counts the riders left with no pickup.
+pub data Summary {
+  rounds: Int = 0,
+  pickups: Int = 0,
+  waiting: Int = 0,
+  comparison: Comparison = Comparison {},
 }
 
 pub fn pairing(offer: Offer) -> Pairing {

@@ -138,14 +138,16 @@ pub fn Market.close_round(edit self, solved: Solved, policy: Policy, now: Durati
     if @offers.of_driver(driver) is none { @drivers[driver].times_carried += 1 }
   }
 
-  @rounds += 1
+  comparison = round.batch.compare_with_first_come(best.matching)
+  @summary.rounds += 1
+  @summary.comparison.add(comparison)
   @outbox.push(:round(RoundReport {
-    round: @rounds,
+    round: @summary.rounds,
     riders: round.riders.size,
     drivers: round.drivers.size,
     known_times: round.batch.times.size,
     clusters: best.clusters,
     calls: round.calls,
-    comparison: round.batch.compare_with_first_come(best.matching),
+    comparison,
   }))
 }

@@ -31,6 +31,7 @@ pub fn told(notices: [Notice]) -> Text {
       :pickup_canceled(ending) => "{ending.reason.name} pickup {ending.offer}"
       :refused(refused) => "refused {refused.reason.name}"
       :round(report) => "round {report.round}"
+      :summary(summary) => "{summary.pickups} picked up and {summary.waiting} waiting"
     })
     .join(", ")
 }

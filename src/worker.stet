@@ -35,7 +35,7 @@ fn to_route(take request: queue.Request<List<Question>>) -> queue.Response<List<
   ToRoute.handle(request)
 }
 
-// Runs until the input ends. Returns false if some of it couldn't be read.
+// Runs until the input ends, or it's canceled. Returns false if some of it couldn't be read.
 pub fn run(config: Config) -> Bool {
   started = Clock.monotonic()
   var dispatcher = Dispatcher { config, started, phase: :gathering, next_round: config.window }
@@ -109,6 +109,7 @@ fn Dispatcher.run(edit self) {
     if @phase is :gathering and (@has_input_ended or @now() >= @next_round) { @open_round() }
   }
 
+  _ = @handle_messages()
   @market.stop()
   @print_notices()
 }
@@ -171,5 +172,6 @@ fn Dispatcher.print_notices(edit self) {
     lines.add("{json.encode(OutputLine { ms, notice: format.Flat(notice) })}\n")
   }
 
-  if not lines.is_empty() { io.write_stdout(lines) }
+  // The notices have left the market, so a signal mustn't stop them from being written.
+  if not lines.is_empty() { tasks.uncanceled(forever, () => io.write_stdout(lines)) }
 }
