@@ -1,13 +1,15 @@
 // These tests run the real main against a fake routing service, on a simulated network and clock.
 import json
+import tasks
 import ./events { Event }
 import ./questions { Question }
 import ./stories { accept, decline, position, request }
 import server/scenarios {
-  CommandResult, FakeResponse, HostProcess, PeerRequest, Peers, peer_address, run_command,
+  CommandResult, FakeResponse, HostProcess, PeerRequest, Peers, peer_address, run_command, set_peer,
   start_command, wait,
 }
 import ./notices
+import ./people
 
 with scenarios
 
@@ -120,5 +122,108 @@ test "if nobody reads its output, it stops with 3" {
     process.close_output()
     process.type_text(two_riders_and_two_cars())
     expect process.wait_for_exit(5s) == 3
+  })
+}
+
+// ## A limited, slow or failing routing service
+
+// Each rider has a car at the same block.
+fn crowd(size: Size) -> Text {
+  lines_of(
+    List.filled_by(size, n => request("r{n}", n)) + List.filled_by(size, n => position("d{n}", n))
+  )
+}
+
+fn reports_of(process: HostProcess) -> List<notices.RoundReport> {
+  notices_in(process.stdout())
+    .filter_map(notice => if notice is :round(report) { report } else { none })
+}
+
+test "a crowd is served over several rounds, and the rate limit always holds" {
+  with_routing(() => {
+    process = start_command("--window 300ms --routing-rate 5")
+    process.type_text(crowd(20))
+    wait(6s)
+    expect reports_of(process).sum(report => report.comparison.batch.matches) == 20
+    calls = Peers.calls
+    expect calls.size == 20
+    for at in 5..calls.size { expect calls[at] - calls[at - 5] >= 1s }
+  })
+}
+
+test "a round goes ahead with the times that came before its deadline" {
+  with_routing(() => {
+    Peers.delay_ms = 400
+    process = start_command("--routing-calls 2")
+    process.type_text(crowd(10))
+    wait(4500ms)
+    expect reports_of(process) is [report]
+      and report.calls == notices.Calls { answered: 4, failed: 2, not_asked: 4 }
+      and report.comparison.batch.matches == 4
+  })
+}
+
+test "while the routing service hangs, offers are still confirmed and still expire" {
+  with_routing(() => {
+    process = start_command("--routing-time 1m")
+    process.type_text(two_riders_and_two_cars())
+    wait(4s)
+    Peers.delay_ms = 100_000
+    process.type_text(lines_of([request("cy", 0), position("bus", 1)]))
+    wait(4s)
+    process.type_text(lines_of([accept(1)]))
+    wait(100ms)
+    expect Peers.calls.size == 3 and story_of(process).ends_with("round 1, pickup 1 ann van")
+    wait(11s)
+    expect story_of(process).ends_with("pickup 1 ann van, expired 2")
+  })
+}
+
+// Fails the test if anyone has two offers, or a declined pairing is offered.
+fn check_offers(output: [notices.Notice]) {
+  var open = List<notices.Pairing>(), declined = List<(people.RiderId, people.DriverId)>()
+  for notice in output {
+    if notice is :offer(new) {
+      expect open.all(other => other.rider != new.rider and other.driver != new.driver)
+      expect not declined.has((new.rider, new.driver))
+      open.push(new)
+    } else if notice is :offer_ended(ending) | :pickup_canceled(ending) {
+      open.retain(other => other.offer != ending.offer)
+      if ending.reason is :declined { declined.push((ending.rider, ending.driver)) }
+    }
+  }
+}
+
+// The first driver declines everything, the second ignores everything, and the others accept.
+fn drive(process: HostProcess, number: Int, seconds: Int) {
+  var seen = 0
+  for _ in 0..seconds {
+    _ = tasks.sleep(1s)
+    output = notices_in(process.stdout())
+    for notice in output[seen..] {
+      if notice is :offer(offer) and offer.driver == people.DriverId("d{number}") and number != 1 {
+        process.type_text(lines_of([
+          if number == 0 { decline(offer.offer) } else { accept(offer.offer) },
+        ]))
+      }
+    }
+
+    seen = output.size
+  }
+}
+
+test "drivers reply at once while routing fails, and everyone is picked up when it recovers" {
+  with_routing(() => {
+    process = start_command("--window 1s --offer-time 3s")
+    process.type_text(crowd(3) + lines_of([position("d3", 20), position("d4", 30)]))
+    set_peer("routing", :flaky(30))
+    simulate(only: [], () => tasks.each_index(5, number => drive(process, number, 6)))
+
+    set_peer("routing", :ok)
+    tasks.each_index(5, number => drive(process, number, 25))
+    process.close_input()
+    expect process.wait_for_exit(5s) == 0
+    check_offers(notices_in(process.stdout()))
+    expect story_of(process).ends_with("3 picked up and 0 waiting")
   })
 }
