@@ -19,3 +19,23 @@
 5. Nobody who is left unmatched is forgotten, and being passed over only helps them next time.
 6. The routing service is never called faster than its limit, and its trouble never holds up an
    answer to an offer.
+
+## Other rules
+- Rounds begin a window apart, or as soon as the last one closes if it overran. There's no round
+  while nobody is waiting. A rider who arrives during a round waits for the next.
+- A round asks about each rider's nearest cars, and one more if earlier riders have reserved all of
+  those. Riders who could reserve a car are asked about first, and then the longest waiting.
+- A rider whose routing call gave nothing usable goes to the back of the queue for calls, and keeps
+  their weight. A call is never retried within a round.
+- A 429 pauses routing for its Retry-After, or for a second, and counts as `not_asked`.
+- A pickup time is from where the car was when the round began, and is used in that round only.
+- A rider is carried forward by each round that leaves them out, and by each offer or pickup that a
+  driver lets fall. Riders wait until they cancel.
+- A driver is carried forward only by a round that knew a time for them, so a quiet hour earns no
+  weight. A dropoff, a decline, an ignored offer or signing off resets it.
+- A driver stays signed on until `offline`, however quiet. A position doesn't end a trip.
+- A reply is timed when it's read. An accept exactly at the deadline is too late.
+- A decline of an offer that has expired or been withdrawn still bars the pairing, and ends any
+  newer live offer of it. So declines and unanswered offers take memory until the run ends.
+- Until the dropoff, a cancel or a sign-off cancels a confirmed pickup. After a sign-off, the rider
+  waits again.
