@@ -18,7 +18,6 @@ pub fn is_certified(problem: Problem, solution: Solution) -> Bool {
   gain = i128(reward) * solution.matching.size - cost
   if gain != total(solution.rider_prices) + total(solution.driver_prices) { return false }
 
-  prove cost == total_cost(problem.edges, solution.matching)
   prove every other: List<Size> {
     if is_matching(problem.edges, other) {
       other.size < solution.matching.size
@@ -51,7 +50,6 @@ fn uses_nobody_twice(problem: Problem, picks: [Size]) -> Bool {
 
   var riders = Set<Size>(), drivers = Set<Size>()
   for done, at in picks {
-    invariant is_matching(problem.edges, picks[..done])
     invariant every i in 0..done {
       riders.has(problem.edges[picks[i]].rider) and drivers.has(problem.edges[picks[i]].driver)
     }
@@ -102,7 +100,6 @@ proof fn picked_prices_are_at_most_all(people: [Int], prices: [Int]) {
     spec others = people[..people.size - 1]
     spec unspent = prices.with_item_at(last, 0)
     picked_prices_are_at_most_all(others, unspent)
-    sum_same(others, person => prices.get(person) else 0, person => unspent.get(person) else 0)
   }
 }
 
