@@ -96,6 +96,9 @@ if __name__ == "__main__":
     if len(sys.argv) < 3:
         sys.exit(__doc__)
     print("round  matches   pickup  first come   pickup    saved    held")
-    for notice in play(sys.argv[1], float(sys.argv[2]), sys.argv[3:]):
-        if notice["type"] in ("round", "summary"):
-            print_row(notice.get("round", "all"), notice["comparison"])
+    try:
+        for notice in play(sys.argv[1], float(sys.argv[2]), sys.argv[3:]):
+            if notice["type"] in ("round", "summary"):
+                print_row(notice.get("round", "all"), notice["comparison"])
+    except BrokenPipeError:
+        sys.exit("the worker stopped early")
