@@ -14,6 +14,9 @@ import ./routing { CallCount }
 import ./shortlists { Positive, Reach }
 import ./worker
 
+// Nothing reaches the routing service except by the function that waits for a turn.
+claim never uses network except [routing.ask]
+
 // Matches riders and drivers in rounds. Reads events as JSON lines, and asks the service at
 // ROUTING_URL for pickup times.
 data Options is cli.Cli {

@@ -36,10 +36,16 @@ pub fn serve(
 fn ask(api: web.Client, question: Question) -> Answer {
   claim before web.Client.send(_, _, _) { rate_limit.wait_for_turn returned _ }
   claim web.Client.send.calls.size <= 1
+  claim before web.Client.send(_, _, request) {
+    request.effect is :once and request.max_redirects == 0
+  }
+
   claim if result is :times(times) { times.size == question.from.size }
 
   rate_limit.wait_for_turn(Turns) catch _ { return :not_asked }
-  call = web.Request { method: "POST", body: :json(json.encode(question)), effect: :reads }
+
+  // The call only reads, but `:reads` would resend it, with no turn, if its connection dropped.
+  call = web.Request { method: "POST", body: :json(json.encode(question)), effect: :once }
   response = match api.send("/pickup-times", call) {
     :response(response) => response
     other => return :failed(other.describe())
