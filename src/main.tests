@@ -1,9 +1,8 @@
 // These tests run the real main against a fake routing service, on a simulated network and clock.
 import json
 import tasks
-import ./events { Event }
 import ./questions { Question }
-import ./stories { accept, decline, position, request }
+import ./stories { accept, decline, lines_of, notices_in, position, request }
 import server/scenarios {
   CommandResult, FakeResponse, HostProcess, PeerRequest, Peers, peer_address, run_command, set_peer,
   start_command, wait,
@@ -31,12 +30,6 @@ with Peers = RoutingService {}
 fn with_routing(story: fn()) {
   variables: [Str] = ["ROUTING_URL={peer_address("routing")}"]
   scenarios.run(main, autostart: false, settings: variables, story)
-}
-
-fn lines_of(events: [Event]) -> Text { events.map(event => "{json.encode(event)}\n").join("") }
-
-fn notices_in(output: Str) -> List<notices.Notice> {
-  output.lines().map(line => json.try_decode<notices.Notice>(line) else panic("it's a notice"))
 }
 
 fn story_of(process: HostProcess) -> Text { stories.told(notices_in(process.stdout())) }

@@ -1,4 +1,5 @@
 // Short ways for tests to write events and to read notices.
+import json
 import ./events { ByDriver, ByRider, Event, Position, Reply, Request }
 import ./notices { Notice }
 import ./people { DriverId, RiderId }
@@ -20,6 +21,12 @@ pub fn dropoff(driver: Str) -> Event { :dropoff(ByDriver { driver: DriverId(driv
 pub fn offline(driver: Str) -> Event { :offline(ByDriver { driver: DriverId(driver) }) }
 pub fn accept(offer: Int) -> Event { :accept(Reply { offer }) }
 pub fn decline(offer: Int) -> Event { :decline(Reply { offer }) }
+
+pub fn lines_of(events: [Event]) -> Text { events.map(event => "{json.encode(event)}\n").join("") }
+
+pub fn notices_in(output: Str) -> List<Notice> {
+  output.lines().map(line => json.try_decode<Notice>(line) else panic("it's a notice"))
+}
 
 // For example, "offer 1 ann cab, declined 1".
 pub fn told(notices: [Notice]) -> Text {

@@ -1,0 +1,62 @@
+// Events that are read while the dispatcher is held up by whoever reads its output.
+import sim
+import system { FakeStdin }
+import ./shortlists { Reach }
+import ./stories { accept, cancel, lines_of, notices_in, position, request, told }
+
+// It takes 20 s to take in a refusal.
+shared type SlowReader { heard: List<u8> = [] }
+
+SlowReader is Stdout {
+  fn write(edit self, data: [u8]) { @heard.extend(data) }
+  fn flush(edit self) -> Stdout.flush { :done }
+
+  fn write_unbuffered(edit self, data: [u8], _more_ms: Int) -> Stdout.write_unbuffered {
+    if data.contains("unknown_rider") { Sim.delay(20_000) }
+    @heard.extend(data)
+    :done
+  }
+}
+
+with Stdout = SlowReader {}
+
+// Offer 1 is made at 3 s and expires at 18 s. The dispatcher is held up from 10 s to 30 s, and
+// these events are read in between.
+fn story_with(events: [Event], read_at: Duration) -> Text {
+  sim.set_max_delay(0ms)
+  var input = FakeStdin.new(lines_of([request("ann", 0), position("cab", 1)]))
+  input.after(10s, lines_of([cancel("nobody")]))
+  input.after(read_at, lines_of(events))
+  config = Config {
+    window: 3s,
+    policy: Policy {
+      reach: Reach { candidates: 8, radius_meters: 5000 },
+      offer_time: 15s,
+      rider_weight: 15,
+      driver_weight: 2,
+    },
+    routing_site: web.site("http://routing.example"),
+    limits: routing.Limits { calls_per_second: 50, calls_at_once: 8, time_per_round: 1s },
+  }
+
+  with Stdin = take input, Http = web.FakeHttp { replies: [web.reply(200, `{"seconds":[10]}`)] } {
+    expect run(config)
+  }
+
+  story = told(notices_in(Stdout.heard.utf8_lossy()))
+  story.strip_prefix("offer 1 ann cab, round 1, refused unknown_rider, ") else panic("{story}")
+}
+
+test "an accept that's read in time counts, however late it's handled" {
+  expect story_with([accept(1)], 17_900ms) == "pickup 1 ann cab, 1 picked up and 0 waiting"
+}
+
+test "an accept that's read too late is refused, though no timer could fire" {
+  expect story_with([accept(1)], 18_100ms)
+    == "expired 1, refused offer_not_live, round 2, 0 picked up and 1 waiting"
+}
+
+test "an accept that's read in time counts from the back of a full inbox" {
+  events = List.filled(4095, position("van", 2)) + [accept(1)]
+  expect story_with(events, 17s) == "pickup 1 ann cab, 1 picked up and 0 waiting"
+}
