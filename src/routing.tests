@@ -35,7 +35,9 @@ test "a reply that can't be trusted gives no times, and spoils no other call" {
   bad = each(
     web.reply(500),
     web.reply(200, "<html>"),
+    web.reply(500, `{"seconds":[40,null]}`),
     web.reply(200, `{"seconds":[40]}`),
+    web.reply(200, `{"seconds":[40,50,60]}`),
     web.reply(200, `{"seconds":[40,-1]}`),
   )
   expect answers_to([2], [bad, good_reply()])[0] is [:failed(_), :times(_)]
@@ -44,4 +46,13 @@ test "a reply that can't be trusted gives no times, and spoils no other call" {
 test "after a 429, nothing is asked for a second" {
   expect answers_to([2, 1, 1], [web.reply(429), good_reply()])
     == [[:not_asked, :not_asked], [:not_asked], [:times([40, none])]]
+}
+
+// A round gives up at once if no turn will come in its 500 ms. So in a pause of 3 s, the rounds at
+// 0.4 s to 2.4 s are quiet, and the one at 2.8 s waits for its turn.
+test "after a 429, nothing is asked until its Retry-After, or for a second if that's unreadable" {
+  (retry_after, quiet_rounds) = each(("0", 0), ("3", 6), ("30", 73), ("soon", 1))
+  too_many = web.reply(429, headers: [("retry-after", retry_after)])
+  answers = answers_to(List.filled(quiet_rounds + 2, 1), [too_many, good_reply()])
+  expect answers.find_where(round => round != [:not_asked]) == quiet_rounds + 1
 }
