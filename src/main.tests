@@ -34,6 +34,12 @@ fn with_routing(story: fn()) {
 
 fn story_of(process: HostProcess) -> Text { stories.told(notices_in(process.stdout())) }
 
+fn reports_in(output: Str) -> List<notices.RoundReport> {
+  notices_in(output).filter_map(notice => if notice is :round(report) { report } else { none })
+}
+
+fn reports_of(process: HostProcess) -> List<notices.RoundReport> { reports_in(process.stdout()) }
+
 fn two_riders_and_two_cars() -> Text {
   lines_of([request("ann", 10), request("bo", 14), position("cab", 12), position("van", 7)])
 }
@@ -118,6 +124,88 @@ test "if nobody reads its output, it stops with 3" {
   })
 }
 
+// ## Options
+
+fn only_report(options: Str, events: Str) -> notices.RoundReport {
+  [report] = reports_in(run_command(options, input: events).stdout) else panic("there's one round")
+  report
+}
+
+// The cars are 111 m, 222 m, 4,893 m, 5,004 m and 11 km away.
+test "--radius and --candidates choose the cars that are asked about" {
+  (options, asked) = each(
+    ("", 3),
+    ("--radius 111", 0),
+    ("--radius 112", 1),
+    ("--radius 4000", 2),
+    ("--radius 6000", 4),
+    ("--radius 20000", 5),
+    ("--candidates 2", 2),
+  )
+  cars = [1, 2, 44, 45, 100].map(block => position("d{block}", block))
+  with_routing(() => {
+    expect only_report(options, lines_of(cars + [request("ann", 0)])).known_times == asked
+  })
+}
+
+test "eight cars are asked about, unless --candidates says more" {
+  (options, asked) = each(("", 8), ("--candidates 11", 11))
+  cars = List.filled_by(12, block => position("d{block}", block))
+  with_routing(() => {
+    expect only_report(options, lines_of(cars + [request("ann", 0)])).known_times == asked
+  })
+}
+
+// Ann is left out of two rounds, and then takes the van, which was passed over in one.
+test "--rider-weight and --driver-weight are each one's credit for being carried forward" {
+  (options, credit) = each(
+    ("", 2 * 15 + 2),
+    ("--rider-weight 100 --driver-weight 7", 2 * 100 + 7),
+    ("--rider-weight 0 --driver-weight 3600", 3600),
+    ("--rider-weight 3600 --driver-weight 0", 2 * 3600),
+  )
+  with_routing(() => {
+    process = start_command(options)
+    process.type_text(lines_of([
+      request("ann", 200),
+      request("bo", 0),
+      position("cab", 1),
+      position("van", 2),
+    ]))
+    wait(7s)
+    process.type_text(lines_of([position("van", 205)]))
+    wait(3s)
+    expect story_of(process) == "offer 1 bo cab, round 1, round 2, offer 2 ann van, round 3"
+    expect reports_of(process)[2].comparison.batch.weighted_cost == 50 - credit
+  })
+}
+
+// The first round is at 3 s.
+test "an offer lasts for --offer-time" {
+  (options, lasts) = each(("", 15s), ("--offer-time 2s", 2s), ("--offer-time 40s", 40s))
+  with_routing(() => {
+    process = start_command(options)
+    process.type_text(lines_of([request("ann", 0), position("cab", 1)]))
+    wait(3s + lasts - 100ms)
+    expect story_of(process) == "offer 1 ann cab, round 1"
+    wait(500ms)
+    expect story_of(process).starts_with("offer 1 ann cab, round 1, expired 1")
+  })
+}
+
+test "every option reaches the worker as it was given" (options: Options) {
+  config = options.config(web.site("http://routing.example"))
+  expect config.window == options.window
+    and config.policy.offer_time == options.offer_time
+    and config.policy.rider_weight == options.rider_weight
+    and config.policy.driver_weight == options.driver_weight
+    and config.policy.reach.candidates == options.candidates
+    and config.policy.reach.radius_meters == options.radius
+    and config.limits.calls_per_second == options.routing_rate
+    and config.limits.calls_at_once == options.routing_calls
+    and config.limits.time_per_round == options.routing_time
+}
+
 // ## A limited, slow or failing routing service
 
 // Each rider has a car at the same block.
@@ -125,11 +213,6 @@ fn crowd(size: Size) -> Text {
   lines_of(
     List.filled_by(size, n => request("r{n}", n)) + List.filled_by(size, n => position("d{n}", n))
   )
-}
-
-fn reports_of(process: HostProcess) -> List<notices.RoundReport> {
-  notices_in(process.stdout())
-    .filter_map(notice => if notice is :round(report) { report } else { none })
 }
 
 test "a crowd is served over several rounds, and the rate limit always holds" {
