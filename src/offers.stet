@@ -44,14 +44,40 @@ pub type Offers {
       and @by_rider.get(offer.pair.rider) == id
       and @by_driver.get(offer.pair.driver) == id
   }
+  // They have nothing else, so nobody is held by an offer that has ended.
+  claim every rider, id in @by_rider { @open.get(id)?.pair.rider == rider }
+  claim every driver, id in @by_driver { @open.get(id)?.pair.driver == driver }
 
 pub fn Offers.new() -> Offers { Offers {} }
 
-pub fn Offers.of_rider(self, rider: RiderId) -> Offer? { @open.get(try @by_rider.get(rider)) }
+// Whether they have a live offer or a trip. These don't look at the indexes.
+pub spec fn Offers.holds_rider(self, rider: RiderId) -> Bool {
+  any _, offer in @open { offer.pair.rider == rider }
+}
 
-pub fn Offers.of_driver(self, driver: DriverId) -> Offer? { @open.get(try @by_driver.get(driver)) }
+pub spec fn Offers.holds_driver(self, driver: DriverId) -> Bool {
+  any _, offer in @open { offer.pair.driver == driver }
+}
+
+pub fn Offers.of_rider(self, rider: RiderId) -> Offer? {
+  claim (result is not none) == @holds_rider(rider)
+  claim if result is some(offer) { offer.pair.rider == rider and @open.get(offer.id) == offer }
+
+  @open.get(try @by_rider.get(rider))
+}
+
+pub fn Offers.of_driver(self, driver: DriverId) -> Offer? {
+  claim (result is not none) == @holds_driver(driver)
+  claim if result is some(offer) { offer.pair.driver == driver and @open.get(offer.id) == offer }
+
+  @open.get(try @by_driver.get(driver))
+}
 
 pub fn Offers.allows(self, pair: Pair) -> Bool {
+  // Two free people can always be paired, unless that pairing was declined.
+  claim result
+    == not (@holds_rider(pair.rider) or @holds_driver(pair.driver) or @declined.has(pair))
+
   not @by_rider.has(pair.rider) and not @by_driver.has(pair.driver) and not @declined.has(pair)
 }
 
