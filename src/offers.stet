@@ -14,6 +14,8 @@ pub data Offer {
   is_accepted: Bool = false,
 }
 
+pub spec fn Offer.is_due(self, now: Duration) -> Bool { not @is_accepted and @deadline <= now }
+
 pub type Offers {
   pub readonly open: Map<OfferId, Offer> = Map(),
   pub readonly declined: Set<Pair> = Set(),
@@ -47,8 +49,25 @@ pub type Offers {
   // They have nothing else, so nobody is held by an offer that has ended.
   claim every rider, id in @by_rider { @open.get(id)?.pair.rider == rider }
   claim every driver, id in @by_driver { @open.get(id)?.pair.driver == driver }
+  // Every live offer has a timer, and no timer has another offer's deadline.
+  claim is_heap(@deadlines.items(), is_sooner)
+  claim every id, offer in @open {
+    offer.is_accepted or @deadlines.items().has((offer.deadline, id))
+  }
+  claim every timer in @deadlines.items() {
+    timer.1 <= @last_id and if @open.get(timer.1) is some(offer) { offer.deadline == timer.0 }
+  }
 
-pub fn Offers.new() -> Offers { Offers {} }
+pub fn Offers.new() -> Offers {
+  claim result.open.is_empty() and result.declined.is_empty()
+
+  Offers {}
+}
+
+// Every offer but this one is as it was.
+pub spec fn Offers.same_but_for(self, before: Offers, id: OfferId) -> Bool {
+  every other: OfferId { other == id or @open.get(other) == before.open.get(other) }
+}
 
 // Whether they have a live offer or a trip. These don't look at the indexes.
 pub spec fn Offers.holds_rider(self, rider: RiderId) -> Bool {
@@ -84,6 +103,9 @@ pub fn Offers.allows(self, pair: Pair) -> Bool {
 pub fn Offers.make(edit self, pair: Pair, pickup_seconds: Int, deadline: Duration) -> Offer {
   require @allows(pair)
   claim result.pair == pair and not result.is_accepted and @open.get(result.id) == result
+  claim result.pickup_seconds == pickup_seconds and result.deadline == deadline
+  claim not (old @open).has(result.id) and @same_but_for(old self, result.id)
+  claim identical(@declined, old @declined)
 
   @last_id += 1
   offer = Offer { id: @last_id, pair, pickup_seconds, deadline }
@@ -98,7 +120,13 @@ pub fn Offers.make(edit self, pair: Pair, pickup_seconds: Int, deadline: Duratio
 pub fn Offers.accept(edit self, id: OfferId, now: Duration) -> Offer? {
   claim (result is not none)
     == ((old @open).get(id) is some(offer) and not offer.is_accepted and now < offer.deadline)
-  claim if result is some(trip) { trip.is_accepted and @open.get(id) == trip }
+  claim if result is some(trip) {
+    trip == Offer { ..(old @open)[id], is_accepted: true } and @open.get(id) == trip
+  } else {
+    @open.get(id) == (old @open).get(id)
+  }
+
+  claim @same_but_for(old self, id) and identical(@declined, old @declined)
 
   edit offer = try @open.get(id)
   if offer.is_accepted or now >= offer.deadline { return none }
@@ -122,6 +150,23 @@ pub fn Offers.decline(edit self, id: OfferId) -> Offer? {
     @declined.has(pair)
   }
 
+  // It ends no trip and no offer but the one that it returns, and bars no other pairing.
+  claim if result is some(offer) {
+    (old @open).get(offer.id) == offer
+      and not offer.is_accepted
+      and @declined.has(offer.pair)
+      and not @open.has(offer.id)
+      and @same_but_for(old self, offer.id)
+  } else {
+    identical(@open, old @open)
+  }
+
+  claim every pair in @declined {
+    (old @declined).has(pair)
+      or (old self).live(id)?.pair == pair
+      or (old @unanswered).get(id) == pair
+  }
+
   pair = if @live(id) is some(offer) { copy offer.pair } else { try @unanswered.swap_remove(id) }
   var ended: Offer? = none
   if @of_rider(pair.rider) is some(offer) and offer.pair == pair and not offer.is_accepted {
@@ -134,15 +179,41 @@ pub fn Offers.decline(edit self, id: OfferId) -> Offer? {
 
 // Ends a trip, or a live offer that hasn't been answered.
 pub fn Offers.close(edit self, id: OfferId) {
-  claim not @open.has(id)
+  claim not @open.has(id) and @same_but_for(old self, id) and identical(@declined, old @declined)
+  claim if (old self).live(id) is some(offer) { @unanswered.get(id) == offer.pair }
 
   if @remove(id) is some(offer) and not offer.is_accepted { @unanswered[id] = offer.pair }
 }
 
 // Closes and returns the live offers whose deadlines have come, oldest first.
 pub fn Offers.expire(edit self, now: Duration) -> List<Offer> {
+  // It ends and returns every live offer that is due, once each, and leaves the others alone.
+  claim every id, offer in old @open {
+    if offer.is_due(now) { not @open.has(id) and result.has(offer) } else { @open.get(id) == offer }
+  }
+
+  claim every offer in result { (old @open).get(offer.id) == offer and offer.is_due(now) }
+  claim result.all_distinct(offer => offer.id)
+  claim every id, offer in @open { (old @open).get(id) == offer }
+  claim identical(@declined, old @declined)
+
+  // A decline that crosses with the expiry will still bar the pairing.
+  claim every offer in result { @unanswered.get(offer.id) == offer.pair }
+
   var expired = List<Offer>()
   while @deadlines.peek() is some((deadline, id)) and deadline <= now {
+    invariant every key, offer in old @open { @open.get(key) == offer or expired.has(offer) }
+    invariant every key, offer in @open { (old @open).get(key) == offer }
+    invariant every offer in expired {
+      (old @open).get(offer.id) == offer
+        and offer.is_due(now)
+        and not @open.has(offer.id)
+        and @unanswered.get(offer.id) == offer.pair
+    }
+
+    invariant expired.all_distinct(offer => offer.id)
+    invariant identical(@declined, old @declined)
+
     if @live(id) is some(offer) {
       expired.push(offer)
       @close(id)
@@ -151,11 +222,19 @@ pub fn Offers.expire(edit self, now: Duration) -> List<Offer> {
     @deadlines.pop(is_sooner)
   }
 
+  proof heap_root_is_minimum(@deadlines.items(), is_sooner)
   expired
 }
 
-// No offer expires before this.
-pub fn Offers.next_deadline(self) -> Duration? { (try @deadlines.peek()).0 }
+pub fn Offers.next_deadline(self) -> Duration? {
+  // No offer expires before this, so a caller who sleeps until then misses none.
+  claim every _, offer in @open {
+    offer.is_accepted or (result is some(next) and next <= offer.deadline)
+  }
+
+  proof heap_root_is_minimum(@deadlines.items(), is_sooner)
+  (try @deadlines.peek()).0
+}
 
 fn is_sooner(a: (Duration, OfferId), b: (Duration, OfferId)) -> Bool { a < b }
 
