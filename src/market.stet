@@ -38,6 +38,47 @@ pub type Market {
   last_ticket: Ticket = 0,
   summary: Summary = Summary {},
 }
+  // Every offer and trip is between a rider who still wants it and a driver who is signed on.
+  claim every _, offer in @offers.open {
+    @riders.has(offer.pair.rider) and @drivers.has(offer.pair.driver)
+  }
+  // Only these methods can end a request, and `apply` says when. No other loses a rider or lowers
+  // their weight.
+  claim every method except [apply, cancel, drop_off] {
+    every rider, _ in old @riders { @keeps(old self, rider) }
+  }
+  // Only an accept confirms a pickup.
+  claim every method except [apply, accept, take_notices] {
+    pickups_in(@outbox) == pickups_in(old @outbox)
+  }
+
+// The rider has the same request as before, and at least the same weight.
+spec fn Market.keeps(self, before: Market, id: RiderId) -> Bool {
+  before.riders.get(id) is some(was)
+    and @riders.get(id) is some(rider)
+    and rider.ticket == was.ticket
+    and rider.times_carried >= was.times_carried
+}
+
+// It's the rider's own cancel, or the dropoff of their trip.
+spec fn Market.ends_request(self, event: Event, rider: RiderId) -> Bool {
+  match event {
+    :cancel(by) => by.rider == rider
+    :dropoff(by) => any _, trip in @offers.open {
+      trip.is_accepted and trip.pair.rider == rider and trip.pair.driver == by.driver
+    }
+    else => false
+  }
+}
+
+// The live offer that this event accepts in time.
+spec fn Market.accepted_by(self, event: Event, now: Duration) -> Offer? {
+  :accept(reply) = event else return none
+  offer = try @offers.open.get(reply.offer)
+  if not offer.is_accepted and now < offer.deadline { offer } else { none }
+}
+
+spec fn pickups_in(outbox: [Notice]) -> [Notice] { outbox.filter(notice => notice is :pickup(_)) }
 
 pub fn Market.new() -> Market { Market {} }
 
@@ -45,6 +86,26 @@ pub fn Market.take_notices(edit self) -> List<Notice> { replace(edit @outbox, []
 
 // `line` is the event's line number, by which a refusal names it.
 pub fn Market.apply(edit self, event: Event, line: Int, now: Duration) {
+  // Nobody is forgotten.
+  claim every rider, _ in old @riders {
+    (old self).ends_request(event, rider) or @keeps(old self, rider)
+  }
+
+  // A pickup is confirmed exactly when a live offer is accepted in time.
+  claim if (old self).accepted_by(event, now) is some(offer) {
+    pickups_in(@outbox) == pickups_in(old @outbox) + [:pickup(notices.pairing(offer))]
+      and @offers.open.get(offer.id)?.is_accepted == true
+  } else {
+    pickups_in(@outbox) == pickups_in(old @outbox)
+  }
+
+  // A driver's decline of a live offer bars the pairing, even if it comes too late.
+  claim if event is :decline(reply)
+      and (old @offers).open.get(reply.offer) is some(offer)
+      and not offer.is_accepted {
+    @offers.declined.has(offer.pair)
+  }
+
   @expire_offers(now)
   match event {
     :request(request) => @request(request.rider, request.at, now)
@@ -63,7 +124,13 @@ pub fn Market.apply(edit self, event: Event, line: Int, now: Duration) {
 pub fn Market.next_deadline(self) -> Duration? { @offers.next_deadline() }
 
 pub fn Market.expire_offers(edit self, now: Duration) {
+  claim every id, offer in (old @offers).open {
+    @offers.open.get(id) == if offer.is_due(now) { none } else { offer }
+  }
+
   for offer in @offers.expire(now) {
+    invariant pickups_in(@outbox) == pickups_in(old @outbox)
+
     @riders[offer.pair.rider].ignored_by.add(offer.pair.driver)
     @turned_down(offer, :expired, now)
   }
@@ -91,8 +158,9 @@ fn Market.next_ticket(edit self) -> Ticket {
 }
 
 fn Market.cancel(edit self, rider: RiderId) {
-  if @riders.swap_remove(rider) is none { fail Refusal.unknown_rider }
+  if not @riders.has(rider) { fail Refusal.unknown_rider }
   if @offers.of_rider(rider) is some(offer) { @withdraw(offer, :rider_canceled) }
+  @riders.swap_remove(rider)
 }
 
 // A position doesn't end a trip, since a car keeps reporting while it carries someone.
@@ -109,11 +177,13 @@ fn Market.drop_off(edit self, driver: DriverId) {
 }
 
 fn Market.sign_off(edit self, driver: DriverId, now: Duration) {
-  if @drivers.swap_remove(driver) is none { fail Refusal.unknown_driver }
+  if not @drivers.has(driver) { fail Refusal.unknown_driver }
   if @offers.of_driver(driver) is some(offer) {
     @withdraw(offer, :driver_offline)
     @riders[offer.pair.rider].carry_forward(now)
   }
+
+  @drivers.swap_remove(driver)
 }
 
 fn Market.accept(edit self, id: OfferId, now: Duration) {
@@ -150,6 +220,8 @@ fn Market.may_pair(self, pair: Pair) -> Bool {
 }
 
 fn Market.make_offer(edit self, pair: Pair, pickup_seconds: Int, deadline: Duration) {
+  require @riders.has(pair.rider) and @drivers.has(pair.driver)
+
   offer = @offers.make(pair, pickup_seconds, deadline)
   @outbox.push(:offer(notices.pairing(offer)))
 }

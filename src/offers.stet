@@ -39,6 +39,15 @@ pub type Offers {
   claim every method {
     every pair in (old self).declined { @declined.has(pair) }
   }
+  // An offer that has ended never comes back, and a trip never becomes a live offer again. So no
+  // offer is accepted twice.
+  claim every method {
+    @last_id >= old @last_id and every id, offer in @open {
+      id > old @last_id
+        or ((old @open).get(id) is some(was)
+          and (offer == was or offer == Offer { ..was, is_accepted: true }))
+    }
+  }
   // The indexes agree with the offers, and no id is used twice.
   claim every id, offer in @open {
     offer.id == id
