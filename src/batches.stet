@@ -1,7 +1,7 @@
 // A round's people and known pickup times, matched as a batch and also first come, first served.
 import json { Json }
 import ./assignment { Assignment, assign }
-import ./matching { Edge, Matching, Problem, is_best }
+import ./matching { Edge, Matching, Problem, is_matching, total_cost }
 
 pub type Seconds = Int where 0 <= it <= 1_000_000_000
 
@@ -41,14 +41,45 @@ fn Batch.edges(self) -> List<Edge> {
   @times.map(time => Edge { rider: time.rider, driver: time.driver, cost: @cost(time) })
 }
 
+// These times exist, and no two of them share a rider or a driver.
+pub spec fn Batch.allows(self, picks: [Size]) -> Bool {
+  (every at in picks { at < @times.size }) and every j in 0..picks.size {
+    every i in 0..j {
+      @times[picks[i]].rider != @times[picks[j]].rider
+        and @times[picks[i]].driver != @times[picks[j]].driver
+    }
+  }
+}
+
+pub spec fn Batch.cost_at(self, at: Size) -> Int {
+  time = @times.get(at) else return 0
+  time.seconds
+    - (@riders.get(time.rider)?.weight else 0)
+    - (@driver_weights.get(time.driver) else 0)
+}
+
 // The most matches that the known times allow, at the lowest weighted cost for that many.
-pub spec fn Batch.is_solved_by(self, matching: [Size]) -> Bool { is_best(@edges(), matching) }
+pub spec fn Batch.is_solved_by(self, picks: [Size]) -> Bool {
+  @allows(picks) and every other: List<Size> {
+    if @allows(other) {
+      other.size < picks.size
+        or (other.size == picks.size
+          and picks.sum(at => @cost_at(at)) <= other.sum(at => @cost_at(at)))
+    }
+  }
+}
 
 pub fn Batch.best(self) -> Assignment {
   claim @is_solved_by(result.matching)
 
   // allow(slow-guard): one pass over the edges is little beside solving them.
-  assign(Problem { riders: @riders.size, drivers: @driver_weights.size, edges: @edges() })
+  problem = Problem { riders: @riders.size, drivers: @driver_weights.size, edges: @edges() }
+  prove every picks: List<Size> { @allows(picks) == is_matching(problem.edges, picks) }
+  prove every picks: List<Size> {
+    picks.sum(at => @cost_at(at)) == total_cost(problem.edges, picks)
+  }
+
+  assign(problem)
 }
 
 // Each rider in turn takes the quickest car that's left, whatever anyone's weight.
