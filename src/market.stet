@@ -1,6 +1,6 @@
 // The riders, the drivers and their offers, and what each event does to them. Nothing here uses a
 // port: the time is passed in, measured from the start of the run, and notices are queued.
-part rounds
+part rounds, round_rules
 
 import ./assignment { Assignment }
 import ./batches { Batch, BatchRider, PickupTime, Seconds }
@@ -216,6 +216,8 @@ fn Rider.carry_forward(edit self, now: Duration) {
 }
 
 fn Market.may_pair(self, pair: Pair) -> Bool {
+  claim if @drivers.has(pair.driver) { result == @can_pair(pair) }
+
   @offers.allows(pair) and not @riders[pair.rider].ignored_by.has(pair.driver)
 }
 

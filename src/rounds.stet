@@ -14,6 +14,9 @@ pub data Policy {
 // A rider may cancel and ask again from elsewhere during a round, so the name isn't enough.
 data RequestKey { rider: RiderId, ticket: Ticket }
 
+// A rider, a driver and the pickup time between them.
+pub data Match { pair: Pair, seconds: Seconds }
+
 // Whom a question is about.
 data Subject { request: RequestKey, drivers: List<DriverId> }
 
@@ -22,9 +25,24 @@ pub type OpenRound {
   subjects: List<Subject>,
   pub readonly questions: List<Question>,
 }
+  claim every subject in @subjects { @requests.has(subject.request) }
 
 // `riders` and `drivers` name the people that the batch numbers.
-pub type Gathered { batch: Batch, riders: List<RiderId>, drivers: Set<DriverId>, calls: Calls }
+pub type Gathered {
+  batch: Batch,
+  riders: Set<RiderId>,
+  drivers: Set<DriverId>,
+  calls: Calls,
+  // The batch's times, with names in place of numbers.
+  known: ProofOnly<List<Match>>,
+}
+  claim @batch.riders.size == @riders.size and @batch.driver_weights.size == @drivers.size
+  claim @known.size == @batch.times.size
+  claim every at, time in @batch.times {
+    @riders.position(@known[at].pair.rider) == time.rider
+      and @drivers.position(@known[at].pair.driver) == time.driver
+      and time.seconds == @known[at].seconds
+  }
 
 // A round can only be closed with the best matching of its own batch.
 pub type Solved { round: Gathered, best: Assignment }
@@ -69,45 +87,97 @@ pub fn Market.gather(
 ) -> Gathered {
   require answers.size == round.questions.size
 
-  requests = Set.of(round.requests.filter(key => @riders.get(key.rider)?.ticket == key.ticket))
-  var drivers = Set<DriverId>(), times = List<PickupTime>()
-  for at, subject in round.subjects {
-    rider = requests.position(subject.request) else continue
-    usable = @usable_times(subject, answers[at])
-    for (id, seconds) in usable {
-      drivers.add(id)
-      driver = drivers.position(id) else panic("the driver was just added")
-      times.push(PickupTime { rider, driver, seconds })
-    }
-
-    // Otherwise riders whom the service can't route would use up its limit in every round.
-    if usable.is_empty() and answers[at] is not :not_asked {
-      turn = @next_ticket()
-      @riders[subject.request.rider].routing_turn = turn
-    }
+  // The batch has every usable time and no other, and each person's own weight.
+  claim every known in result.known { (old self).is_usable(round, answers, known) }
+  claim every known: Match {
+    if (old self).is_usable(round, answers, known) { result.known.has(known) }
   }
 
-  riders = requests.map(key => key.rider)
+  claim (old self).has_weighed(result, policy)
+
+  // It has everyone who began the round and hasn't left, even if it has no time for them.
+  claim every request in round.requests {
+    if (old self).is_current(request) { result.riders.has(request.rider) }
+  }
+
+  requests = round.requests.filter(key => @has_request(key))
+  riders = Set.of(requests.map(key => key.rider))
+  var known = List<Match>(), unrouted = List<RiderId>()
+  for at, subject in round.subjects {
+    invariant every each in known { @is_usable(round, answers, each) }
+    invariant every each: Match {
+      every i in 0..at {
+        if @can_pair(each.pair)
+            and @is_current(round.subjects[i].request)
+            and i < answers.size
+            and round.subjects[i].was_told(answers[i], each) {
+          known.has(each)
+        }
+      }
+    }
+
+    if not @has_request(subject.request) { continue }
+    usable = @usable_times(subject, answers[at])
+    if usable.is_empty() and answers[at] is not :not_asked { unrouted.push(subject.request.rider) }
+    known.append(usable)
+  }
+
+  gathered = @batch_of(riders, known, count_calls(answers), policy, now)
+  @send_to_back(unrouted)
+  gathered
+}
+
+fn Market.has_request(self, key: RequestKey) -> Bool {
+  @riders.get(key.rider)?.ticket == key.ticket
+}
+
+fn Market.batch_of(
+  self,
+  take riders: Set<RiderId>,
+  known: [Match],
+  calls: Calls,
+  policy: Policy,
+  now: Duration,
+) -> Gathered {
+  claim result.known == known and identical(result.riders, riders)
+  claim @has_weighed(result, policy)
+
+  drivers = Set.of(known.map(each => each.pair.driver))
   batch = Batch {
     riders: riders.map(id => BatchRider {
       weight: @riders[id].times_carried * policy.rider_weight,
       held: now - @riders[id].held_since,
     }),
     driver_weights: drivers.map(id => @drivers[id].times_carried * policy.driver_weight),
-    times,
+    times: known.map(each => PickupTime {
+      rider: riders.position(each.pair.rider) else panic("a time is for one of the round's riders"),
+      driver: drivers.position(each.pair.driver) else panic("every driver with a time was added"),
+      seconds: each.seconds,
+    }),
   }
 
-  Gathered { batch, riders, drivers, calls: count_calls(answers) }
+  Gathered { batch, riders, drivers, calls, known: proof_only(known) }
 }
 
-fn Market.usable_times(self, subject: Subject, answer: Answer) -> List<(DriverId, Seconds)> {
+// Otherwise riders whom the service can't route would use up its limit in every round.
+fn Market.send_to_back(edit self, unrouted: [RiderId]) {
+  for rider in unrouted {
+    turn = @next_ticket()
+    @riders[rider].routing_turn = turn
+  }
+}
+
+fn Market.usable_times(self, subject: Subject, answer: Answer) -> List<Match> {
+  claim every known: Match {
+    result.has(known) == (subject.was_told(answer, known) and @can_pair(known.pair))
+  }
+
   :times(times) = answer else return []
-  var usable = List<(DriverId, Seconds)>()
+  var usable = List<Match>()
   for at, driver in subject.drivers {
     seconds = times[at] else continue
-    if @drivers.has(driver) and @may_pair(Pair { rider: subject.request.rider, driver }) {
-      usable.push((driver, seconds))
-    }
+    pair = Pair { rider: subject.request.rider, driver }
+    if @drivers.has(driver) and @may_pair(pair) { usable.push(Match { pair, seconds }) }
   }
 
   usable
@@ -126,7 +196,11 @@ pub fn Market.close_round(edit self, solved: Solved, policy: Policy, now: Durati
   Solved { round, best } = solved
   for at in best.matching {
     time = round.batch.times[at]
-    pair = Pair { rider: round.riders[time.rider], driver: round.drivers.key_at(time.driver) }
+    pair = Pair {
+      rider: round.riders.key_at(time.rider),
+      driver: round.drivers.key_at(time.driver),
+    }
+
     @make_offer(pair, time.seconds, now + policy.offer_time)
   }
 
