@@ -52,3 +52,101 @@ spec fn Market.has_weighed(self, round: Gathered, policy: Policy) -> Bool {
         and round.batch.driver_weights.get(at) == @driver_credit(policy, driver)
     }
 }
+
+// ## The best plan
+
+// Each match is usable, and nobody is in two.
+spec fn Market.is_plan(self, round: OpenRound, answers: [Answer], plan: [Match]) -> Bool {
+  (every each in plan { @is_usable(round, answers, each) }) and shares_nobody(plan)
+}
+
+spec fn shares_nobody(plan: [Match]) -> Bool {
+  every j in 0..plan.size {
+    every i in 0..j {
+      plan[i].pair.rider != plan[j].pair.rider and plan[i].pair.driver != plan[j].pair.driver
+    }
+  }
+}
+
+spec fn Market.cost_of(self, policy: Policy, each: Match) -> Int {
+  each.seconds - @rider_credit(policy, each.pair.rider) - @driver_credit(policy, each.pair.driver)
+}
+
+// As many matches as the usable times allow, at the lowest weighted cost for that many.
+pub spec fn Market.is_best_plan(
+  self,
+  round: OpenRound,
+  answers: [Answer],
+  policy: Policy,
+  plan: [Match],
+) -> Bool {
+  @is_plan(round, answers, plan) and every other: List<Match> {
+    if @is_plan(round, answers, other) {
+      other.size < plan.size
+        or (other.size == plan.size
+          and plan.sum(each => @cost_of(policy, each)) <= other.sum(each => @cost_of(policy, each)))
+    }
+  }
+}
+
+// The matches at these positions in the batch.
+pub spec fn Gathered.plan(self, picks: [Size]) -> [Match] {
+  require every at in picks { at < @known.size }
+
+  picks.map(at => @known[at])
+}
+
+// The batch has every usable time and no other, and each person's own weight.
+spec fn Market.has_gathered(
+  self,
+  round: OpenRound,
+  answers: [Answer],
+  policy: Policy,
+  gathered: Gathered,
+) -> Bool {
+  (every known: Match {
+    gathered.known.has(known) == @is_usable(round, answers, known)
+  }) and @has_weighed(gathered, policy)
+}
+
+// So the batch's best matching is the best plan, since every plan is one of its matchings.
+proof fn best_matching_is_best_plan(
+  market: Market,
+  round: OpenRound,
+  answers: [Answer],
+  policy: Policy,
+  gathered: Gathered,
+  picks: [Size],
+) {
+  require market.has_gathered(round, answers, policy, gathered), gathered.batch.is_solved_by(picks)
+  claim market.is_best_plan(round, answers, policy, gathered.plan(picks))
+
+  plan_mirrors_matching(market, policy, gathered, picks)
+  prove every other: List<Match> {
+    if market.is_plan(round, answers, other) {
+      other.size < picks.size
+        or (other.size == picks.size
+          and picks.sum(at => gathered.batch.cost_at(at))
+            <= other.sum(each => market.cost_of(policy, each)))
+    }
+  } by {
+    if market.is_plan(round, answers, other) {
+      spec positions = other.map(each => Size(gathered.known.find(each) else 0))
+      prove every at in positions { at < gathered.known.size }
+      prove gathered.plan(positions) == other
+      plan_mirrors_matching(market, policy, gathered, positions)
+      prove gathered.batch.allows(positions)
+    }
+  }
+}
+
+proof fn plan_mirrors_matching(market: Market, policy: Policy, gathered: Gathered, picks: [Size]) {
+  require market.has_weighed(gathered, policy), every at in picks { at < gathered.known.size }
+  claim gathered.batch.allows(picks) == shares_nobody(gathered.plan(picks))
+  claim picks.sum(at => gathered.batch.cost_at(at))
+    == gathered.plan(picks).sum(each => market.cost_of(policy, each))
+
+  prove every at in picks {
+    gathered.batch.cost_at(at) == market.cost_of(policy, gathered.known[at])
+  }
+}

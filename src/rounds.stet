@@ -88,12 +88,16 @@ pub fn Market.gather(
   require answers.size == round.questions.size
 
   // The batch has every usable time and no other, and each person's own weight.
-  claim every known in result.known { (old self).is_usable(round, answers, known) }
-  claim every known: Match {
-    if (old self).is_usable(round, answers, known) { result.known.has(known) }
-  }
+  claim (old self).has_gathered(round, answers, policy, result)
 
-  claim (old self).has_weighed(result, policy)
+  // So whatever solves it is the best plan for the people themselves.
+  claim every picks: List<Size> {
+    if result.batch.is_solved_by(picks) {
+      (old self).is_best_plan(round, answers, policy, result.plan(picks))
+    }
+  } by {
+    best_matching_is_best_plan(old self, round, answers, policy, result, picks)
+  }
 
   // It has everyone who began the round and hasn't left, even if it has no time for them.
   claim every request in round.requests {
