@@ -222,7 +222,7 @@ fn Market.may_pair(self, pair: Pair) -> Bool {
 }
 
 fn Market.make_offer(edit self, pair: Pair, pickup_seconds: Int, deadline: Duration) {
-  require @riders.has(pair.rider) and @drivers.has(pair.driver)
+  proved require @can_pair(pair)
 
   offer = @offers.make(pair, pickup_seconds, deadline)
   @outbox.push(:offer(notices.pairing(offer)))

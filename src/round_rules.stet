@@ -150,3 +150,44 @@ proof fn plan_mirrors_matching(market: Market, policy: Policy, gathered: Gathere
     gathered.batch.cost_at(at) == market.cost_of(policy, gathered.known[at])
   }
 }
+
+// ## Closing a round
+
+// Every match that the batch knows of can still be made.
+spec fn Market.is_ready_for(self, round: Gathered) -> Bool {
+  every known in round.known { @can_pair(known.pair) }
+}
+
+// The notice announces a live offer of this match.
+spec fn Market.announces(self, notice: Notice, planned: Match, deadline: Duration) -> Bool {
+  notice is :offer(told)
+    and told.rider == planned.pair.rider
+    and told.driver == planned.pair.driver
+    and told.pickup_seconds == planned.seconds
+    and @offers.open.get(told.offer)
+      == Offer { id: told.offer, pair: planned.pair, pickup_seconds: planned.seconds, deadline }
+}
+
+// Each match of the plan has been offered and announced. No other offer has been made or changed.
+spec fn Market.has_offered(self, before: Market, plan: [Match], deadline: Duration) -> Bool {
+  @outbox.size >= before.outbox.size + plan.size
+    and (every at, planned in plan {
+      @announces(@outbox[before.outbox.size + at], planned, deadline)
+    })
+    and (every id, offer in before.offers.open { @offers.open.get(id) == offer })
+    and every id, offer in @offers.open {
+      before.offers.open.has(id) or any planned in plan { planned.pair == offer.pair }
+    }
+}
+
+// Each of the round's people who has no offer has been carried forward once, and nobody else has.
+spec fn Market.has_carried(self, before: Market, round: Gathered) -> Bool {
+  (every id, rider in before.riders {
+    @riders.get(id)?.times_carried
+      == rider.times_carried + Int(round.riders.has(id) and not @offers.holds_rider(id))
+  })
+    and every id, driver in before.drivers {
+      @drivers.get(id)?.times_carried
+        == driver.times_carried + Int(round.drivers.has(id) and not @offers.holds_driver(id))
+    }
+}

@@ -38,6 +38,9 @@ pub type Gathered {
 }
   claim @batch.riders.size == @riders.size and @batch.driver_weights.size == @drivers.size
   claim @known.size == @batch.times.size
+  claim every driver in @drivers {
+    any known in @known { known.pair.driver == driver }
+  }
   claim every at, time in @batch.times {
     @riders.position(@known[at].pair.rider) == time.rider
       and @drivers.position(@known[at].pair.driver) == time.driver
@@ -48,7 +51,13 @@ pub type Gathered {
 pub type Solved { round: Gathered, best: Assignment }
   claim @round.batch.is_solved_by(@best.matching)
 
-pub fn Gathered.solve(self) -> Solved { Solved { round: self, best: @batch.best() } }
+pub spec fn Solved.plan(self) -> [Match] { @round.plan(@best.matching) }
+
+pub fn Gathered.solve(self) -> Solved {
+  claim identical(result.round, self)
+
+  Solved { round: self, best: @batch.best() }
+}
 
 pub fn Market.has_waiting_rider(self) -> Bool { @riders.any((id, _) => @is_waiting(id)) }
 
@@ -98,6 +107,8 @@ pub fn Market.gather(
   } by {
     best_matching_is_best_plan(old self, round, answers, policy, result, picks)
   }
+
+  claim @is_ready_for(result)
 
   // It has everyone who began the round and hasn't left, even if it has no time for them.
   claim every request in round.requests {
@@ -165,6 +176,15 @@ fn Market.batch_of(
 
 // Otherwise riders whom the service can't route would use up its limit in every round.
 fn Market.send_to_back(edit self, unrouted: [RiderId]) {
+  claim identical(@offers, old @offers)
+    and identical(@drivers, old @drivers)
+    and @outbox == old @outbox
+  claim every id, rider in old @riders {
+    @riders.get(id) is some(after)
+      and identical(after.ignored_by, rider.ignored_by)
+      and after.times_carried == rider.times_carried
+  }
+
   for rider in unrouted {
     turn = @next_ticket()
     @riders[rider].routing_turn = turn
@@ -195,26 +215,19 @@ fn count_calls(answers: [Answer]) -> Calls {
   }
 }
 
-// No event may be applied between `gather` and this.
 pub fn Market.close_round(edit self, solved: Solved, policy: Policy, now: Duration) {
+  // An event between `gather` and this could make that false.
+  proved require @is_ready_for(solved.round)
+
+  // The offers are the plan, and the only other notice is the report.
+  claim @has_offered(old self, solved.plan(), now + policy.offer_time)
+  claim @outbox.size == old @outbox.size + solved.plan().size + 1
+    and @outbox.last() is some(:round(_))
+  claim @has_carried(old self, solved.round)
+
   Solved { round, best } = solved
-  for at in best.matching {
-    time = round.batch.times[at]
-    pair = Pair {
-      rider: round.riders.key_at(time.rider),
-      driver: round.drivers.key_at(time.driver),
-    }
-
-    @make_offer(pair, time.seconds, now + policy.offer_time)
-  }
-
-  for rider in round.riders {
-    if @is_waiting(rider) { @riders[rider].carry_forward(now) }
-  }
-
-  for driver in round.drivers {
-    if @offers.of_driver(driver) is none { @drivers[driver].times_carried += 1 }
-  }
+  @make_offers(solved, now + policy.offer_time)
+  @carry_forward(round, now)
 
   comparison = round.batch.compare_with_first_come(best.matching)
   @summary.rounds += 1
@@ -228,4 +241,59 @@ pub fn Market.close_round(edit self, solved: Solved, policy: Policy, now: Durati
     calls: round.calls,
     comparison,
   }))
+}
+
+fn Market.make_offers(edit self, solved: Solved, deadline: Duration) {
+  proved require @is_ready_for(solved.round)
+  claim @has_offered(old self, solved.plan(), deadline)
+  claim @outbox.size == old @outbox.size + solved.plan().size
+  claim identical(@riders, old @riders) and identical(@drivers, old @drivers)
+
+  Solved { round, best } = solved
+  spec plan = solved.plan()
+  prove shares_nobody(plan)
+  for done, at in best.matching {
+    invariant identical(@riders, old @riders) and identical(@drivers, old @drivers)
+    invariant @outbox.size == old @outbox.size + done
+    invariant @has_offered(old self, plan[..done], deadline)
+    invariant every i in done..plan.size { @can_pair(plan[i].pair) }
+    invariant pickups_in(@outbox) == pickups_in(old @outbox)
+
+    time = round.batch.times[at]
+    pair = Pair {
+      rider: round.riders.key_at(time.rider),
+      driver: round.drivers.key_at(time.driver),
+    }
+
+    prove pair == plan[done].pair and time.seconds == plan[done].seconds
+    @make_offer(pair, time.seconds, deadline)
+  }
+}
+
+fn Market.carry_forward(edit self, round: Gathered, now: Duration) {
+  claim @has_carried(old self, round)
+  claim identical(@offers, old @offers) and @outbox == old @outbox
+
+  for rider in round.riders {
+    invariant identical(@offers, old @offers) and identical(@drivers, old @drivers)
+    invariant every id, was in old @riders {
+      @riders.get(id)?.times_carried
+        == was.times_carried
+          + Int(round.riders.has(id) and not _rest.has(id) and not @offers.holds_rider(id))
+    }
+
+    if @is_waiting(rider) { @riders[rider].carry_forward(now) }
+  }
+
+  spec carried = @riders
+  for driver in round.drivers {
+    invariant identical(@offers, old @offers) and identical(@riders, carried)
+    invariant every id, was in old @drivers {
+      @drivers.get(id)?.times_carried
+        == was.times_carried
+          + Int(round.drivers.has(id) and not _rest.has(id) and not @offers.holds_driver(id))
+    }
+
+    if @offers.of_driver(driver) is none { @drivers[driver].times_carried += 1 }
+  }
 }

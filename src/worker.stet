@@ -153,6 +153,13 @@ fn Dispatcher.open_round(edit self) {
 }
 
 fn Dispatcher.close_round(edit self, answers: [Answer]) {
+  // A round is only closed with the best plan for these answers, and for the market as it is now.
+  claim before Market.close_round(_, solved, policy, _) {
+    policy == (old @config).policy
+      and (old @phase) is :routing(round, _)
+      and (old @market).is_best_plan(round, answers, policy, solved.plan())
+  }
+
   :routing(round, is_last) = replace(edit @phase, :gathering) else panic("answers are for a round")
   if is_last { @phase = :finished }
   if answers.first_where(answer => answer is :failed(_)) is some(:failed(reason)) {
