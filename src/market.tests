@@ -168,3 +168,33 @@ test "a rider whose call gave nothing is asked last next time, unless it was nev
   expect market.hear([]) == "round 1"
   expect market.open_round(policy.reach).questions[0].to == stories.at_block(next_first)
 }
+
+test "first come serves riders in order of arrival, whatever their turns for routing" {
+  var market = market_of([request("ann", 0), request("bo", 3), position("cab", 2)])
+  market.finish_round(market.open_round(policy.reach), [:failed("down"), :not_asked], 0s)
+  round = market.open_round(policy.reach)
+  expect round.questions[0].to == stories.at_block(3)
+
+  market.finish_round(round, round.questions.map(answer), 0s)
+  expect market.take_notices().last() is some(:round(report))
+    and report.comparison.first_come.pickup_seconds == 20
+    and report.comparison.batch.pickup_seconds == 10
+}
+
+test "a rider is held from when they were last carried forward, so no wait is counted twice" {
+  var market = market_of([request("ann", 0)])
+  market.finish_round(market.open_round(policy.reach), [], 3s)
+  _ = market.hear([position("cab", 1), position("van", 2)], 4s)
+  var held = List<Int>()
+  for now in [6s, 9s] {
+    round = market.open_round(policy.reach)
+    market.finish_round(round, round.questions.map(answer), now)
+    if market.take_notices().last() is some(:round(report)) {
+      held.push(report.comparison.both.ms_held)
+    }
+
+    _ = market.hear([decline(1)], now + 1s)
+  }
+
+  expect held == [3000, 2000]
+}

@@ -17,6 +17,16 @@ spec fn Market.can_pair(self, pair: Pair) -> Bool {
     and not rider.ignored_by.has(pair.driver)
 }
 
+// The question is about where this subject's rider and drivers are.
+spec fn Market.is_asked_by(self, subject: Subject, question: Question) -> Bool {
+  @riders.get(subject.request.rider) is some(rider)
+    and identical(question.to, rider.place)
+    and question.from.size == subject.drivers.size
+    and every at, id in subject.drivers {
+      @drivers.get(id) is some(driver) and identical(question.from[at], driver.place)
+    }
+}
+
 // The routing service gave this time, in its answer about this subject.
 spec fn Subject.was_told(self, answer: Answer, known: Match) -> Bool {
   known.pair.rider == @request.rider and answer is :times(times) and any at, driver in @drivers {
@@ -50,6 +60,16 @@ spec fn Market.has_weighed(self, round: Gathered, policy: Policy) -> Bool {
     and every driver in round.drivers {
       round.drivers.position(driver) is some(at)
         and round.batch.driver_weights.get(at) == @driver_credit(policy, driver)
+    }
+}
+
+spec fn Market.is_only_requeued(self, before: Market) -> Bool {
+  identical(@offers, before.offers)
+    and identical(@drivers, before.drivers)
+    and @outbox == before.outbox
+    and every id, was in before.riders {
+      @riders.get(id) is some(rider)
+        and identical(rider, Rider { ..was, routing_turn: rider.routing_turn })
     }
 }
 

@@ -26,6 +26,10 @@ pub type OpenRound {
   pub readonly questions: List<Question>,
 }
   claim every subject in @subjects { @requests.has(subject.request) }
+  // The requests are in order of arrival, which is the order that first come serves them in.
+  claim every j in 0..@requests.size {
+    every i in 0..j { @requests[i].ticket <= @requests[j].ticket }
+  }
 
 // `riders` and `drivers` name the people that the batch numbers.
 pub type Gathered {
@@ -59,11 +63,24 @@ pub fn Gathered.solve(self) -> Solved {
   Solved { round: self, best: @batch.best() }
 }
 
-pub fn Market.has_waiting_rider(self) -> Bool { @riders.any((id, _) => @is_waiting(id)) }
+pub fn Market.has_waiting_rider(self) -> Bool {
+  claim result == any id, _ in @riders { not @offers.holds_rider(id) }
+
+  @riders.any((id, _) => @is_waiting(id))
+}
 
 fn Market.is_waiting(self, rider: RiderId) -> Bool { @offers.of_rider(rider) is none }
 
 pub fn Market.open_round(self, reach: Reach) -> OpenRound {
+  // Every waiting rider is in the round, and nobody else is.
+  claim every key: RequestKey {
+    result.requests.has(key) == (@is_current(key) and not @offers.holds_rider(key.rider))
+  }
+
+  // Each question has the places of the very people that its answer will be used for.
+  claim result.questions.size == result.subjects.size
+  claim every at, subject in result.subjects { @is_asked_by(subject, result.questions[at]) }
+
   waiting = @riders.keys().filter(id => @is_waiting(id)).sorted_by(id => @riders[id].routing_turn)
   free = @drivers.keys().filter(id => @offers.of_driver(id) is none)
   pickups = waiting.map(id => @riders[id].place)
@@ -111,9 +128,13 @@ pub fn Market.gather(
   claim @is_ready_for(result)
 
   // It has everyone who began the round and hasn't left, even if it has no time for them.
-  claim every request in round.requests {
-    if (old self).is_current(request) { result.riders.has(request.rider) }
+  claim every rider: RiderId {
+    result.riders.has(rider)
+      == any key in round.requests { key.rider == rider and (old self).is_current(key) }
   }
+
+  // Only the queue for routing changes.
+  claim @is_only_requeued(old self)
 
   requests = round.requests.filter(key => @has_request(key))
   riders = Set.of(requests.map(key => key.rider))
@@ -176,14 +197,7 @@ fn Market.batch_of(
 
 // Otherwise riders whom the service can't route would use up its limit in every round.
 fn Market.send_to_back(edit self, unrouted: [RiderId]) {
-  claim identical(@offers, old @offers)
-    and identical(@drivers, old @drivers)
-    and @outbox == old @outbox
-  claim every id, rider in old @riders {
-    @riders.get(id) is some(after)
-      and identical(after.ignored_by, rider.ignored_by)
-      and after.times_carried == rider.times_carried
-  }
+  claim @is_only_requeued(old self)
 
   for rider in unrouted {
     turn = @next_ticket()
