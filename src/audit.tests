@@ -5,7 +5,7 @@ import ./batches { Seconds }
 import ./events { Event }
 import ./market { Market, Policy }
 import ./matching { Edge }
-import ./notices { Notice, Pairing }
+import ./notices { EndReason, Ending, Notice, Pairing, Refusal, Refused }
 import ./people { DriverId, RiderId }
 import ./places { Place }
 import ./problems { best_score }
@@ -32,6 +32,9 @@ type Model {
   offers: List<ModelOffer> = [],
   declined: List<(RiderId, DriverId)> = [],
   requests: Int = 0,
+  pickups: Int = 0,
+  // The notices that the market owes.
+  told: List<Notice> = [],
 }
 
 // Places that are more than 20 blocks apart have no route.
@@ -50,6 +53,8 @@ fn Model.is_driver_busy(self, driver: DriverId) -> Bool {
   @offers.any(offer => offer.is_open() and offer.pairing.driver == driver)
 }
 
+fn Model.waiting(self) -> List<RiderId> { @riders.keys().filter(id => not @is_rider_busy(id)) }
+
 fn Model.may_pair(self, rider: RiderId, driver: DriverId) -> Bool {
   @riders.has(rider)
     and @drivers.has(driver)
@@ -59,75 +64,97 @@ fn Model.may_pair(self, rider: RiderId, driver: DriverId) -> Bool {
     and not @riders[rider].ignored_by.has(driver)
 }
 
-// Returns the pickups that the event should confirm.
-fn Model.apply(edit self, event: Event, now: Duration) -> List<Notice> {
-  for edit offer in @offers {
+fn Model.expire(edit self, now: Duration) {
+  for at in 0..@offers.size {
+    offer = copy @offers[at]
     if offer.state is :live and now >= offer.made + 15s {
-      offer.state = :unanswered
       @riders[offer.pairing.rider].ignored_by.push(offer.pairing.driver)
-      @riders[offer.pairing.rider].weight += 15
-      @drivers[offer.pairing.driver].weight = 0
+      @turn_down(at, :expired)
     }
   }
+}
 
+fn Model.apply(edit self, event: Event, line: Int, now: Duration) {
+  @expire(now)
+  @obey(event) catch reason { @told.push(:refused(Refused { line, reason })) }
+}
+
+fn Model.obey(edit self, event: Event) {
   match event {
     :request(new) => {
+      if @riders.has(new.rider) { fail Refusal.already_requested }
       @requests += 1
-      _ = @riders.get_or_insert(new.rider, ModelRider { place: new.at, number: @requests })
+      @riders[new.rider] = ModelRider { place: new.at, number: @requests }
     }
     :position(new) =>
       @drivers.get_or_insert(new.driver, ModelDriver { place: new.at }).place = new.at
     :cancel(by) => {
-      @riders.swap_remove(by.rider)
-      for edit offer in @offers {
-        if offer.is_open() and offer.pairing.rider == by.rider { offer.withdraw() }
-      }
+      _ = @riders.swap_remove(by.rider) else fail Refusal.unknown_rider
+      at = @offers.find_where(offer => offer.is_open() and offer.pairing.rider == by.rider)
+        else return
+      @end(at, :rider_canceled)
     }
     :offline(by) => {
-      @drivers.swap_remove(by.driver)
-      for edit offer in @offers {
-        if offer.is_open() and offer.pairing.driver == by.driver {
-          offer.withdraw()
-          @riders[offer.pairing.rider].weight += 15
-        }
-      }
+      _ = @drivers.swap_remove(by.driver) else fail Refusal.unknown_driver
+      at = @offers.find_where(offer => offer.is_open() and offer.pairing.driver == by.driver)
+        else return
+      @end(at, :driver_offline)
+      @carry(copy @offers[at].pairing.rider)
     }
-    :dropoff(by) => for edit offer in @offers {
-      if offer.state is :on_trip and offer.pairing.driver == by.driver {
-        offer.state = :over
-        @riders.swap_remove(offer.pairing.rider)
-        @drivers[by.driver].weight = 0
-      }
+    :dropoff(by) => {
+      edit trip = @offers.first_where(
+        offer => offer.state is :on_trip and offer.pairing.driver == by.driver
+      ) else fail Refusal.not_on_trip
+      trip.state = :over
+      @riders.swap_remove(trip.pairing.rider)
+      @drivers[by.driver].weight = 0
     }
-    :accept(reply) => if edit @offers.get(reply.offer - 1) is some(offer) and offer.state is :live {
+    :accept(reply) => {
+      edit offer = @offers.get(reply.offer - 1) else fail Refusal.offer_not_live
+      if offer.state is not :live { fail Refusal.offer_not_live }
       offer.state = :on_trip
-      return [:pickup(offer.pairing)]
+      @pickups += 1
+      @told.push(:pickup(offer.pairing))
     }
     :decline(reply) => @decline(reply.offer)
   }
-
-  []
-}
-
-fn ModelOffer.withdraw(edit self) {
-  @state = if @state is :live { :unanswered } else { :over }
 }
 
 fn Model.decline(edit self, id: Int) {
-  named = @offers.get(id - 1) else return
-  if named.state is :on_trip | :over { return }
+  named = @offers.get(id - 1) else fail Refusal.offer_not_live
+  if named.state is :on_trip | :over { fail Refusal.offer_not_live }
   pair = (named.pairing.rider, named.pairing.driver)
   @declined.push(pair)
-  for edit offer in @offers {
-    if offer.state is :live and (offer.pairing.rider, offer.pairing.driver) == pair {
-      offer.state = :over
-      @riders[pair.0].weight += 15
-      @drivers[pair.1].weight = 0
-    }
+  if @offers.find_where(
+    offer => offer.state is :live and (offer.pairing.rider, offer.pairing.driver) == pair
+  ) is some(at) {
+    @turn_down(at, :declined)
   }
 
   @offers[id - 1].state = :over
 }
+
+fn Model.turn_down(edit self, at: Size, reason: EndReason) {
+  pairing = copy @offers[at].pairing
+  @end(at, reason)
+  @carry(pairing.rider)
+  @drivers[pairing.driver].weight = 0
+}
+
+fn Model.end(edit self, at: Size, reason: EndReason) {
+  edit offer = @offers[at]
+  ending = Ending {
+    offer: at + 1,
+    rider: offer.pairing.rider,
+    driver: offer.pairing.driver,
+    reason,
+  }
+
+  @told.push(if offer.state is :live { :offer_ended(ending) } else { :pickup_canceled(ending) })
+  offer.state = if offer.state is :live and reason is not :declined { :unanswered } else { :over }
+}
+
+fn Model.carry(edit self, rider: RiderId) { @riders[rider].weight += 15 }
 
 // `opening` is the model as it was when the round began.
 fn Model.check_round(edit self, opening: Model, notices: [Notice], now: Duration) {
@@ -165,7 +192,7 @@ fn Model.check_round(edit self, opening: Model, notices: [Notice], now: Duration
     and report.comparison.first_come.matches <= made.matches
 
   for rider in riders {
-    if not @is_rider_busy(rider) { @riders[rider].weight += 15 }
+    if not @is_rider_busy(rider) { @carry(rider) }
   }
 
   for d, driver in drivers {
@@ -195,11 +222,32 @@ fn Story.random_event(edit self) -> Event {
 fn Story.play_events(edit self, count: Int) {
   for _ in 0..count {
     @now += 1s * @rng.below(3)
-    event = @random_event()
-    @market.apply(event, 1, @now)
-    pickups = @market.take_notices().filter(notice => notice is :pickup(_))
-    expect pickups == @model.apply(event, @now)
+    if @rng.chance(0.1) {
+      @market.expire_offers(@now)
+      @model.expire(@now)
+    } else {
+      event = @random_event()
+      line = @rng.below(1000)
+      @market.apply(event, line, @now)
+      @model.apply(event, line, @now)
+    }
+
+    expect @market.take_notices() == replace(edit @model.told, [])
+    expect @market.has_waiting_rider() == (@model.waiting().size > 0)
   }
+}
+
+fn Story.stop(edit self) {
+  @market.stop()
+  for at in 0..@model.offers.size {
+    if @model.offers[at].state is :live { @model.end(at, :stopped) }
+  }
+
+  told = @market.take_notices()
+  expect told[..told.size - 1] == @model.told
+  expect told.last() is some(:summary(summary))
+    and summary.pickups == @model.pickups
+    and summary.waiting == @model.waiting().size
 }
 
 fn Story.play_round(edit self) {
@@ -216,10 +264,12 @@ fn Story.play_round(edit self) {
   @model.check_round(opening, @market.take_notices(), @now)
 }
 
-test "every offer and pickup of a random story keeps the rules" (seed: u32) {
+test "every notice of a random story keeps the rules" (seed: u32) {
   var story = Story { rng: random.new(seed), market: Market.new() }
   for _ in 0..25 {
     story.play_events(story.rng.below(9))
     story.play_round()
   }
+
+  story.stop()
 }
