@@ -1,46 +1,47 @@
 // Plays random stories, with events in the middle of rounds, and checks each notice against a slow
 // model that's written from the rules in SPEC.md and NOTES.md.
 import random
-import ./batches { Seconds }
+import ./batches { Comparison, Seconds, Shared, Totals }
 import ./events { Event }
 import ./market { Market, Policy }
 import ./matching { Edge }
-import ./notices { EndReason, Ending, Notice, Pairing, Refusal, Refused }
+import ./notices {
+  Calls, EndReason, Ending, Notice, Pairing, Refusal, Refused, RoundReport, Summary,
+}
 import ./people { DriverId, RiderId }
 import ./places { Place }
-import ./problems { best_score }
-import ./questions { Answer }
+import ./problems { Score, best_score }
+import ./questions { Answer, Question }
 import ./shortlists { Reach }
 import ./stories { accept, cancel, decline, dropoff, offline, position, request }
 
-// Every driver is in reach, so the model needn't choose among them.
-const policy = Policy {
-  reach: Reach { candidates: 4, radius_meters: 50_000 },
-  offer_time: 15s,
-  rider_weight: 15,
-  driver_weight: 2,
-}
-
 type State = live | on_trip | unanswered | over
 data ModelOffer { pairing: Pairing, made: Duration, state: State }
-data ModelRider { place: Place, number: Int, weight: Int = 0, ignored_by: List<DriverId> = [] }
 data ModelDriver { place: Place, weight: Int = 0 }
 
+// `number` counts the requests, and `since` is when the rider began to wait for the next round.
+data ModelRider {
+  place: Place,
+  number: Int,
+  since: Duration,
+  weight: Int = 0,
+  ignored_by: List<DriverId> = [],
+}
+
 type Model {
+  policy: Policy,
+  now: Duration = 0s,
   riders: Map<RiderId, ModelRider> = Map(),
   drivers: Map<DriverId, ModelDriver> = Map(),
   offers: List<ModelOffer> = [],
   declined: List<(RiderId, DriverId)> = [],
   requests: Int = 0,
+  // Request numbers, in the order that they get routing calls.
+  queue: List<Int> = [],
   pickups: Int = 0,
+  reports: List<RoundReport> = [],
   // The notices that the market owes.
   told: List<Notice> = [],
-}
-
-// Places that are more than 20 blocks apart have no route.
-fn driving_time(from: Place, to: Place) -> Seconds? {
-  seconds = ((from.lon - to.lon).abs() * 10_000.0).round().to_int() else panic("it's finite")
-  if seconds > 200 { none } else { Seconds(seconds) }
 }
 
 fn ModelOffer.is_open(self) -> Bool { @state is :live | :on_trip }
@@ -64,18 +65,18 @@ fn Model.may_pair(self, rider: RiderId, driver: DriverId) -> Bool {
     and not @riders[rider].ignored_by.has(driver)
 }
 
-fn Model.expire(edit self, now: Duration) {
+fn Model.expire(edit self) {
   for at in 0..@offers.size {
     offer = copy @offers[at]
-    if offer.state is :live and now >= offer.made + 15s {
+    if offer.state is :live and @now >= offer.made + @policy.offer_time {
       @riders[offer.pairing.rider].ignored_by.push(offer.pairing.driver)
       @turn_down(at, :expired)
     }
   }
 }
 
-fn Model.apply(edit self, event: Event, line: Int, now: Duration) {
-  @expire(now)
+fn Model.apply(edit self, event: Event, line: Int) {
+  @expire()
   @obey(event) catch reason { @told.push(:refused(Refused { line, reason })) }
 }
 
@@ -84,7 +85,8 @@ fn Model.obey(edit self, event: Event) {
     :request(new) => {
       if @riders.has(new.rider) { fail Refusal.already_requested }
       @requests += 1
-      @riders[new.rider] = ModelRider { place: new.at, number: @requests }
+      @riders[new.rider] = ModelRider { place: new.at, number: @requests, since: @now }
+      @queue.push(@requests)
     }
     :position(new) =>
       @drivers.get_or_insert(new.driver, ModelDriver { place: new.at }).place = new.at
@@ -154,63 +156,218 @@ fn Model.end(edit self, at: Size, reason: EndReason) {
   offer.state = if offer.state is :live and reason is not :declined { :unanswered } else { :over }
 }
 
-fn Model.carry(edit self, rider: RiderId) { @riders[rider].weight += 15 }
+fn Model.carry(edit self, rider: RiderId) {
+  @riders[rider].weight += @policy.rider_weight
+  @riders[rider].since = @now
+}
 
-// `opening` is the model as it was when the round began.
-fn Model.check_round(edit self, opening: Model, notices: [Notice], now: Duration) {
-  riders = @riders.keys().filter(id => {
-    opening.riders.get(id)?.number == @riders[id].number and not opening.is_rider_busy(id)
-  })
+// ## Rounds
 
-  drivers = opening.drivers.keys()
-  var edges = List<Edge>()
-  for r, rider in riders {
-    for d, driver in drivers {
-      if not opening.may_pair(rider, driver) or not @may_pair(rider, driver) { continue }
-      seconds = driving_time(opening.drivers[driver].place, @riders[rider].place) else continue
-      cost = seconds - @riders[rider].weight - @drivers[driver].weight
-      edges.push(Edge { rider: r, driver: d, cost })
+data Call { rider: RiderId, number: Int, drivers: List<DriverId> }
+data Time { rider: RiderId, driver: DriverId, seconds: Int }
+
+// Every place is on the equator.
+fn Model.meters(self, rider: RiderId, driver: DriverId) -> F64 {
+  (@riders[rider].place.lon - @drivers[driver].place.lon).abs() * 111_195.0
+}
+
+fn Model.calls(self) -> List<Call> {
+  reach = @policy.reach
+  var reserved = List<DriverId>(), first = List<Call>(), rest = List<Call>()
+  for number in @queue {
+    rider = @waiting().first_where(id => @riders[id].number == number) else continue
+    in_reach = @drivers.keys()
+      .filter(
+        driver => @may_pair(rider, driver) and @meters(rider, driver) <= F64(reach.radius_meters)
+      )
+      .sorted_by(driver => @meters(rider, driver))
+    var call = Call { rider, number, drivers: copy in_reach.first_items(reach.candidates) }
+    if in_reach.first_where(driver => not reserved.has(driver)) is some(own) {
+      reserved.push(own)
+      call.drivers.push_unique(own)
+      first.push(call)
+    } else if not in_reach.is_empty() {
+      rest.push(call)
     }
   }
 
-  var made = problems.Score { matches: 0, cost: 0 }
-  for notice in notices {
-    :offer(pairing) = notice else continue
-    expect @may_pair(pairing.rider, pairing.driver) and pairing.offer == @offers.size + 1
-    expect driving_time(opening.drivers[pairing.driver].place, @riders[pairing.rider].place)
-      == pairing.pickup_seconds
-    made.matches += 1
-    made.cost += pairing.pickup_seconds
-      - @riders[pairing.rider].weight
-      - @drivers[pairing.driver].weight
-    @offers.push(ModelOffer { pairing, made: now, state: :live })
+  first + rest
+}
+
+fn Model.question(self, call: Call) -> Question {
+  Question { from: call.drivers.map(id => @drivers[id].place), to: @riders[call.rider].place }
+}
+
+// Returns the times that can still be used.
+fn Model.hear(edit self, calls: [Call], answers: [Answer]) -> List<Time> {
+  var times = List<Time>()
+  for c, call in calls {
+    if @riders.get(call.rider)?.number != call.number { continue }
+    for d, driver in call.drivers {
+      if answers[c] is :times(given)
+          and given[d] is some(seconds)
+          and @may_pair(call.rider, driver) {
+        times.push(Time { rider: call.rider, driver, seconds })
+      }
+    }
+
+    if answers[c] is not :not_asked and not times.any(time => time.rider == call.rider) {
+      @queue.retain(number => number != call.number)
+      @queue.push(call.number)
+    }
   }
 
-  expect made == best_score(edges)
-  expect notices.last() is some(:round(report))
-    and report.comparison.batch.weighted_cost == made.cost
-    and report.comparison.first_come.matches <= made.matches
+  times
+}
+
+fn Model.cost(self, time: Time) -> Int {
+  time.seconds - @riders[time.rider].weight - @drivers[time.driver].weight
+}
+
+fn first_come(riders: [RiderId], times: [Time]) -> List<Time> {
+  var picks = List<Time>()
+  for rider in riders {
+    left =
+      times.filter(time => time.rider == rider and picks.all(pick => pick.driver != time.driver))
+    if left.min_by(time => time.seconds) is some(quickest) { picks.push(quickest) }
+  }
+
+  picks
+}
+
+fn Model.totals(self, picks: [Time]) -> Totals {
+  Totals {
+    matches: picks.size,
+    pickup_seconds: picks.sum(pick => pick.seconds),
+    weighted_cost: picks.sum(pick => @cost(pick)),
+  }
+}
+
+fn Model.compare(self, offered: [Time], otherwise: [Time]) -> Comparison {
+  var both = Shared {}
+  for pick in offered {
+    other = otherwise.first_where(time => time.rider == pick.rider) else continue
+    both.riders += 1
+    both.seconds_saved += other.seconds - pick.seconds
+    both.ms_held += (@now - @riders[pick.rider].since).ms()
+  }
+
+  Comparison { batch: @totals(offered), first_come: @totals(otherwise), both }
+}
+
+// Gives each edge's whole cluster one label, and counts the labels that are left.
+fn count_clusters(edges: [Edge]) -> Int {
+  var labels = List.filled_by(edges.size, at => at)
+  for i, a in edges {
+    for j, b in edges[..i] {
+      if a.rider == b.rider or a.driver == b.driver {
+        labels = labels.map(label => if label == labels[j] { labels[i] } else { label })
+      }
+    }
+  }
+
+  Set.of(labels).size
+}
+
+// `began` has the numbers of the requests that were waiting when the round began.
+fn Model.check_round(edit self, began: [Int], times: [Time], answers: [Answer], notices: [Notice]) {
+  riders =
+    @riders.keys().filter(id => began.has(@riders[id].number)).sorted_by(id => @riders[id].number)
+  drivers = @drivers.keys().filter(id => times.any(time => time.driver == id))
+  edges = times.map(time => Edge {
+    rider: riders.find(time.rider) else panic("it's the round's rider"),
+    driver: drivers.find(time.driver) else panic("it's the round's driver"),
+    cost: @cost(time),
+  })
+
+  // Several matchings may be the best, so the model takes the round's, once it has checked it.
+  var offered = List<Time>()
+  for notice in notices[..notices.size - 1] {
+    :offer(pairing) = notice else panic("a round tells of its offers, and then reports")
+    time = Time { rider: pairing.rider, driver: pairing.driver, seconds: pairing.pickup_seconds }
+    expect times.has(time)
+      and @may_pair(time.rider, time.driver)
+      and pairing.offer == @offers.size + 1
+    offered.push(time)
+    @offers.push(ModelOffer { pairing, made: @now, state: :live })
+  }
+
+  expect Score { matches: offered.size, cost: offered.sum(time => @cost(time)) }
+    == best_score(edges)
+  report = RoundReport {
+    round: @reports.size + 1,
+    riders: riders.size,
+    drivers: drivers.size,
+    known_times: times.size,
+    clusters: count_clusters(edges),
+    calls: Calls {
+      answered: answers.count(answer => answer is :times(_)),
+      failed: answers.count(answer => answer is :failed(_)),
+      not_asked: answers.count(answer => answer is :not_asked),
+    },
+    comparison: @compare(offered, first_come(riders, times)),
+  }
+
+  expect notices.last() == Notice.round(report)
+  expect report.comparison.first_come.matches <= offered.size
+  @reports.push(report)
 
   for rider in riders {
     if not @is_rider_busy(rider) { @carry(rider) }
   }
 
-  for d, driver in drivers {
-    if edges.any(edge => edge.driver == d) and not @is_driver_busy(driver) {
-      @drivers[driver].weight += 2
-    }
+  for driver in drivers {
+    if not @is_driver_busy(driver) { @drivers[driver].weight += @policy.driver_weight }
   }
 }
 
-type Story { rng: random.Rng, market: Market, model: Model = Model {}, now: Duration = 0s }
+fn sum_of(all: [Totals]) -> Totals {
+  Totals {
+    matches: all.sum(totals => totals.matches),
+    pickup_seconds: all.sum(totals => totals.pickup_seconds),
+    weighted_cost: all.sum(totals => totals.weighted_cost),
+  }
+}
 
+fn Model.stop(edit self) {
+  for at in 0..@offers.size {
+    if @offers[at].state is :live { @end(at, :stopped) }
+  }
+
+  rounds = @reports.map(report => report.comparison)
+  comparison = Comparison {
+    batch: sum_of(rounds.map(round => round.batch)),
+    first_come: sum_of(rounds.map(round => round.first_come)),
+    both: Shared {
+      riders: rounds.sum(round => round.both.riders),
+      seconds_saved: rounds.sum(round => round.both.seconds_saved),
+      ms_held: rounds.sum(round => round.both.ms_held),
+    },
+  }
+
+  @told.push(:summary(Summary {
+    rounds: rounds.size,
+    pickups: @pickups,
+    waiting: @waiting().size,
+    comparison,
+  }))
+}
+
+// ## Stories
+
+// `trouble` is the chance that a routing call gives no times.
+type Story { rng: random.Rng, market: Market, model: Model, trouble: F64 }
+
+// Each driver keeps a different distance past the riders' stops, so no two are equally near.
 fn Story.random_event(edit self) -> Event {
   rider = "r{@rng.below(4)}"
-  driver = "d{@rng.below(4)}"
+  car = @rng.below(4)
+  driver = "d{car}"
+  stop = 10 * @rng.below(5)
   recent_offer = @model.offers.size + 1 - @rng.below(5)
   match @rng.below(12) {
-    0..=2 => request(rider, @rng.below(30))
-    3..=5 => position(driver, @rng.below(30))
+    0..=2 => request(rider, stop)
+    3..=5 => position(driver, stop + 1 + car)
     6 => cancel(rider)
     7 => offline(driver)
     8 => dropoff(driver)
@@ -219,17 +376,26 @@ fn Story.random_event(edit self) -> Event {
   }
 }
 
+// The times have nothing to do with the distances, and often tie.
+fn Story.random_answer(edit self, question: Question) -> Answer {
+  if @rng.chance(@trouble) {
+    return if @rng.chance(0.5) { :failed("down") } else { :not_asked }
+  }
+
+  :times(question.from.map(_ => if @rng.chance(0.1) { none } else { Seconds(10 * @rng.below(8)) }))
+}
+
 fn Story.play_events(edit self, count: Int) {
   for _ in 0..count {
-    @now += 1s * @rng.below(3)
+    @model.now += 1s * @rng.below(3)
     if @rng.chance(0.1) {
-      @market.expire_offers(@now)
-      @model.expire(@now)
+      @market.expire_offers(@model.now)
+      @model.expire()
     } else {
       event = @random_event()
       line = @rng.below(1000)
-      @market.apply(event, line, @now)
-      @model.apply(event, line, @now)
+      @market.apply(event, line, @model.now)
+      @model.apply(event, line)
     }
 
     expect @market.take_notices() == replace(edit @model.told, [])
@@ -237,39 +403,52 @@ fn Story.play_events(edit self, count: Int) {
   }
 }
 
-fn Story.stop(edit self) {
-  @market.stop()
-  for at in 0..@model.offers.size {
-    if @model.offers[at].state is :live { @model.end(at, :stopped) }
-  }
-
-  told = @market.take_notices()
-  expect told[..told.size - 1] == @model.told
-  expect told.last() is some(:summary(summary))
-    and summary.pickups == @model.pickups
-    and summary.waiting == @model.waiting().size
-}
-
 fn Story.play_round(edit self) {
-  opening = copy @model
+  policy = @model.policy
+  began = @model.waiting().map(id => @model.riders[id].number)
+  calls = @model.calls()
   round = @market.open_round(policy.reach)
+  expect round.questions == calls.map(call => @model.question(call))
   @play_events(@rng.below(3))
 
-  answers = round.questions.map(question => {
-    Answer.times(question.from.map(car => driving_time(car, question.to)))
-  })
-
-  gathered = @market.gather(round, answers, policy, @now)
-  @market.close_round(gathered.solve(), policy, @now)
-  @model.check_round(opening, @market.take_notices(), @now)
+  answers = round.questions.map(question => @random_answer(question))
+  gathered = @market.gather(round, answers, policy, @model.now)
+  @market.close_round(gathered.solve(), policy, @model.now)
+  times = @model.hear(calls, answers)
+  @model.check_round(began, times, answers, @market.take_notices())
 }
 
-test "every notice of a random story keeps the rules" (seed: u32) {
-  var story = Story { rng: random.new(seed), market: Market.new() }
+fn play_story(seed: u32, policy: Policy, trouble: F64) {
+  var story = Story {
+    rng: random.new(seed),
+    market: Market.new(),
+    model: Model { policy },
+    trouble,
+  }
+
   for _ in 0..25 {
     story.play_events(story.rng.below(9))
     story.play_round()
   }
 
-  story.stop()
+  story.market.stop()
+  story.model.stop()
+  expect story.market.take_notices() == story.model.told
+}
+
+test "every notice of a random story keeps the rules, with every car asked about" (seed: u32) {
+  reach = Reach { candidates: 4, radius_meters: 50_000 }
+  play_story(seed, Policy { reach, offer_time: 15s, rider_weight: 15, driver_weight: 2 }, 0.0)
+}
+
+test "every notice keeps them when cars are out of reach and routing calls fail" (seed: u32) {
+  var rng = random.new(~seed)
+  policy = Policy {
+    reach: Reach { candidates: rng.between(1, 3), radius_meters: 1000 * rng.between(1, 5) },
+    offer_time: 1s * rng.between(1, 20),
+    rider_weight: rng.below(30),
+    driver_weight: rng.below(30),
+  }
+
+  play_story(seed, policy, 0.3)
 }
