@@ -1,6 +1,7 @@
 // These tests run the real main against a fake routing service, on a simulated network and clock.
 import json
 import tasks
+import unix
 import ./questions { Question }
 import ./stories { accept, decline, lines_of, notices_in, position, request }
 import server/scenarios {
@@ -13,7 +14,7 @@ import ./people
 with scenarios
 
 // A car takes 10 s for each block.
-shared type RoutingService { calls: List<Moment> = [], delay_ms: Int = 0 }
+shared type RoutingService { calls: List<Moment> = [], delay_ms: Int = 0, status: Int = 200 }
 
 RoutingService is Peers {
   fn respond(edit self, call: PeerRequest) -> FakeResponse {
@@ -21,7 +22,11 @@ RoutingService is Peers {
     @calls.push(call.at)
     question = json.try_decode<Question>(call.body) else panic("the worker sends questions")
     seconds = question.from.map(car => ((car.lon - question.to.lon).abs() * 10_000.0).round())
-    FakeResponse { body: "\{\"seconds\":{json.encode(seconds)}\}", delay_ms: @delay_ms }
+    FakeResponse {
+      status: @status,
+      body: "\{\"seconds\":{json.encode(seconds)}\}",
+      delay_ms: @delay_ms,
+    }
   }
 }
 
@@ -76,6 +81,20 @@ test "at the end of the input there's a last round, and live offers are withdraw
   })
 }
 
+test "a rider who arrives during a round still gets the last one, if the input ends meanwhile" {
+  with_routing(() => {
+    Peers.delay_ms = 800
+    process = start_command("")
+    process.type_text(lines_of([request("ann", 0), position("cab", 1), position("van", 9)]))
+    wait(3400ms)
+    process.type_text(lines_of([request("bo", 9)]))
+    process.close_input()
+    expect process.wait_for_exit(5s) == 0
+    expect story_of(process)
+      .starts_with("offer 1 ann cab, round 1, offer 2 bo van, round 2, stopped 1")
+  })
+}
+
 test "a bad line is reported and skipped" {
   with_routing(() => {
     run = run_command("", input: "\{\"type\":\"cancel\"\}\n\n" + lines_of([accept(9)]))
@@ -102,6 +121,7 @@ test "without a routing service, it says so" {
 }
 
 test "a signal withdraws the live offers and sums up, even in the middle of a round" {
+  (signal, exit_code) = each((unix.SignalKind.term, 143), (:int, 130))
   with_routing(() => {
     process = start_command("--routing-time 1m")
     process.type_text(two_riders_and_two_cars())
@@ -109,8 +129,8 @@ test "a signal withdraws the live offers and sums up, even in the middle of a ro
     Peers.delay_ms = 30_000
     process.type_text(lines_of([accept(1), request("cy", 0), position("bus", 1)]))
     wait(4s)
-    process.signal(:term)
-    expect process.wait_for_exit(1s) == 143
+    process.signal(signal)
+    expect process.wait_for_exit(1s) == exit_code
     expect story_of(process).ends_with("pickup 1 ann van, stopped 2, 1 picked up and 2 waiting")
   })
 }
@@ -121,6 +141,49 @@ test "if nobody reads its output, it stops with 3" {
     process.close_output()
     process.type_text(two_riders_and_two_cars())
     expect process.wait_for_exit(5s) == 3
+  })
+}
+
+// ## Timing
+
+// When each notice of this type was written, in whole seconds.
+fn seconds_of(process: HostProcess, notice_type: Str) -> List<Int> {
+  process.stdout()
+    .lines()
+    .map(line => json.try_decode<Stamp>(line) else panic("it's a notice"))
+    .filter(stamp => stamp.notice_type == notice_type)
+    .map(stamp => stamp.ms / 1000)
+}
+
+data Stamp { ms: Int, notice_type: Text }
+Stamp is json.Json { notice_type as "type" }
+
+// Each call fails after 2 s, or 7 s in the second round, so Ann is in every round.
+test "rounds begin a window apart, or at once after one that overran, and none is made up for" {
+  with_routing(() => {
+    Peers.delay_ms = 2000
+    Peers.status = 503
+    process = start_command("--routing-time 1m")
+    process.type_text(lines_of([request("ann", 0), position("cab", 1)]))
+    wait(5500ms)
+    Peers.delay_ms = 7000
+    wait(1s)
+    Peers.delay_ms = 2000
+    wait(12s)
+    expect seconds_of(process, "round") == [5, 13, 15, 18]
+  })
+}
+
+test "the wait for routing counts as time held, and isn't taken out of the driver's time" {
+  with_routing(() => {
+    Peers.delay_ms = 5000
+    process = start_command("--routing-time 1m")
+    process.type_text(lines_of([request("ann", 0), position("cab", 1)]))
+    wait(25s)
+    expect seconds_of(process, "offer") == [8] and seconds_of(process, "offer_ended") == [23]
+
+    // Her request is read just after the start, and the round closes just after 8 s.
+    expect 7900 < reports_of(process)[0].comparison.both.ms_held < 8100
   })
 }
 
@@ -236,6 +299,17 @@ test "a round goes ahead with the times that came before its deadline" {
     expect reports_of(process) is [report]
       and report.calls == notices.Calls { answered: 4, failed: 2, not_asked: 4 }
       and report.comparison.batch.matches == 4
+  })
+}
+
+test "by default, it makes 8 calls at once and 50 in a second" {
+  (delay_ms, calls) = each((0, 50), (5000, 8))
+  with_routing(() => {
+    Peers.delay_ms = delay_ms
+    process = start_command("")
+    process.type_text(crowd(60))
+    wait(3900ms)
+    expect Peers.calls.size == calls
   })
 }
 

@@ -20,14 +20,8 @@ SlowReader is Stdout {
 
 with Stdout = SlowReader {}
 
-// Offer 1 is made at 3 s and expires at 18 s. The dispatcher is held up from 10 s to 30 s, and
-// these events are read in between.
-fn story_with(events: [Event], read_at: Duration) -> Text {
-  sim.set_max_delay(0ms)
-  var input = FakeStdin.new(lines_of([request("ann", 0), position("cab", 1)]))
-  input.after(10s, lines_of([cancel("nobody")]))
-  input.after(read_at, lines_of(events))
-  config = Config {
+fn test_config() -> Config {
+  Config {
     window: 3s,
     policy: Policy {
       reach: Reach { candidates: 8, radius_meters: 5000 },
@@ -38,9 +32,17 @@ fn story_with(events: [Event], read_at: Duration) -> Text {
     routing_site: web.site("http://routing.example"),
     limits: routing.Limits { calls_per_second: 50, calls_at_once: 8, time_per_round: 1s },
   }
+}
 
+// Offer 1 is made at 3 s and expires at 18 s. The dispatcher is held up from 10 s to 30 s, and
+// these events are read in between.
+fn story_with(events: [Event], read_at: Duration, stop_at: Duration = 1h) -> Text {
+  sim.set_max_delay(0ms)
+  var input = FakeStdin.new(lines_of([request("ann", 0), position("cab", 1)]))
+  input.after(10s, lines_of([cancel("nobody")]))
+  input.after(read_at, lines_of(events))
   with Stdin = take input, Http = web.FakeHttp { replies: [web.reply(200, `{"seconds":[10]}`)] } {
-    expect run(config)
+    tasks.cancel_when(() => { _ = tasks.sleep(stop_at) }, () => { expect run(test_config()) })
   }
 
   story = told(notices_in(Stdout.heard.utf8_lossy()))
@@ -59,4 +61,15 @@ test "an accept that's read too late is refused, though no timer could fire" {
 test "an accept that's read in time counts from the back of a full inbox" {
   events = List.filled(4095, position("van", 2)) + [accept(1)]
   expect story_with(events, 17s) == "pickup 1 ann cab, 1 picked up and 0 waiting"
+}
+
+test "an accept that's read in time counts if the worker is stopped before it's handled" {
+  expect story_with([accept(1)], 17s, stop_at: 20s) == "pickup 1 ann cab, 1 picked up and 0 waiting"
+}
+
+test "input that can't be read isn't clean" {
+  with Stdin = FakeStdin.new(""), Http = web.FakeHttp {} {
+    Stdin.read.answer_next(:failed(:denied))
+    expect not run(test_config())
+  }
 }
