@@ -41,3 +41,14 @@ test "a radius of half the globe reaches everywhere" {
   gap = Place { lat: 90.0, lon: 0.0 }.point().gap(Place { lat: -90.0, lon: 0.0 }.point())
   expect gap <= gap_of_meters(30_000_000)
 }
+
+// These distances are by the haversine formula.
+test "distances are right away from the equator, and across a pole" {
+  (from, to, meters) = each(
+    (Place { lat: 51.5, lon: 0.0 }, Place { lat: 51.51, lon: 0.0 }, 1112),
+    (Place { lat: 60.0, lon: 10.0 }, Place { lat: 60.0, lon: 10.01 }, 556),
+    (Place { lat: 51.5, lon: -0.12 }, Place { lat: -33.87, lon: 151.21 }, 16_994_008),
+    (Place { lat: 89.99, lon: 0.0 }, Place { lat: 89.99, lon: 180.0 }, 2224),
+  )
+  expect gap_of_meters(meters - 1) < from.point().gap(to.point()) < gap_of_meters(meters + 1)
+}
