@@ -144,6 +144,72 @@ test "if nobody reads its output, it stops with 3" {
   })
 }
 
+// ## The formats in README.md
+
+// The other tests read and write through the worker's own types, so they'd miss a renamed field.
+test "every kind of event is read, and every kind of notice written, as it's documented" {
+  with_routing(() => {
+    process = start_command("")
+    process.type_text(
+      [
+        `{"type":"position","driver":"cab","at":{"lat":0,"lon":0.001}}`,
+        `{"type":"request","rider":"ann","at":{"lat":0,"lon":0}}`,
+        "",
+      ].join("\n")
+    )
+    wait(4s)
+    process.type_text(
+      [
+        `{"type":"accept","offer":1}`,
+        `{"type":"decline","offer":1}`,
+        `{"type":"offline","driver":"cab"}`,
+        `{"type":"dropoff","driver":"cab"}`,
+        `{"type":"position","driver":"van","at":{"lat":0,"lon":0.002}}`,
+        "",
+      ].join("\n")
+    )
+    wait(3s)
+    process.type_text(`{"type":"cancel","rider":"ann"}`)
+    process.close_input()
+    expect process.wait_for_exit(1s) == 0
+    lines = process.stdout().lines().map(line => without_times(line))
+    expect lines == [
+      `{"type":"offer","ms":_,"offer":1,"rider":"ann","driver":"cab","pickup_seconds":10}`,
+      `{"type":"round","ms":_,"round":1,"riders":1,"drivers":1,"known_times":1,"clusters":1,`
+        + `"calls":{"answered":1,"failed":0,"not_asked":0},`
+        + agreed_comparison(1, 10, 10),
+      `{"type":"pickup","ms":_,"offer":1,"rider":"ann","driver":"cab","pickup_seconds":10}`,
+      `{"type":"refused","ms":_,"line":4,"reason":"offer_not_live"}`,
+      `{"type":"pickup_canceled","ms":_,"offer":1,"rider":"ann","driver":"cab","reason":"driver_offline"}`,
+      `{"type":"refused","ms":_,"line":6,"reason":"not_on_trip"}`,
+      `{"type":"offer","ms":_,"offer":2,"rider":"ann","driver":"van","pickup_seconds":20}`,
+      `{"type":"round","ms":_,"round":2,"riders":1,"drivers":1,"known_times":1,"clusters":1,`
+        + `"calls":{"answered":1,"failed":0,"not_asked":0},`
+        + agreed_comparison(1, 20, 5),
+      `{"type":"offer_ended","ms":_,"offer":2,"rider":"ann","driver":"van","reason":"rider_canceled"}`,
+      `{"type":"summary","ms":_,"rounds":2,"pickups":1,"waiting":0,` + agreed_comparison(2, 30, 15),
+    ]
+  })
+}
+
+// The end of a line in which the batch and first come made the same matches.
+fn agreed_comparison(matches: Int, seconds: Int, cost: Int) -> Text {
+  totals = "\{\"matches\":{matches},\"pickup_seconds\":{seconds},\"weighted_cost\":{cost}\}"
+  both = "\{\"riders\":{matches},\"seconds_saved\":0,\"ms_held\":_\}"
+  "\"comparison\":\{\"batch\":{totals},\"first_come\":{totals},\"both\":{both}\}\}"
+}
+
+// Puts _ in place of the times, which vary a little and have tests of their own.
+fn without_times(line: Str) -> Text {
+  var text = copy line
+  for key in [`"ms":`, `"ms_held":`] {
+    (before, some(after)) = text.cut_text(key) else continue
+    text = "{before}{key}_{after[after.skip(0, ascii_set("0123456789"))..]}"
+  }
+
+  text
+}
+
 // ## Timing
 
 // When each notice of this type was written, in whole seconds.
