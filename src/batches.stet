@@ -74,9 +74,11 @@ pub fn Batch.best(self) -> Assignment {
 
   // allow(slow-guard): one pass over the edges is little beside solving them.
   problem = Problem { riders: @riders.size, drivers: @driver_weights.size, edges: @edges() }
-  prove every picks: List<Size> { @allows(picks) == is_matching(problem.edges, picks) }
+
+  // The problem has the same matchings as the batch, at the same costs.
   prove every picks: List<Size> {
-    picks.sum(at => @cost_at(at)) == total_cost(problem.edges, picks)
+    @allows(picks) == is_matching(problem.edges, picks)
+      and picks.sum(at => @cost_at(at)) == total_cost(problem.edges, picks)
   }
 
   assign(problem)

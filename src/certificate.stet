@@ -49,11 +49,7 @@ fn uses_nobody_twice(problem: Problem, picks: [Size]) -> Bool {
   claim if result { is_matching(problem.edges, picks) }
 
   var riders = Set<Size>(), drivers = Set<Size>()
-  for done, at in picks {
-    invariant every i in 0..done {
-      riders.has(problem.edges[picks[i]].rider) and drivers.has(problem.edges[picks[i]].driver)
-    }
-
+  for at in picks {
     edge = problem.edges.get(at) else return false
     if not riders.add(edge.rider) or not drivers.add(edge.driver) { return false }
   }

@@ -241,7 +241,6 @@ pub fn Offers.next_deadline(self) -> Duration? {
     offer.is_accepted or (result is some(next) and next <= offer.deadline)
   }
 
-  proof heap_root_is_minimum(@deadlines.items(), is_sooner)
   (try @deadlines.peek()).0
 }
 

@@ -152,10 +152,8 @@ proof fn best_matching_is_best_plan(
   } by {
     if market.is_plan(round, answers, other) {
       spec positions = other.map(each => Size(gathered.known.find(each) else 0))
-      prove every at in positions { at < gathered.known.size }
       prove gathered.plan(positions) == other
       plan_mirrors_matching(market, policy, gathered, positions)
-      prove gathered.batch.allows(positions)
     }
   }
 }
@@ -165,10 +163,6 @@ proof fn plan_mirrors_matching(market: Market, policy: Policy, gathered: Gathere
   claim gathered.batch.allows(picks) == shares_nobody(gathered.plan(picks))
   claim picks.sum(at => gathered.batch.cost_at(at))
     == gathered.plan(picks).sum(each => market.cost_of(policy, each))
-
-  prove every at in picks {
-    gathered.batch.cost_at(at) == market.cost_of(policy, gathered.known[at])
-  }
 }
 
 // ## Closing a round
