@@ -47,6 +47,8 @@ pub type Market {
   claim every method except [apply, cancel, drop_off] {
     every rider, _ in old @riders { @keeps(old self, rider) }
   }
+  // The book is never replaced, so what it remembers lasts for the whole run.
+  claim every method { @offers.follows(old @offers) }
   // Only an accept confirms a pickup.
   claim every method except [apply, accept, take_notices] {
     pickups_in(@outbox) == pickups_in(old @outbox)
@@ -104,6 +106,11 @@ pub fn Market.apply(edit self, event: Event, line: Int, now: Duration) {
       and (old @offers).open.get(reply.offer) is some(offer)
       and not offer.is_accepted {
     @offers.declined.has(offer.pair)
+  }
+
+  // So does their decline of one that has expired or been withdrawn.
+  claim if event is :decline(reply) and (old @offers).unanswered.get(reply.offer) is some(pair) {
+    @offers.declined.has(pair)
   }
 
   @expire_offers(now)

@@ -22,7 +22,7 @@ pub type Offers {
   by_rider: Map<RiderId, OfferId> = Map(),
   by_driver: Map<DriverId, OfferId> = Map(),
   // Offers that ended with no answer, kept because a decline may still be on its way.
-  unanswered: Map<OfferId, Pair> = Map(),
+  pub readonly unanswered: Map<OfferId, Pair> = Map(),
   // This also has offers that have been answered, until their deadlines pass.
   deadlines: Heap<(Duration, OfferId)> = Heap(),
   last_id: OfferId = 0,
@@ -39,15 +39,7 @@ pub type Offers {
   claim every method {
     every pair in (old self).declined { @declined.has(pair) }
   }
-  // An offer that has ended never comes back, and a trip never becomes a live offer again. So no
-  // offer is accepted twice.
-  claim every method {
-    @last_id >= old @last_id and every id, offer in @open {
-      id > old @last_id
-        or ((old @open).get(id) is some(was)
-          and (offer == was or offer == Offer { ..was, is_accepted: true }))
-    }
-  }
+  claim every method { @follows(old self) }
   // The indexes agree with the offers, and no id is used twice.
   claim every id, offer in @open {
     offer.id == id
@@ -58,6 +50,7 @@ pub type Offers {
   // They have nothing else, so nobody is held by an offer that has ended.
   claim every rider, id in @by_rider { @open.get(id)?.pair.rider == rider }
   claim every driver, id in @by_driver { @open.get(id)?.pair.driver == driver }
+  claim every id, _ in @unanswered { id <= @last_id and not @open.has(id) }
   // Every live offer has a timer, and no timer has another offer's deadline.
   claim is_heap(@deadlines.items(), is_sooner)
   claim every id, offer in @open {
@@ -66,6 +59,20 @@ pub type Offers {
   claim every timer in @deadlines.items() {
     timer.1 <= @last_id and if @open.get(timer.1) is some(offer) { offer.deadline == timer.0 }
   }
+
+// An offer that has ended never comes back, and a trip never becomes a live offer again, so no
+// offer is accepted twice. An offer that ended unanswered is remembered until its pairing is
+// barred.
+pub spec fn Offers.follows(self, before: Offers) -> Bool {
+  @last_id >= before.last_id
+    and (every id, offer in @open {
+      id > before.last_id
+        or (before.open.get(id) is some(was)
+          and (offer == was or offer == Offer { ..was, is_accepted: true }))
+    })
+    and (every pair in before.declined { @declined.has(pair) })
+    and every id, pair in before.unanswered { @unanswered.get(id) == pair or @declined.has(pair) }
+}
 
 pub fn Offers.new() -> Offers {
   claim result.open.is_empty() and result.declined.is_empty()
@@ -222,6 +229,7 @@ pub fn Offers.expire(edit self, now: Duration) -> List<Offer> {
 
     invariant expired.all_distinct(offer => offer.id)
     invariant identical(@declined, old @declined)
+    invariant @follows(old self)
 
     if @live(id) is some(offer) {
       expired.push(offer)
