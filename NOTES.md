@@ -26,15 +26,18 @@
 - A round asks about each rider's nearest cars, and one more if earlier riders have reserved all of
   those. Riders who could reserve a car are asked about first, and then the longest waiting.
 - A rider whose routing call gave nothing usable goes to the back of the queue for calls, and keeps
-  their weight. A call is never retried within a round.
-- A 429 pauses routing for its Retry-After, or for a second, and counts as `not_asked`.
+  their weight. A call is never retried within a round, even if its connection drops.
+- A 429 pauses routing for its Retry-After, up to a day, or else for a second. It counts as
+  `not_asked`.
+- If two cars are equally quick, first come takes the one that's nearer in a straight line.
 - A pickup time is from where the car was when the round began, and is used in that round only.
 - A rider is carried forward by each round that leaves them out, and by each offer or pickup that a
   driver lets fall. Riders wait until they cancel.
 - A driver is carried forward only by a round that knew a time for them, so a quiet hour earns no
   weight. A dropoff, a decline, an ignored offer or signing off resets it.
 - A driver stays signed on until `offline`, however quiet. A position doesn't end a trip.
-- A reply is timed when it's read. An accept exactly at the deadline is too late.
+- A reply is timed when it's read. An accept exactly at the deadline is too late. Reading stops
+  while 4,096 events wait to be handled, so a reply behind those is timed late, and may be refused.
 - A decline of an offer that has expired or been withdrawn still bars the pairing, and ends any
   newer live offer of it. So declines and unanswered offers take memory until the run ends.
 - Until the dropoff, a cancel or a sign-off cancels a confirmed pickup. After a sign-off, the rider

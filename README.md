@@ -66,14 +66,38 @@ car that came free during the wait, and it can't use one that wasn't asked about
 
 ## What's proved, and what's tested
 
-- **Proved:** in the book of offers, nobody has two live offers or trips, no live offer is for a
-  declined pairing, and a decline is never forgotten. An accept counts exactly when the offer is live
-  and its deadline hasn't come. Each new offer is checked on every call against what the book holds.
-- **Checked on every round, by a check that's proved right:** no matching of the round's known times
-  has more matches, and none with as many has a lower weighted cost. If the solver ever failed that
-  check, the worker would stop and make none of those offers. That it passes is only tested.
-- **Proved:** each routing call waits for a turn from the rate limiter, and isn't sent twice.
-- **Only tested:** that events reach the book and notices tell the truth about it, choosing and
-  gathering the pickup times, turning a matching into offers, weights, expiry, the comparison, the
-  rate itself and shutting down. Tests use a slow model, a routing service that hangs and fails, and
-  a round of 10,000 riders and 20,000 cars, which takes under 3 seconds and 80 MB.
+**Proved**
+- Nobody has two live offers or trips, and nobody is held by one that has ended.
+- A decline bars its pairing for the rest of the run, even if the offer had expired or been
+  withdrawn. No live offer is for a barred pairing.
+- A pickup is confirmed exactly when a live offer is accepted before its deadline, and only once.
+- Expiry ends every live offer that is due, and no other.
+- A request ends only by its rider's cancel or dropoff, and its weight never falls. Every waiting
+  rider is in the next round that opens. Each of a round's riders who gets no offer is carried
+  forward once, and so is each driver that it had a usable time for.
+- A round's offers, and its `offer` notices, are the best plan for its answers: no other has more
+  matches, and none with as many has a lower weighted cost. Every time that it was given counts,
+  unless one of the two has left or is busy, or the pairing was declined or ignored.
+- Each routing call waits for a turn from the rate limiter, and is sent once, with the HTTP client's
+  resending and redirects turned off. Nothing else uses the network.
+
+These proofs begin at an event and its time, or at a round's answers, and end at the notices that
+are queued for output. They cover the calls that return, so they don't rule out a crash.
+
+**Checked on every round, by a check that's proved right:** the solver's matching, which the best
+plan rests on. If the solver ever failed that check, the worker would stop and make none of those
+offers. That it passes is only tested.
+
+**Only tested**
+- Reading events and timing them, writing notices, the options, when rounds and timers run, and
+  shutting down.
+- Which cars are asked about and in what order, reading the service's replies, the rate itself and
+  the pause after a 429. So is that routing trouble never holds up an answer to an offer.
+- What events do to trips and weights beyond the above, barring an ignored pairing, and that more
+  weight never costs a rider their match.
+- The notices other than `offer` and `pickup`, including the comparison with first come.
+
+A slow model predicts every question and notice of random stories, in which calls fail and cars are
+out of reach. Other tests run the whole worker against a routing service that hangs, fails and drops
+connections, and with a slow reader of its output. The largest is a round of 10,000 riders and
+20,000 cars, which takes the worker under 3 seconds of processor time and 80 MB.
