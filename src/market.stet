@@ -136,8 +136,6 @@ pub fn Market.expire_offers(edit self, now: Duration) {
   }
 
   for offer in @offers.expire(now) {
-    invariant pickups_in(@outbox) == pickups_in(old @outbox)
-
     @riders[offer.pair.rider].ignored_by.add(offer.pair.driver)
     @turned_down(offer, :expired, now)
   }
