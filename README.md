@@ -73,8 +73,8 @@ car that came free during the wait, and it can't use one that wasn't asked about
 - A pickup is confirmed exactly when a live offer is accepted before its deadline, and only once.
 - Expiry ends every live offer that is due, and no other.
 - A request ends only by its rider's cancel or dropoff, and its weight never falls. Every waiting
-  rider is in the next round that opens. Each of a round's riders who gets no offer is carried
-  forward once, and so is each driver that it had a usable time for.
+  rider is in the next round that opens. A round carries forward, once each, the riders that it
+  leaves with no offer, and the drivers that it leaves with none though it had a time for them.
 - A round's offers, and its `offer` notices, are the best plan for its answers: no other has more
   matches, and none with as many has a lower weighted cost. Every time that it was given counts,
   unless one of the two has left or is busy, or the pairing was declined or ignored.

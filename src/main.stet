@@ -17,6 +17,9 @@ import ./worker
 // Nothing reaches the routing service except by the function that waits for a turn.
 claim never uses network except [routing.ask]
 
+// Nothing closes a round except the function that's proved to close it with the best plan.
+claim never uses market.Market.close_round except [worker.Dispatcher.close_round]
+
 // Matches riders and drivers in rounds. Reads events as JSON lines, and asks the service at
 // ROUTING_URL for pickup times.
 data Options is cli.Cli {
