@@ -356,6 +356,34 @@ test "a crowd is served over several rounds, and the rate limit always holds" {
   })
 }
 
+// The limit leaves a turn free only late in each round, less than a reply's time before its end.
+test "short rounds and a low limit still serve a crowd" {
+  with_routing(() => {
+    Peers.delay_ms = 400
+    process = start_command("--window 300ms --routing-rate 5")
+    process.type_text(crowd(20))
+    wait(10s)
+    expect reports_of(process).sum(report => report.comparison.batch.matches) == 20
+  })
+}
+
+// Bo's call can only begin once Ann's has ended, and someone new arrives during each round.
+test "a rider whose call begins late isn't overtaken by everyone who comes after" {
+  with_routing(() => {
+    Peers.delay_ms = 600
+    process = start_command("--routing-calls 1 --offer-time 1h")
+    process.type_text(lines_of(List.filled_by(9, n => position("d{n}", n))))
+    process.type_text(lines_of([request("ann", 0), request("bo", 1)]))
+    wait(500ms)
+    for n in 2..7 {
+      wait(3s)
+      process.type_text(lines_of([request("r{n}", n)]))
+    }
+
+    expect story_of(process).contains("offer 2 bo d1")
+  })
+}
+
 test "a round goes ahead with the times that came before its deadline" {
   with_routing(() => {
     Peers.delay_ms = 400
