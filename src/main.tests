@@ -384,6 +384,33 @@ test "a rider whose call begins late isn't overtaken by everyone who comes after
   })
 }
 
+// A service that replies within the default --routing-time, and limits that may be tight for it.
+data Load { reply_tenths: Tenths, window_tenths: Tenths, rate: Few, at_once: Few }
+
+type Tenths = Int where 1 <= it <= 9
+type Few = Int where 1 <= it <= 6
+
+test "under any limits, a service that's in time has every call used, oldest rider first" (
+  load: Load,
+) {
+  with_routing(() => {
+    Peers.delay_ms = 100 * load.reply_tenths
+    process = start_command(
+      "--window {100 * load.window_tenths}ms --routing-rate {load.rate} "
+        + "--routing-calls {load.at_once} --offer-time 1h"
+    )
+    process.type_text(crowd(12))
+    wait(25s)
+    served = notices_in(process.stdout())
+      .filter_map(notice => if notice is :offer(offer) { offer.rider } else { none })
+    expect served == List.filled_by(12, n => people.RiderId("r{n}"))
+
+    calls = Peers.calls
+    expect calls.size == 12
+    for at in load.rate..calls.size { expect calls[at] - calls[at - load.rate] >= 1s }
+  })
+}
+
 test "a round goes ahead with the times that came before its deadline" {
   with_routing(() => {
     Peers.delay_ms = 400
