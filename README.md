@@ -53,7 +53,8 @@ It's 2 for a bad option or setting, and 3 if output was lost.
 
 **Routing.** For each rider, the worker sends `POST /pickup-times` with
 `{"from":[place,…],"to":place}`. The reply is `{"seconds":[40,null,…]}`, with whole seconds for each
-car, or null if it has no route. A round goes ahead with whatever has come by `--routing-time`.
+car, or null if it has no route. A round begins calls for `--routing-time`, and each call has that
+long for its reply. So a round waits for at most twice that, and goes ahead with whatever has come.
 
 **Cost.** A match costs its pickup seconds, less the weights of its rider and driver. Weights start
 at 0, and grow by `--rider-weight` or `--driver-weight` each time that someone is carried forward.

@@ -31,7 +31,7 @@ data Options is cli.Cli {
   radius: Positive = 5000,       // ignore cars more than this many meters away
   routing_rate: CallCount = 50,  // the most routing calls in a second
   routing_calls: CallCount = 8,  // the most routing calls at once
-  routing_time: Period = 1s,     // how long a round waits for pickup times
+  routing_time: Period = 1s,     // how long a round begins calls for, and each call may take
 }
 
 type Period = Duration where it >= 1ms, "must be at least 1ms"
@@ -52,7 +52,7 @@ fn Options.config(self, routing_site: web.Site) -> worker.Config {
     limits: routing.Limits {
       calls_per_second: @routing_rate,
       calls_at_once: @routing_calls,
-      time_per_round: @routing_time,
+      time_limit: @routing_time,
     },
   }
 }

@@ -332,7 +332,7 @@ test "every option reaches the worker as it was given" (options: Options) {
     and config.policy.reach.radius_meters == options.radius
     and config.limits.calls_per_second == options.routing_rate
     and config.limits.calls_at_once == options.routing_calls
-    and config.limits.time_per_round == options.routing_time
+    and config.limits.time_limit == options.routing_time
 }
 
 // ## A limited, slow or failing routing service
@@ -411,15 +411,32 @@ test "under any limits, a service that's in time has every call used, oldest rid
   })
 }
 
-test "a round goes ahead with the times that came before its deadline" {
+test "a round begins no call after --routing-time, and waits for those that it has begun" {
   with_routing(() => {
     Peers.delay_ms = 400
     process = start_command("--routing-calls 2")
     process.type_text(crowd(10))
     wait(4500ms)
     expect reports_of(process) is [report]
-      and report.calls == notices.Calls { answered: 4, failed: 2, not_asked: 4 }
-      and report.comparison.batch.matches == 4
+      and report.calls == notices.Calls { answered: 6, failed: 0, not_asked: 4 }
+      and report.comparison.batch.matches == 6
+  })
+}
+
+// The round opens at 3 s. The second call begins at 3.9 s, and hangs.
+test "a call fails once it has taken --routing-time, and the round goes ahead without it" {
+  with_routing(() => {
+    Peers.delay_ms = 900
+    process = start_command("--routing-calls 1")
+    process.type_text(crowd(3))
+    wait(3500ms)
+    Peers.delay_ms = 100_000
+    wait(1300ms)
+    expect story_of(process) == ""
+    wait(200ms)
+    expect reports_of(process) is [report]
+      and report.calls == notices.Calls { answered: 1, failed: 1, not_asked: 1 }
+      and report.comparison.batch.matches == 1
   })
 }
 

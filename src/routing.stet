@@ -8,7 +8,9 @@ import ./questions { Answer, Question }
 
 pub type CallCount = Int where 1 <= it <= 0x7fff_ffff
 
-pub data Limits { calls_per_second: CallCount, calls_at_once: CallCount, time_per_round: Duration }
+// A round begins calls for `time_limit`, and each call then has all of `time_limit` for its reply.
+// Cutting a late call short would waste its turn, and count against a rider who did nothing wrong.
+pub data Limits { calls_per_second: CallCount, calls_at_once: CallCount, time_limit: Duration }
 
 locked port Turns = rate_limit.Limiter
 
@@ -22,18 +24,19 @@ pub fn serve(
   next: fn() -> List<Question>?,
   reply: fn(take List<Answer>),
 ) {
-  api = web.Client { site, timeout: limits.time_per_round }
+  api = web.Client { site, timeout: limits.time_limit }
   rate = rate_limit.WindowLimit { n: limits.calls_per_second, per: 1s }
   with Turns = rate_limit.Limiter.new(rate) {
     while next() is some(questions) {
-      reply(tasks.limit_waits(limits.time_per_round, () => {
-        tasks.map(questions, max_tasks: limits.calls_at_once, question => ask(api, question))
+      begin_by = Clock.monotonic() + limits.time_limit
+      reply(tasks.map(questions, max_tasks: limits.calls_at_once, question => {
+        ask(api, question, begin_by)
       }))
     }
   }
 }
 
-fn ask(api: web.Client, question: Question) -> Answer {
+fn ask(api: web.Client, question: Question, begin_by: MonotonicTime) -> Answer {
   claim before web.Client.send(_, _, _) { rate_limit.wait_for_turn returned _ }
   claim web.Client.send.calls.size <= 1
   claim before web.Client.send(_, _, request) {
@@ -42,7 +45,8 @@ fn ask(api: web.Client, question: Question) -> Answer {
 
   claim if result is :times(times) { times.size == question.from.size }
 
-  rate_limit.wait_for_turn(Turns) catch _ { return :not_asked }
+  time_left = max(begin_by - Clock.monotonic(), 0s)
+  tasks.limit_waits(time_left, () => rate_limit.wait_for_turn(Turns)) catch _ { return :not_asked }
 
   // The call only reads, but `:reads` would resend it, with no turn, if its connection dropped.
   call = web.Request { method: "POST", body: :json(json.encode(question)), effect: :once }

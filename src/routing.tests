@@ -1,7 +1,7 @@
 import sim
 import ./stories { at_block }
 
-const two_a_second = Limits { calls_per_second: 2, calls_at_once: 1, time_per_round: 500ms }
+const two_a_second = Limits { calls_per_second: 2, calls_at_once: 1, time_limit: 500ms }
 
 // Plays rounds 400 ms apart, each with this many questions about two cars.
 fn answers_to(rounds: [Size], take replies: List<web.SendResult>) -> List<List<Answer>> {

@@ -30,7 +30,7 @@ fn test_config() -> Config {
       driver_weight: 2,
     },
     routing_site: web.site("http://routing.example"),
-    limits: routing.Limits { calls_per_second: 50, calls_at_once: 8, time_per_round: 1s },
+    limits: routing.Limits { calls_per_second: 50, calls_at_once: 8, time_limit: 1s },
   }
 }
 
