@@ -63,6 +63,11 @@ test "an accept that's read in time counts from the back of a full inbox" {
   expect story_with(events, 17s) == "pickup 1 ann cab, 1 picked up and 0 waiting"
 }
 
+test "an accept that's sent in time counts from behind a fleet's positions" {
+  events = List.filled(5000, position("van", 2)) + [accept(1)]
+  expect story_with(events, 17s) == "pickup 1 ann cab, 1 picked up and 0 waiting"
+}
+
 test "an accept that's read in time counts if the worker is stopped before it's handled" {
   expect story_with([accept(1)], 17s, stop_at: 20s) == "pickup 1 ann cab, 1 picked up and 0 waiting"
 }
