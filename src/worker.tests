@@ -68,6 +68,23 @@ test "an accept that's sent in time counts from behind a fleet's positions" {
   expect story_with(events, 17s) == "pickup 1 ann cab, 1 picked up and 0 waiting"
 }
 
+// These are the seconds for which the dispatcher is held up, apart from the offer's deadline.
+type HeldSecond = Int where 11 <= it <= 29 and it != 18
+type Backlog = Int where 0 <= it <= 10_000
+
+test "only when an accept is sent decides whether it counts, whatever is ahead of it" (
+  second: HeldSecond,
+  ahead: Backlog,
+) {
+  events = List.filled_by(ahead, n => position("d{n}", 1000)) + [accept(1)]
+  expect story_with(events, 1s * second)
+    == if second < 18 {
+      "pickup 1 ann cab, 1 picked up and 0 waiting"
+    } else {
+      "expired 1, refused offer_not_live, round 2, 0 picked up and 1 waiting"
+    }
+}
+
 test "an accept that's read in time counts if the worker is stopped before it's handled" {
   expect story_with([accept(1)], 17s, stop_at: 20s) == "pickup 1 ann cab, 1 picked up and 0 waiting"
 }
