@@ -37,7 +37,8 @@
   weight. A dropoff, a decline, an ignored offer or signing off resets it.
 - A driver stays signed on until `offline`, however quiet. A position doesn't end a trip.
 - A reply is timed when it's read. An accept exactly at the deadline is too late. Reading stops
-  while 4,096 events wait to be handled, so a reply behind those is timed late, and may be refused.
+  while a million events (about 150 MB) wait to be handled, as they may if nobody reads the output.
+  A reply behind those is timed late, and may be refused.
 - A decline of an offer that has expired or been withdrawn still bars the pairing, and ends any
   newer live offer of it. So declines and unanswered offers take memory until the run ends.
 - Until the dropoff, a cancel or a sign-off cancels a confirmed pickup. After a sign-off, the rider

@@ -14,8 +14,9 @@ import ./notices { Notice }
 import ./questions { Answer, Question }
 import ./routing
 
-// When the inbox is full, reading waits for the dispatcher.
-const inbox_size = 4096
+// When the inbox is full, reading waits for the dispatcher, and replies are timed late. So it holds
+// far more than a large fleet sends in an offer's life. The limit is only there to bound memory.
+const inbox_size = 1_000_000
 
 pub data Config { window: Duration, policy: Policy, routing_site: web.Site, limits: routing.Limits }
 

@@ -58,13 +58,8 @@ test "an accept that's read too late is refused, though no timer could fire" {
     == "expired 1, refused offer_not_live, round 2, 0 picked up and 1 waiting"
 }
 
-test "an accept that's read in time counts from the back of a full inbox" {
-  events = List.filled(4095, position("van", 2)) + [accept(1)]
-  expect story_with(events, 17s) == "pickup 1 ann cab, 1 picked up and 0 waiting"
-}
-
 test "an accept that's sent in time counts from behind a fleet's positions" {
-  events = List.filled(5000, position("van", 2)) + [accept(1)]
+  events = List.filled(each(4095, 5000), position("van", 2)) + [accept(1)]
   expect story_with(events, 17s) == "pickup 1 ann cab, 1 picked up and 0 waiting"
 }
 
