@@ -2,7 +2,7 @@
 import sim
 import system { FakeStdin }
 import ./shortlists { Reach }
-import ./stories { accept, cancel, lines_of, notices_in, position, request, told }
+import ./stories { accept, cancel, decline, lines_of, notices_in, position, request, told }
 
 // It takes 20 s to take in a refusal.
 shared type SlowReader { heard: List<u8> = [] }
@@ -89,4 +89,37 @@ test "input that can't be read isn't clean" {
     Stdin.read.answer_next(:failed(:denied))
     expect not run(test_config())
   }
+}
+
+// ## Declines that cross with a round
+
+// Plays events at these times, with rounds 500 ms apart. Only one routing call is allowed in a
+// second, so most rounds are open for a while. A cancel by "nobody" holds up the dispatcher.
+fn output_of(script: [(Duration, List<Event>)]) -> Text {
+  sim.set_max_delay(0ms)
+  usual = test_config()
+  limits = routing.Limits { ..usual.limits, calls_per_second: 1 }
+  var input = FakeStdin.new(lines_of([request("ann", 0), position("cab", 1)]))
+  for (time, events) in script { input.after(time, lines_of(events)) }
+  by_url = Map.of_pairs([
+    (Text("http://routing.example/pickup-times"), web.reply(200, `{"seconds":[10]}`)),
+  ])
+  with Stdin = take input, Http = web.FakeHttp { by_url } {
+    expect run(Config { ..usual, window: 500ms, limits })
+  }
+
+  Stdout.heard.utf8_lossy()
+}
+
+// The second round's answer comes at 1.6 s, but the round can't close until 41.2 s.
+test "a pairing isn't offered again while its decline is waiting to be handled" {
+  output = output_of([
+    (700ms, [cancel("ann"), request("ann", 0)]),
+    (1200ms, [cancel("nobody")]),
+    (5s, [cancel("nobody")]),
+    (30s, [decline(1)]),
+  ])
+  expect told(notices_in(output))
+    == "offer 1 ann cab, round 1, rider_canceled 1, refused unknown_rider, refused unknown_rider, "
+      + "round 2, round 3, 0 picked up and 1 waiting"
 }
