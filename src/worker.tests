@@ -1,8 +1,9 @@
 // Events that are read while the dispatcher is held up by whoever reads its output.
+import random
 import sim
 import system { FakeStdin }
 import ./shortlists { Reach }
-import ./stories { accept, cancel, decline, lines_of, notices_in, position, request, told }
+import ./stories { accept, cancel, decline, lines_of, notices_in, offline, position, request, told }
 
 // It takes 20 s to take in a refusal.
 shared type SlowReader { heard: List<u8> = [] }
@@ -122,4 +123,31 @@ test "a pairing isn't offered again while its decline is waiting to be handled" 
   expect told(notices_in(output))
     == "offer 1 ann cab, round 1, rider_canceled 1, refused unknown_rider, refused unknown_rider, "
       + "round 2, round 3, 0 picked up and 1 waiting"
+}
+
+// Ann and the cab are the only people, so any offer after the decline is of its pairing.
+test "no offer follows its pairing's decline, whatever the worker is doing when that's read" (
+  seed: u32,
+) {
+  var rng = random.new(seed), script = List<(Duration, List<Event>)>(), now = 550ms
+  for _ in 0..rng.between(1, 12) {
+    now += [100ms, 200ms, 500ms, 12s][rng.below(4)]
+    script.push(
+      (
+        now,
+        match rng.below(4) {
+          0 => [cancel("ann"), request("ann", 0)]
+          1 => [offline("cab"), position("cab", 1)]
+          else => [cancel("nobody")]
+        },
+      )
+    )
+  }
+
+  declined_at = now + 100ms * rng.between(1, 400)
+  script.push((declined_at, [decline(1)]))
+  for line in output_of(script).lines() {
+    written = json.try_decode<OutputLine>(line) else panic("it's a notice")
+    if written.notice.value is :offer(_) { expect written.ms <= declined_at.ms() }
+  }
 }
