@@ -41,5 +41,8 @@
   A reply behind those is timed late, and may be refused.
 - A decline of an offer that has expired or been withdrawn still bars the pairing, and ends any
   newer live offer of it. So declines and unanswered offers take memory until the run ends.
+- An event that's read while a round is being solved takes effect just after it, so a rider who
+  cancels then may get an offer that's withdrawn at once. But if a decline bars one of the planned
+  matches, the round is solved again.
 - Until the dropoff, a cancel or a sign-off cancels a confirmed pickup. After a sign-off, the rider
   waits again.

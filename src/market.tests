@@ -136,6 +136,17 @@ test "a late decline during a round keeps that pairing out of it" {
   expect market.play_round([decline(1)]) == "round 1"
 }
 
+// Offer 1 was for Ann and the cab. Wherever she asks from next, she and Bo each get the nearer car.
+test "only a late decline of a planned pairing bars a solved round" {
+  (ann, bo, is_planned) = each((0, 9, true), (9, 0, false))
+  var market = with_one_offer()
+  _ = market.hear([cancel("ann"), request("bo", bo), request("ann", ann), position("van", 8)])
+  round = market.open_round(policy.reach)
+  solved = market.gather(round, round.questions.map(answer), policy, 0s).solve()
+  expect market.bars(decline(1), solved) == is_planned
+  expect not [decline(2), accept(1), cancel("ann")].any(event => market.bars(event, solved))
+}
+
 test "a far rider gains weight until they beat a stream of nearer ones" {
   var market = market_of([request("far", 5), position("cab", 0)])
   for n in 1..=3 {

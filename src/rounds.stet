@@ -229,6 +229,18 @@ fn count_calls(answers: [Answer]) -> Calls {
   }
 }
 
+// Whether this event declines a pairing that the round is about to offer. Those people are free, so
+// only the decline of an offer that has ended can do that.
+pub fn Market.bars(self, event: Event, solved: Solved) -> Bool {
+  :decline(reply) = event else return false
+  pair = @offers.unanswered.get(reply.offer) else return false
+  Solved { round, best } = solved
+  best.matching.map(at => round.batch.times[at]).any(time => {
+    round.riders.key_at(time.rider) == pair.rider
+      and round.drivers.key_at(time.driver) == pair.driver
+  })
+}
+
 pub fn Market.close_round(edit self, solved: Solved, policy: Policy, now: Duration) {
   // An event between `gather` and this could make that false.
   proved require @is_ready_for(solved.round)

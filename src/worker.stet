@@ -93,6 +93,8 @@ type Dispatcher {
   phase: Phase,
   next_round: Duration,
   market: Market = Market.new(),
+  // Messages that have left the inbox, and come before those that are still in it.
+  unhandled: List<Message> = [],
   has_input_ended: Bool = false,
   was_input_clean: Bool = true,
 }
@@ -103,7 +105,10 @@ fn Dispatcher.now(self) -> Duration { Clock.monotonic() - @started }
 
 fn Dispatcher.run(edit self) {
   while @phase is not :finished and not tasks.is_canceled() {
-    _ = tasks.limit_waits(@time_to_next_timer(), () => queue.wait_for_item(inbox))
+    if @unhandled.is_empty() {
+      _ = tasks.limit_waits(@time_to_next_timer(), () => queue.wait_for_item(inbox))
+    }
+
     answers = @handle_messages()
     @print_notices()
     if answers is some(times) { @close_round(times) }
@@ -126,7 +131,8 @@ fn Dispatcher.handle_messages(edit self) -> List<Answer>? {
   // This is taken first, so that no offer expires ahead of a reply that's already in the inbox.
   now = @now()
   var answers: List<Answer>? = none
-  for message in queue.drain(inbox) {
+  @unhandled.append(queue.drain(inbox))
+  for message in replace(edit @unhandled, []) {
     match message {
       :event(event, line, read_at) => @market.apply(event, line, read_at)
       :answers(times) => answers = times
@@ -161,16 +167,24 @@ fn Dispatcher.close_round(edit self, answers: [Answer]) {
       and (old @market).is_best_plan(round, answers, policy, solved.plan())
   }
 
-  :routing(round, is_last) = replace(edit @phase, :gathering) else panic("answers are for a round")
-  if is_last { @phase = :finished }
+  :routing(round, is_last) = @phase else panic("answers are for a round")
+  gathered = @market.gather(round, answers, @config.policy, @now())
+  solved = cores.compute(() => gathered.solve()) else return
+
+  // If a decline that was read meanwhile bars a planned match, it's handled first, and the round is
+  // solved again. Other events wait, or a busy market could keep a round from ever closing.
+  @unhandled.append(queue.drain(inbox))
+  if @unhandled.any(message => message is :event(event, _, _) and @market.bars(event, solved)) {
+    @unhandled.push(:answers(answers))
+    return
+  }
+
+  @phase = if is_last { :finished } else { :gathering }
+  @market.close_round(solved, @config.policy, @now())
+  @print_notices()
   if answers.first_where(answer => answer is :failed(_)) is some(:failed(reason)) {
     Log.line("ride-rounds: some routing calls failed, the first with: {reason}")
   }
-
-  gathered = @market.gather(round, answers, @config.policy, @now())
-  solved = cores.compute(() => gathered.solve()) else return
-  @market.close_round(solved, @config.policy, @now())
-  @print_notices()
 }
 
 fn Dispatcher.print_notices(edit self) {
