@@ -49,6 +49,8 @@ pub type Market {
   }
   // The book is never replaced, so what it remembers lasts for the whole run.
   claim every method { @offers.follows(old @offers) }
+  // Only a decline bars a pairing for good.
+  claim every method except [apply, decline] { identical(@offers.declined, old @offers.declined) }
   // Only an accept confirms a pickup.
   claim every method except [apply, accept, take_notices] {
     pickups_in(@outbox) == pickups_in(old @outbox)
@@ -73,6 +75,15 @@ spec fn Market.ends_request(self, event: Event, rider: RiderId) -> Bool {
   }
 }
 
+// It's a cancel by this trip's rider, or a dropoff or a sign-off by its driver.
+spec fn ends_trip(event: Event, trip: Pair) -> Bool {
+  match event {
+    :cancel(by) => by.rider == trip.rider
+    :dropoff(by) | :offline(by) => by.driver == trip.driver
+    else => false
+  }
+}
+
 // The live offer that this event accepts in time.
 spec fn Market.accepted_by(self, event: Event, now: Duration) -> Offer? {
   :accept(reply) = event else return none
@@ -91,6 +102,11 @@ pub fn Market.apply(edit self, event: Event, line: Int, now: Duration) {
   // Nobody is forgotten.
   claim every rider, _ in old @riders {
     (old self).ends_request(event, rider) or @keeps(old self, rider)
+  }
+
+  // Nobody is freed for another offer in the middle of a trip.
+  claim every id, trip in (old @offers).open {
+    if trip.is_accepted and not ends_trip(event, trip.pair) { @offers.open.get(id) == trip }
   }
 
   // A pickup is confirmed exactly when a live offer is accepted in time.
@@ -112,6 +128,9 @@ pub fn Market.apply(edit self, event: Event, line: Int, now: Duration) {
   claim if event is :decline(reply) and (old @offers).unanswered.get(reply.offer) is some(pair) {
     @offers.declined.has(pair)
   }
+
+  // No other event bars one.
+  claim event is :decline(_) or identical(@offers.declined, old @offers.declined)
 
   @expire_offers(now)
   match event {
@@ -199,6 +218,10 @@ fn Market.accept(edit self, id: OfferId, now: Duration) {
 
 // A late decline isn't refused, since it still bars the pairing.
 fn Market.decline(edit self, id: OfferId, now: Duration) {
+  claim every key, trip in (old @offers).open {
+    if trip.is_accepted { @offers.open.get(key) == trip }
+  }
+
   if not @offers.can_decline(id) { fail Refusal.offer_not_live }
   if @offers.decline(id) is some(offer) { @turned_down(offer, :declined, now) }
 }
