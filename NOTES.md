@@ -9,6 +9,16 @@
   ends.
 - **How long is "never"?** A declined pairing stays barred for the whole run, even for the rider's
   later requests. Nothing is saved, so a restart forgets it, along with everything else.
+  Offer numbers start again too, so a stray accept from the last run could confirm another's offer.
+- **What if none of a rider's nearest cars has a route?** The same cars are asked about in every
+  round, so the rider waits until those move, even if the next nearest could come. The alternative
+  is to remember a missing route for a while, and ask about farther cars.
+- **Should a failed call cost a rider their place?** It sends them to the back of the queue for
+  calls, so that riders whom the service can't route don't use up its limit. But in a long queue,
+  one passing error then means a second long wait. The alternative is to forgive the first failure.
+- **Should first come get its own pickup times?** It only knows the round's, so in a tight market it
+  leaves out riders whose listed cars are all taken, though others are free: 3% of 10,000 riders
+  with as many cars. That flatters the round's count of matches. More times would cost more calls.
 
 ## Rules that must always hold
 1. No driver or rider has two live offers, or gets an offer during a trip.
@@ -27,6 +37,7 @@
   those. Riders who could reserve a car are asked about first, and then the longest waiting.
 - A rider whose routing call gave nothing usable goes to the back of the queue for calls, and keeps
   their weight. A call is never retried within a round, even if its connection drops.
+- A call counts against the limit when it begins, for 1.1 seconds, to allow for delay on the way.
 - A 429 pauses routing for its Retry-After, up to a day, or else for a second. It counts as
   `not_asked`.
 - If two cars are equally quick, first come takes the one that's nearer in a straight line.

@@ -49,7 +49,8 @@ Each is a JSON object on one line, with a `type`. A place is `{"lat":…,"lon":�
 
 At the end of the input there is one last round. Then, or at SIGINT or SIGTERM, live offers are
 withdrawn. A malformed line is reported on standard error and skipped, and the exit code is then 1.
-It's 2 for a bad option or setting, and 3 if output was lost.
+It's 2 for a bad option or setting, and 3 if output was lost. Keep reading standard error, or send
+it to a file: each round with a failed call writes a line there, and a full pipe stops the worker.
 
 **Routing.** For each rider, the worker sends `POST /pickup-times` with
 `{"from":[place,…],"to":place}`. The reply is `{"seconds":[40,null,…]}`, with whole seconds for each
@@ -68,9 +69,10 @@ car that came free during the wait, and it can't use one that wasn't asked about
 ## What's proved, and what's tested
 
 **Proved**
-- Nobody has two live offers or trips, and nobody is held by one that has ended.
+- Nobody has two live offers or trips, and nobody is held by one that has ended. No event ends a
+  trip but its rider's cancel, or its driver's dropoff or sign-off.
 - A decline bars its pairing for the rest of the run, even if the offer had expired or been
-  withdrawn. No live offer is for a barred pairing.
+  withdrawn, and nothing else bars one for good. No live offer is for a declined pairing.
 - A pickup is confirmed exactly when a live offer is accepted before its deadline, and only once.
 - Expiry ends every live offer that is due, and no other.
 - A request ends only by its rider's cancel or dropoff, and its weight never falls. Every waiting
@@ -91,9 +93,11 @@ offers. That it passes is only tested.
 
 **Only tested**
 - Reading events and timing them, writing notices, the options, when rounds and timers run, and
-  shutting down.
+  shutting down. So is that a decline which is read during a solve keeps its pairing from being
+  offered.
 - Which cars are asked about and in what order, reading the service's replies, the rate itself and
-  the pause after a 429. So is that routing trouble never holds up an answer to an offer.
+  the pause after a 429. So is that routing trouble never holds up an answer to an offer, and that
+  a service which replies in time has every call used.
 - What events do to trips and weights beyond the above, barring an ignored pairing, and that more
   weight never costs a rider their match.
 - The notices other than `offer` and `pickup`, including the comparison with first come.
@@ -101,4 +105,5 @@ offers. That it passes is only tested.
 A slow model predicts every question and notice of random stories, in which calls fail and cars are
 out of reach. Other tests run the whole worker against a routing service that hangs, fails and drops
 connections, and with a slow reader of its output. The largest is a round of 10,000 riders and
-20,000 cars, which takes the worker under 3 seconds of processor time and 80 MB.
+20,000 cars, which takes the worker under 3 seconds of processor time and 80 MB. Choosing cars
+takes time in proportion to riders times cars, and replies to offers are confirmed after it.
