@@ -3,7 +3,9 @@ import json
 import tasks
 import unix
 import ./questions { Question }
-import ./stories { accept, decline, lines_of, notices_in, position, request }
+import ./stories {
+  accept, cancel, decline, lines_of, notices_in, position, position_at, request, request_at,
+}
 import server/scenarios {
   CommandResult, FakeResponse, HostProcess, PeerRequest, Peers, peer_address, run_command, set_peer,
   start_command, wait,
@@ -513,5 +515,85 @@ test "drivers reply at once while routing fails, and everyone is picked up when 
     expect process.wait_for_exit(5s) == 0
     check_offers(notices_in(process.stdout()))
     expect story_of(process).ends_with("3 picked up and 0 waiting")
+  })
+}
+
+// ## Cars with no route
+
+// It knows cars by their latitudes, to four places. Those in `routed` take 42 s, and the rest get
+// null. `asked` has the cars of each call.
+shared type Streets { routed: List<Text> = [], asked: List<List<Text>> = [] }
+
+Streets is Peers {
+  fn respond(edit self, call: PeerRequest) -> FakeResponse {
+    question = json.try_decode<Question>(call.body) else panic("the worker sends questions")
+    cars = question.from.map(car => car.lat.to_fixed(4))
+    @asked.push(cars)
+    seconds = cars.map(car => if @routed.has(car) { "42" } else { "null" })
+    FakeResponse { body: "\{\"seconds\":[{seconds.join(",")}]\}" }
+  }
+}
+
+const lot: List<Text> = List.filled_by(8, n => "51.501{n}")
+
+// Returns just after the first round.
+fn start_beside_closed_lot() -> HostProcess {
+  process = start_command("")
+  process.type_text(
+    lines_of(
+      List.filled_by(8, n => position_at("d{n}", 51.501 + F64(n) / 10_000.0))
+        + [position_at("cab", 51.497), request_at("ann", 51.5)]
+    )
+  )
+  wait(4s)
+  process
+}
+
+test "a rider whose nearest cars have no route is offered the next"
+    with Peers = Streets { routed: ["51.4970"] } {
+  with_routing(() => {
+    process = start_beside_closed_lot()
+    wait(3s)
+    expect Peers.asked == [lot, lot[..7] + ["51.4970"]]
+    expect story_of(process) == "round 1, offer 1 ann cab, round 2"
+    expect notices_in(process.stdout())[1] is :offer(offer) and offer.pickup_seconds == 42
+  })
+}
+
+test "a new request knows nothing of the last one's missing routes"
+    with Peers = Streets { routed: ["51.4970"] } {
+  with_routing(() => {
+    process = start_beside_closed_lot()
+    process.type_text(lines_of([cancel("ann"), request_at("ann", 51.5)]))
+    wait(6s)
+    expect Peers.asked == [lot, lot, lot[..7] + ["51.4970"]]
+    expect story_of(process) == "round 1, round 2, offer 1 ann cab, round 3"
+  })
+}
+
+test "cars with no route are asked about in turn, even if they move" with Peers = Streets {} {
+  (a, b, c) = (Text("51.5010"), Text("51.5020"), Text("51.5030"))
+  does_route_open = each(false, true)
+  with_routing(() => {
+    process = start_command("--candidates 1")
+    process.type_text(lines_of([
+      position_at("a", 51.501),
+      position_at("b", 51.502),
+      position_at("c", 51.503),
+      request_at("ann", 51.5),
+    ]))
+    wait(1s)
+    for round in 1..=5 {
+      wait(3s)
+      process.type_text(lines_of([position_at("a", 51.501 + F64(round) / 1_000_000.0)]))
+      if does_route_open { Peers.routed = [a] }
+    }
+
+    if does_route_open {
+      expect Peers.asked == [[a], [b], [c], [a]]
+      expect story_of(process) == "round 1, round 2, round 3, offer 1 ann a, round 4"
+    } else {
+      expect Peers.asked == [[a], [b], [c], [a], [b]]
+    }
   })
 }

@@ -16,6 +16,15 @@ pub fn position(driver: Str, block: Int) -> Event {
   :position(Position { driver: DriverId(driver), at: at_block(block) })
 }
 
+// These are on the prime meridian.
+pub fn request_at(rider: Str, lat: F64) -> Event {
+  :request(Request { rider: RiderId(rider), at: Place { lat, lon: 0.0 } })
+}
+
+pub fn position_at(driver: Str, lat: F64) -> Event {
+  :position(Position { driver: DriverId(driver), at: Place { lat, lon: 0.0 } })
+}
+
 pub fn cancel(rider: Str) -> Event { :cancel(ByRider { rider: RiderId(rider) }) }
 pub fn dropoff(driver: Str) -> Event { :dropoff(ByDriver { driver: DriverId(driver) }) }
 pub fn offline(driver: Str) -> Event { :offline(ByDriver { driver: DriverId(driver) }) }
