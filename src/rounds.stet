@@ -1,6 +1,7 @@
 // A round has three steps. `open_round` chooses its riders and its questions. Events keep coming
 // while those are asked, so `gather` then keeps only the times that can still be used. Once that
-// batch is solved, `close_round` makes the offers and carries everyone else forward.
+// batch is solved, `close_round` makes the offers and carries everyone else forward. Only that step
+// changes the market, since a round may be gathered and solved more than once.
 part of market
 
 pub data Policy {
@@ -20,6 +21,9 @@ pub data Match { pair: Pair, seconds: Seconds }
 // Whom a question is about.
 data Subject { request: RequestKey, drivers: List<DriverId> }
 
+// What came of a call. It was usable if it gave a time that the round could use.
+data Outcome { subject: Subject, answer: Answer, was_usable: Bool }
+
 pub type OpenRound {
   requests: List<RequestKey>,
   subjects: List<Subject>,
@@ -37,6 +41,8 @@ pub type Gathered {
   riders: Set<RiderId>,
   drivers: Set<DriverId>,
   calls: Calls,
+  // These are only for the requests that haven't ended.
+  outcomes: List<Outcome>,
   // The batch's times, with names in place of numbers.
   known: ProofOnly<List<Match>>,
 }
@@ -105,7 +111,7 @@ pub fn Market.open_round(self, reach: Reach) -> OpenRound {
 }
 
 pub fn Market.gather(
-  edit self,
+  self,
   round: OpenRound,
   answers: [Answer],
   policy: Policy,
@@ -114,15 +120,15 @@ pub fn Market.gather(
   require answers.size == round.questions.size
 
   // The batch has every usable time and no other, and each person's own weight.
-  claim (old self).has_gathered(round, answers, policy, result)
+  claim @has_gathered(round, answers, policy, result)
 
   // So whatever solves it is the best plan for the people themselves.
   claim every picks: List<Size> {
     if result.batch.is_solved_by(picks) {
-      (old self).is_best_plan(round, answers, policy, result.plan(picks))
+      @is_best_plan(round, answers, policy, result.plan(picks))
     }
   } by {
-    best_matching_is_best_plan(old self, round, answers, policy, result, picks)
+    best_matching_is_best_plan(self, round, answers, policy, result, picks)
   }
 
   claim @is_ready_for(result)
@@ -130,15 +136,12 @@ pub fn Market.gather(
   // It has everyone who began the round and hasn't left, even if it has no time for them.
   claim every rider: RiderId {
     result.riders.has(rider)
-      == any key in round.requests { key.rider == rider and (old self).is_current(key) }
+      == any key in round.requests { key.rider == rider and @is_current(key) }
   }
-
-  // Only the queue for routing changes.
-  claim @is_only_requeued(old self)
 
   requests = round.requests.filter(key => @has_request(key))
   riders = Set.of(requests.map(key => key.rider))
-  var known = List<Match>(), unrouted = List<RiderId>()
+  var known = List<Match>(), outcomes = List<Outcome>()
   for at, subject in round.subjects {
     invariant every each in known { @is_usable(round, answers, each) }
     invariant every each: Match {
@@ -154,13 +157,11 @@ pub fn Market.gather(
 
     if not @has_request(subject.request) { continue }
     usable = @usable_times(subject, answers[at])
-    if usable.is_empty() and answers[at] is not :not_asked { unrouted.push(subject.request.rider) }
+    outcomes.push(Outcome { subject, answer: answers[at], was_usable: not usable.is_empty() })
     known.append(usable)
   }
 
-  gathered = @batch_of(riders, known, count_calls(answers), policy, now)
-  @send_to_back(unrouted)
-  gathered
+  @batch_of(riders, known, count_calls(answers), outcomes, policy, now)
 }
 
 fn Market.has_request(self, key: RequestKey) -> Bool {
@@ -172,6 +173,7 @@ fn Market.batch_of(
   take riders: Set<RiderId>,
   known: [Match],
   calls: Calls,
+  take outcomes: List<Outcome>,
   policy: Policy,
   now: Duration,
 ) -> Gathered {
@@ -192,17 +194,7 @@ fn Market.batch_of(
     }),
   }
 
-  Gathered { batch, riders, drivers, calls, known: proof_only(known) }
-}
-
-// Otherwise riders whom the service can't route would use up its limit in every round.
-fn Market.send_to_back(edit self, unrouted: [RiderId]) {
-  claim @is_only_requeued(old self)
-
-  for rider in unrouted {
-    turn = @next_ticket()
-    @riders[rider].routing_turn = turn
-  }
+  Gathered { batch, riders, drivers, calls, outcomes, known: proof_only(known) }
 }
 
 fn Market.usable_times(self, subject: Subject, answer: Answer) -> List<Match> {
@@ -254,6 +246,7 @@ pub fn Market.close_round(edit self, solved: Solved, policy: Policy, now: Durati
   Solved { round, best } = solved
   @make_offers(solved, now + policy.offer_time)
   @carry_forward(round, now)
+  @learn_from(round.outcomes)
 
   comparison = round.batch.compare_with_first_come(best.matching)
   @summary.rounds += 1
@@ -321,5 +314,17 @@ fn Market.carry_forward(edit self, round: Gathered, now: Duration) {
     }
 
     if @offers.of_driver(driver) is none { @drivers[driver].times_carried += 1 }
+  }
+}
+
+fn Market.learn_from(edit self, outcomes: [Outcome]) {
+  claim @is_only_requeued(old self)
+
+  for outcome in outcomes {
+    if outcome.was_usable or outcome.answer is :not_asked { continue }
+
+    // Otherwise riders whom the service can't route would use up its limit in every round.
+    turn = @next_ticket()
+    @riders[outcome.subject.request.rider].routing_turn = turn
   }
 }
