@@ -10,9 +10,6 @@
 - **How long is "never"?** A declined pairing stays barred for the whole run, even for the rider's
   later requests. Nothing is saved, so a restart forgets it, along with everything else.
   Offer numbers start again too, so a stray accept from the last run could confirm another's offer.
-- **What if none of a rider's nearest cars has a route?** The same cars are asked about in every
-  round, so the rider waits until those move, even if the next nearest could come. The alternative
-  is to remember a missing route for a while, and ask about farther cars.
 - **Should a failed call cost a rider their place?** It sends them to the back of the queue for
   calls, so that riders whom the service can't route don't use up its limit. But in a long queue,
   one passing error then means a second long wait. The alternative is to forgive the first failure.
@@ -29,12 +26,20 @@
 5. Nobody who is left unmatched is forgotten, and being passed over only helps them next time.
 6. The routing service is never called faster than its limit, and its trouble never holds up an
    answer to an offer.
+7. No rider waits for good while a car in reach, which has a route and may be offered to them,
+   stands idle.
+8. Riders whom the service can't route never keep it from being asked about the others.
 
 ## Other rules
 - Rounds begin a window apart, or as soon as the last one closes if it overran. There's no round
   while nobody is waiting. A rider who arrives during a round waits for the next.
-- A round asks about each rider's nearest cars, and one more if earlier riders have reserved all of
-  those. Riders who could reserve a car are asked about first, and then the longest waiting.
+- Each rider ranks the cars in reach, nearest first. A round asks about their first `--candidates`,
+  and they reserve the first that no earlier rider has, which is asked about too. Riders who could
+  reserve a car are asked about first, and then the longest waiting.
+- A car that gets null ranks behind every other car in reach, for that request alone. Among such
+  cars, the one whose latest null is oldest comes first, and then the nearer. An answer with a time
+  puts it back in its usual place. A new position doesn't, nor does signing off and on, and a failed
+  call says nothing about any car.
 - A rider whose routing call gave nothing usable goes to the back of the queue for calls, and keeps
   their weight. A call is never retried within a round, even if its connection drops.
 - A call counts against the limit when it begins, for 1.1 seconds, to allow for delay on the way.

@@ -26,6 +26,8 @@ data ModelRider {
   since: Duration,
   weight: Int = 0,
   ignored_by: List<DriverId> = [],
+  // The cars that got null in each answer, oldest answer first. A car is only in its latest.
+  nulls: List<List<DriverId>> = [],
 }
 
 type Model {
@@ -181,10 +183,15 @@ fn Model.calls(self) -> List<Call> {
         driver => @may_pair(rider, driver) and @meters(rider, driver) <= F64(reach.radius_meters)
       )
       .sorted_by(driver => @meters(rider, driver))
-    var call = Call { rider, number, drivers: copy in_reach.first_items(reach.candidates) }
-    if in_reach.first_where(driver => not reserved.has(driver)) is some(own) {
-      reserved.push(own)
-      call.drivers.push_unique(own)
+    nulls = @riders[rider].nulls
+    ranked = in_reach.filter(driver => nulls.all(cars => not cars.has(driver)))
+      + nulls.flat_map(cars => in_reach.filter(driver => cars.has(driver)))
+    own = ranked.first_where(driver => not reserved.has(driver))
+    drivers =
+      in_reach.filter(driver => ranked.first_items(reach.candidates).has(driver) or own == driver)
+    call = Call { rider, number, drivers }
+    if own is some(driver) {
+      reserved.push(driver)
       first.push(call)
     } else if not in_reach.is_empty() {
       rest.push(call)
@@ -209,6 +216,14 @@ fn Model.hear(edit self, calls: [Call], answers: [Answer]) -> List<Time> {
           and @may_pair(call.rider, driver) {
         times.push(Time { rider: call.rider, driver, seconds })
       }
+    }
+
+    if answers[c] is :times(given) {
+      edit nulls = @riders[call.rider].nulls
+      for edit cars in nulls { cars.retain(driver => not call.drivers.has(driver)) }
+      nulls.push(
+        call.drivers.filter(driver => call.drivers.find(driver) is some(d) and given[d] is none)
+      )
     }
 
     if answers[c] is not :not_asked and not times.any(time => time.rider == call.rider) {
@@ -355,7 +370,7 @@ fn Model.stop(edit self) {
 
 // ## Stories
 
-// `trouble` is the chance that a routing call gives no times.
+// `trouble` is the chance that a routing call gives no times. It makes nulls likelier too.
 type Story { rng: random.Rng, market: Market, model: Model, trouble: F64 }
 
 // Each driver keeps a different distance past the riders' stops, so no two are equally near.
@@ -382,7 +397,11 @@ fn Story.random_answer(edit self, question: Question) -> Answer {
     return if @rng.chance(0.5) { :failed("down") } else { :not_asked }
   }
 
-  :times(question.from.map(_ => if @rng.chance(0.1) { none } else { Seconds(10 * @rng.below(8)) }))
+  :times(question.from.map(_ => if @rng.chance(0.1 + @trouble) {
+    none
+  } else {
+    Seconds(10 * @rng.below(8))
+  }))
 }
 
 fn Story.play_events(edit self, count: Int) {

@@ -26,6 +26,8 @@ type Rider {
   held_since: Duration,
   times_carried: Int = 0,
   ignored_by: Set<DriverId> = Set(),
+  // The cars whose latest answer was that they have no route here, and the round that heard it.
+  null_rounds: Map<DriverId, Int> = Map(),
 }
 
 type Driver { place: Place, times_carried: Int = 0 }

@@ -1,4 +1,4 @@
-import ./stories { accept, cancel, decline, dropoff, offline, position, request, told }
+import ./stories { accept, at_block, cancel, decline, dropoff, offline, position, request, told }
 
 const ann_and_cab = Pair { rider: RiderId("ann"), driver: DriverId("cab") }
 
@@ -177,14 +177,37 @@ test "a rider whose call gave nothing is asked last next time, unless it was nev
   var market = market_of([request("ann", 0), request("bo", 20), position("cab", 1)])
   market.finish_round(market.open_round(policy.reach), [outcome, :not_asked], 0s)
   expect market.hear([]) == "round 1"
-  expect market.open_round(policy.reach).questions[0].to == stories.at_block(next_first)
+  expect market.open_round(policy.reach).questions[0].to == at_block(next_first)
+}
+
+// The cab is nearer, but its null ranks it behind the van.
+test "of two cars that are equally quick, first come takes the nearer, even if it once had no route" {
+  var market = market_of([request("ann", 0), position("cab", 1), position("van", 2)])
+  market.finish_round(market.open_round(policy.reach), [:times([none, 50])], 0s)
+  expect market.hear([offline("van"), position("van", 2), request("bo", 3)])
+    == "offer 1 ann van, round 1, driver_offline 1"
+
+  // If Ann took the van, Bo would have nothing.
+  round = market.open_round(policy.reach)
+  answers = round.questions.map(
+    question => Answer.times(
+      question.from.map(car => if question.to == at_block(3) and car == at_block(1) {
+        none
+      } else {
+        Seconds(50)
+      })
+    )
+  )
+  market.finish_round(round, answers, 0s)
+  expect market.take_notices().last() is some(:round(report))
+    and report.comparison.first_come.matches == 2
 }
 
 test "first come serves riders in order of arrival, whatever their turns for routing" {
   var market = market_of([request("ann", 0), request("bo", 3), position("cab", 2)])
   market.finish_round(market.open_round(policy.reach), [:failed("down"), :not_asked], 0s)
   round = market.open_round(policy.reach)
-  expect round.questions[0].to == stories.at_block(3)
+  expect round.questions[0].to == at_block(3)
 
   market.finish_round(round, round.questions.map(answer), 0s)
   expect market.take_notices().last() is some(:round(report))

@@ -63,13 +63,17 @@ spec fn Market.has_weighed(self, round: Gathered, policy: Policy) -> Bool {
     }
 }
 
-spec fn Market.is_only_requeued(self, before: Market) -> Bool {
+// Nothing has changed but what the next rounds will ask, and in what order.
+spec fn Market.has_only_learned(self, before: Market) -> Bool {
   identical(@offers, before.offers)
     and identical(@drivers, before.drivers)
     and @outbox == before.outbox
     and every id, was in before.riders {
-      @riders.get(id) is some(rider)
-        and identical(rider, Rider { ..was, routing_turn: rider.routing_turn })
+      @riders.get(id) is some(rider) and identical(rider, Rider {
+        ..was,
+        routing_turn: rider.routing_turn,
+        null_rounds: rider.null_rounds,
+      })
     }
 }
 

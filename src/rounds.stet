@@ -91,10 +91,13 @@ pub fn Market.open_round(self, reach: Reach) -> OpenRound {
   free = @drivers.keys().filter(id => @offers.of_driver(id) is none)
   pickups = waiting.map(id => @riders[id].place)
   cars = free.map(id => @drivers[id].place)
-  lists = shortlists(pickups, cars, reach, (rider, driver) => @may_pair(Pair {
-    rider: waiting[rider],
-    driver: free[driver],
-  }))
+  lists = shortlists(
+    pickups,
+    cars,
+    reach,
+    (rider, driver) => @may_pair(Pair { rider: waiting[rider], driver: free[driver] }),
+    (rider, driver) => @riders[waiting[rider]].null_rounds.get(free[driver]),
+  )
 
   requests = waiting.map(rider => RequestKey { rider, ticket: @riders[rider].ticket })
   OpenRound {
@@ -246,10 +249,10 @@ pub fn Market.close_round(edit self, solved: Solved, policy: Policy, now: Durati
   Solved { round, best } = solved
   @make_offers(solved, now + policy.offer_time)
   @carry_forward(round, now)
-  @learn_from(round.outcomes)
+  @summary.rounds += 1
+  @learn_from(round.outcomes, @summary.rounds)
 
   comparison = round.batch.compare_with_first_come(best.matching)
-  @summary.rounds += 1
   @summary.comparison.add(comparison)
   @outbox.push(:round(RoundReport {
     round: @summary.rounds,
@@ -317,14 +320,25 @@ fn Market.carry_forward(edit self, round: Gathered, now: Duration) {
   }
 }
 
-fn Market.learn_from(edit self, outcomes: [Outcome]) {
-  claim @is_only_requeued(old self)
+fn Market.learn_from(edit self, outcomes: [Outcome], round: Int) {
+  claim @has_only_learned(old self)
 
   for outcome in outcomes {
+    id = outcome.subject.request.rider
+    if outcome.answer is :times(times) {
+      @riders[id].note_routes(outcome.subject.drivers, times, round)
+    }
+
     if outcome.was_usable or outcome.answer is :not_asked { continue }
 
     // Otherwise riders whom the service can't route would use up its limit in every round.
     turn = @next_ticket()
-    @riders[outcome.subject.request.rider].routing_turn = turn
+    @riders[id].routing_turn = turn
+  }
+}
+
+fn Rider.note_routes(edit self, drivers: [DriverId], times: [Seconds?], round: Int) {
+  for at, driver in drivers {
+    if times[at] is none { @null_rounds[driver] = round } else { @null_rounds.swap_remove(driver) }
   }
 }
