@@ -469,6 +469,31 @@ test "while the routing service hangs, offers are still confirmed and still expi
   })
 }
 
+// Ann's first call is answered, and Bo's three are answered with 500, 503 and a time.
+test "each round with a failed call gives the reason, and standard error gives only the first" {
+  with_routing(() => {
+    process = start_command("")
+    process.type_text(lines_of([request("ann", 0), position("cab", 1), position("van", 2)]))
+    wait(4s)
+    process.type_text(lines_of([request("bo", 0)]))
+    for status in [500, 503, 200] {
+      Peers.status = status
+      wait(3s)
+    }
+
+    calls =
+      process.stdout().lines().filter_map(line => (try line.cut_text(`"calls":`).1).cut('}').0)
+    expect calls == [
+      `{"answered":1,"failed":0,"not_asked":0`,
+      `{"answered":0,"failed":1,"not_asked":0,"first_failure":"status 500"`,
+      `{"answered":0,"failed":1,"not_asked":0,"first_failure":"status 503"`,
+      `{"answered":1,"failed":0,"not_asked":0`,
+    ]
+    expect process.stderr()
+      == "ride-rounds: some routing calls failed, the first with: \"status 500\"\n"
+  })
+}
+
 // Fails the test if anyone has two offers, or a declined pairing is offered.
 fn check_offers(output: [notices.Notice]) {
   var open = List<notices.Pairing>(), declined = List<(people.RiderId, people.DriverId)>()
