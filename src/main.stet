@@ -17,6 +17,9 @@ import ./worker
 // Nothing reaches the routing service except by the function that waits for a turn.
 claim never uses network except [routing.ask]
 
+// The log stops every task while standard error is full, so only bad input and the exit may use it.
+claim never uses Log except [worker.read_events, cli.report, io.report]
+
 // Nothing closes a round except the function that's proved to close it with the best plan.
 claim never uses market.Market.close_round except [worker.Dispatcher.close_round]
 

@@ -1,6 +1,7 @@
 #!/usr/bin/env python3
 # Routing is down for 2,000 rounds while nobody reads standard error, and an accept is still confirmed.
 # The simulated machine doesn't show this: it takes a real pipe to fill up.
+import contextlib
 import json
 import os
 import pathlib
@@ -71,3 +72,12 @@ url = routing_service.start()
 unread, errors = os.pipe()
 play_outage(errors)
 assert os.fdopen(unread, "rb").read() == LINE
+
+# Even one line is too many to wait for, if an earlier run or another program has filled the pipe.
+unread, errors = os.pipe()
+os.set_blocking(errors, False)
+with contextlib.suppress(BlockingIOError):
+    while True:
+        os.write(errors, b"\n")
+os.set_blocking(errors, True)
+play_outage(errors)
