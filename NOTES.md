@@ -25,7 +25,8 @@
 4. A pickup is confirmed only when its driver accepts an offer that is still live, and only once.
 5. Nobody who is left unmatched is forgotten, and being passed over only helps them next time.
 6. The routing service is never called faster than its limit, and its trouble never holds up an
-   answer to an offer.
+   answer to an offer. However long it's down, an accept that's sent in time is confirmed, even if
+   nobody reads standard error.
 7. No rider waits for good while a car in reach, which has a route and may be offered to them,
    stands idle.
 8. Riders whom the service can't route never keep it from being asked about the others.
@@ -43,6 +44,8 @@
 - A rider whose routing call gave nothing usable goes to the back of the queue for calls, and keeps
   their weight. A call is never retried within a round, even if its connection drops.
 - A call counts against the limit when it begins, for 1.1 seconds, to allow for delay on the way.
+- If standard error is full, the line about failed calls waits for room, and is lost if the run
+  ends first.
 - A 429 pauses routing for its Retry-After, up to a day, or else for a second. It counts as
   `not_asked`.
 - If two cars are equally quick, first come takes the one that's nearer in a straight line.

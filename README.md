@@ -49,13 +49,16 @@ Each is a JSON object on one line, with a `type`. A place is `{"lat":…,"lon":�
 
 At the end of the input there is one last round. Then, or at SIGINT or SIGTERM, live offers are
 withdrawn. A malformed line is reported on standard error and skipped, and the exit code is then 1.
-It's 2 for a bad option or setting, and 3 if output was lost. Keep reading standard error, or send
-it to a file: each round with a failed call writes a line there, and a full pipe stops the worker.
+It's 2 for a bad option or setting, and 3 if output was lost. If there may be many malformed lines,
+keep reading standard error or send it to a file, since their reports wait for room in a full pipe.
 
 **Routing.** For each rider, the worker sends `POST /pickup-times` with
 `{"from":[place,…],"to":place}`. The reply is `{"seconds":[40,null,…]}`, with whole seconds for each
 car, or null if it has no route. A round begins calls for `--routing-time`, and each call has that
 long for its reply. So a round waits for at most twice that, and goes ahead with whatever has come.
+A round's `calls` counts those `answered`, `failed` and `not_asked`. If any failed, it also has
+`first_failure`, with a reason such as `"status 500"`. The first round that has one writes a line to
+standard error too, and no later round does.
 
 **Cost.** A match costs its pickup seconds, less the weights of its rider and driver. Weights start
 at 0, and grow by `--rider-weight` or `--driver-weight` each time that someone is carried forward.

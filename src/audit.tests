@@ -319,6 +319,9 @@ fn Model.check_round(edit self, began: [Int], times: [Time], answers: [Answer], 
       answered: answers.count(answer => answer is :times(_)),
       failed: answers.count(answer => answer is :failed(_)),
       not_asked: answers.count(answer => answer is :not_asked),
+      first_failure: answers
+        .filter_map(answer => if answer is :failed(reason) { reason } else { none })
+        .first(),
     },
     comparison: @compare(offered, first_come(riders, times)),
   }
@@ -394,7 +397,7 @@ fn Story.random_event(edit self) -> Event {
 // The times have nothing to do with the distances, and often tie.
 fn Story.random_answer(edit self, question: Question) -> Answer {
   if @rng.chance(@trouble) {
-    return if @rng.chance(0.5) { :failed("down") } else { :not_asked }
+    return if @rng.chance(0.5) { :failed("status {@rng.between(500, 504)}") } else { :not_asked }
   }
 
   :times(question.from.map(_ => if @rng.chance(0.1 + @trouble) {

@@ -14,11 +14,21 @@ import ./routing { CallCount }
 import ./shortlists { Positive, Reach }
 import ./worker
 
-// Nothing reaches the routing service except by the function that waits for a turn.
-claim never uses network except [routing.ask]
+// Nothing reaches the routing service except by the function that waits for a turn. The other
+// exception is proved to write only to standard error.
+claim never uses network except [routing.ask, worker.report_first_failure]
 
 // The log stops every task while standard error is full, so only bad input and the exit may use it.
-claim never uses Log except [worker.read_events, cli.report, io.report]
+// The HTTP client is told not to, and the report of a failure only does if it has no other way.
+claim never uses Log except [
+  worker.read_events,
+  cli.report,
+  io.report,
+  Http,
+  worker.report_first_failure,
+]
+
+claim before client.new_pool(quiet: is_quiet) { is_quiet }
 
 // Nothing closes a round except the function that's proved to close it with the best plan.
 claim never uses market.Market.close_round except [worker.Dispatcher.close_round]
@@ -65,7 +75,7 @@ fn configured_site() -> web.Site {
 }
 
 fn run(config: worker.Config) -> u8 {
-  // The worker reports failed calls once for each round, so the pool needn't log each one.
+  // The worker reports failed calls itself, so the pool needn't log each one.
   with Http = client.new_pool(quiet: true) {
     was_input_clean = worker.run(config) catch e {
       return io.report(3, "ride-rounds: output was lost: {e}")

@@ -437,7 +437,12 @@ test "a call fails once it has taken --routing-time, and the round goes ahead wi
     expect story_of(process) == ""
     wait(200ms)
     expect reports_of(process) is [report]
-      and report.calls == notices.Calls { answered: 1, failed: 1, not_asked: 1 }
+      and report.calls == notices.Calls {
+        answered: 1,
+        failed: 1,
+        not_asked: 1,
+        first_failure: "no response in time",
+      }
       and report.comparison.batch.matches == 1
   })
 }
@@ -469,7 +474,7 @@ test "while the routing service hangs, offers are still confirmed and still expi
   })
 }
 
-// Ann's first call is answered, and Bo's three are answered with 500, 503 and a time.
+// Ann's call gets a time. Bo's three get a 500, a 503 and a time.
 test "each round with a failed call gives the reason, and standard error gives only the first" {
   with_routing(() => {
     process = start_command("")
@@ -491,6 +496,13 @@ test "each round with a failed call gives the reason, and standard error gives o
     ]
     expect process.stderr()
       == "ride-rounds: some routing calls failed, the first with: \"status 500\"\n"
+  })
+}
+
+test "a failure in the last round is reported before the worker ends" {
+  with_routing(() => {
+    Peers.status = 500
+    expect run_command("", input: crowd(2)).stderr.lines().size == 1
   })
 }
 

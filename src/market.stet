@@ -9,7 +9,7 @@ import ./notices { Calls, EndReason, Notice, Refusal, Refused, RoundReport, Summ
 import ./offers { Offer, OfferId, Offers }
 import ./people { DriverId, Pair, RiderId }
 import ./places { Place }
-import ./questions { Answer, Question }
+import ./questions { Answer, Question, first_failure }
 import ./shortlists { Reach, shortlists }
 
 // A place in a queue. Later tickets are higher.

@@ -24,7 +24,8 @@ pub data Ending { offer: OfferId, rider: RiderId, driver: DriverId, reason: EndR
 pub type Refusal = already_requested | unknown_rider | unknown_driver | not_on_trip | offer_not_live
 pub data Refused { line: Int, reason: Refusal }
 
-pub data Calls { answered: Int, failed: Int, not_asked: Int }
+// `first_failure` says why the first failed call did, and is left out if none did.
+pub data Calls { answered: Int, failed: Int, not_asked: Int, first_failure: Text? = none }
 
 pub data RoundReport {
   round: Int,

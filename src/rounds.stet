@@ -221,6 +221,7 @@ fn count_calls(answers: [Answer]) -> Calls {
     answered: answers.count(answer => answer is :times(_)),
     failed: answers.count(answer => answer is :failed(_)),
     not_asked: answers.count(answer => answer is :not_asked),
+    first_failure: first_failure(answers),
   }
 }
 

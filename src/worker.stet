@@ -1,17 +1,19 @@
 // Three tasks run at once. One reads events, one calls the routing service, and the dispatcher,
 // which owns the market, hears from both through its inbox. So replies to earlier offers are
-// handled while a round waits for its pickup times.
+// handled while a round waits for its pickup times. A fourth only reports the first failed call.
 import cores
+import exec
 import format
 import io
 import json { Json }
+import net
 import queue
 import tasks
 import web
 import ./events { Event }
 import ./market { Market, OpenRound, Policy }
 import ./notices { Notice }
-import ./questions { Answer, Question }
+import ./questions { Answer, Question, first_failure }
 import ./routing
 
 // When the inbox is full, reading waits for the dispatcher, and replies are timed late. So it holds
@@ -29,6 +31,7 @@ type Message =
 
 shared port Inbox = queue.Queue<Message> { handle }
 shared port ToRoute = queue.Queue<List<Question>> { handle }
+shared port Failures = queue.Queue<Text> { handle }
 
 fn inbox(take request: queue.Request<Message>) -> queue.Response<Message> { Inbox.handle(request) }
 
@@ -36,15 +39,23 @@ fn to_route(take request: queue.Request<List<Question>>) -> queue.Response<List<
   ToRoute.handle(request)
 }
 
+fn failures(take request: queue.Request<Text>) -> queue.Response<Text> { Failures.handle(request) }
+
 // Runs until the input ends, or it's canceled. Returns false if some of it couldn't be read.
 pub fn run(config: Config) -> Bool {
   started = Clock.monotonic()
   var dispatcher = Dispatcher { config, started, phase: :gathering, next_round: config.window }
-  with Inbox = queue.Queue<Message>.new(inbox_size), ToRoute = queue.Queue<List<Question>>.new(1) {
+  with Inbox = queue.Queue<Message>.new(inbox_size),
+      ToRoute = queue.Queue<List<Question>>.new(1),
+      Failures = queue.Queue<Text>.new(1) {
     tasks.cancel_when(
       () => dispatcher.run(),
       () => {
-        _ = tasks.all(() => read_events(started), () => answer_questions(config))
+        _ = tasks.all(
+          () => read_events(started),
+          () => answer_questions(config),
+          () => report_first_failure(),
+        )
       },
     )
   }
@@ -81,8 +92,33 @@ fn answer_questions(config: Config) {
     config.routing_site,
     config.limits,
     () => if queue.pop(to_route) is :ok(questions) { questions } else { none },
-    answers => { _ = queue.put(inbox, :answers(answers)) },
+    answers => {
+      if first_failure(answers) is some(reason) { _ = queue.try_put(failures, reason) }
+      _ = queue.put(inbox, :answers(answers))
+    },
   )
+}
+
+// While standard error is full, a write to its stream holds up only this task, where `Log.line`
+// would hold up them all.
+fn report_first_failure() {
+  claim never uses network except [Net.write]
+  claim before Net.write(to, _) {
+    any Exec.standard_stream(of) returned opened {
+      of is :error and opened is :ok(stream) and identical(to.id(), stream)
+    }
+  }
+
+  // It writes once, and only uses the log where there's no such stream, as on a simulated machine.
+  claim Net.write.calls.size + Log.line.calls.size <= 1
+  claim before Log.line(_) { Exec.standard_stream returned :failed(_) }
+
+  :ok(reason) = queue.pop(failures) else return
+  line: LogLine = "ride-rounds: some routing calls failed, the first with: {reason}"
+  match Exec.standard_stream(:error) {
+    :ok(stream) => { _ = Net.write(stream, "{line}\n") }
+    :failed(_) => Log.line(line)
+  }
 }
 
 type Phase = gathering | routing(round: OpenRound, is_last: Bool) | finished
@@ -182,9 +218,6 @@ fn Dispatcher.close_round(edit self, answers: [Answer]) {
   @phase = if is_last { :finished } else { :gathering }
   @market.close_round(solved, @config.policy, @now())
   @print_notices()
-  if answers.first_where(answer => answer is :failed(_)) is some(:failed(reason)) {
-    Log.line("ride-rounds: some routing calls failed, the first with: {reason}")
-  }
 }
 
 fn Dispatcher.print_notices(edit self) {

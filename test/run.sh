@@ -8,5 +8,5 @@ ROUTING_URL=$URL "$PROGRAM" > out 2> err <<'EVENTS'
 {"type":"position","driver":"cab","at":{"lat":51.5,"lon":-0.12}}
 {"type":"request","rider":"ann","at":{"lat":51.5,"lon":-0.13}}
 EVENTS
-grep -q '"calls":{"answered":0,"failed":1,"not_asked":0}' out
+grep -q '"calls":{"answered":0,"failed":1,"not_asked":0,"first_failure":"[^"]\+"}' out
 grep -q 'routing calls failed' err
