@@ -634,3 +634,62 @@ test "cars with no route are asked about in turn, even if they move" with Peers 
     }
   })
 }
+
+// ## Passing errors
+
+// Rider n is n steps north of 51.5. The first `errors` calls for r0 get a 500. `asked` has the
+// rider of each call.
+shared type Hiccups { errors: Int, asked: List<Int> = [] }
+
+const step = 0.0001
+
+Hiccups is Peers {
+  fn respond(edit self, call: PeerRequest) -> FakeResponse {
+    question = json.try_decode<Question>(call.body) else panic("the worker sends questions")
+    rider = ((question.to.lat - 51.5) / step).round().to_int() else panic("it's finite")
+    @asked.push(rider)
+    if rider == 0 and @asked.count(each => each == 0) <= @errors {
+      return FakeResponse { status: 500 }
+    }
+
+    FakeResponse { body: "\{\"seconds\":{json.encode(question.from.map(_ => 42))}\}" }
+  }
+}
+
+// 300 riders ask at once, with 400 cars in reach. Every offer is accepted.
+fn play_rush(rounds: Int) -> Text {
+  process = start_command("")
+  process.type_text(
+    lines_of(
+      List.filled_by(400, n => position_at("d{n}", 51.5 + F64(n) * step))
+        + List.filled_by(300, n => request_at("r{n}", 51.5 + F64(n) * step))
+    )
+  )
+  wait(2s)
+  var accepted = 0
+  for _ in 0..rounds {
+    wait(3s)
+    made = process.stdout().count(`"type":"offer",`)
+    process.type_text(lines_of(List.filled_by(made - accepted, n => accept(accepted + n + 1))))
+    accepted = made
+  }
+
+  story_of(process)
+}
+
+test "one failed call costs a rider one round" with Peers = Hiccups { errors: 1 } {
+  with_routing(() => {
+    story = play_rush(2)
+    expect story.cut_text("round 1") is (first, some(second))
+      and not first.contains(" r0 ")
+      and second.contains(" r0 ")
+  })
+}
+
+test "a second failed call sends them to the back" with Peers = Hiccups { errors: 2 } {
+  with_routing(() => {
+    _ = play_rush(7)
+    expect Peers.asked.size == 302 and Peers.asked.last() == 0
+    expect Peers.asked[..100].count(rider => rider == 0) == 2
+  })
+}
