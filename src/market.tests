@@ -1,3 +1,4 @@
+import random
 import ./stories { accept, at_block, cancel, decline, dropoff, offline, position, request, told }
 
 const ann_and_cab = Pair { rider: RiderId("ann"), driver: DriverId("cab") }
@@ -178,6 +179,46 @@ test "a rider whose call gave nothing is asked last next time, unless it was nev
   market.finish_round(market.open_round(policy.reach), [outcome, :not_asked], 0s)
   expect market.hear([]) == "round 1"
   expect market.open_round(policy.reach).questions[0].to == at_block(next_first)
+}
+
+// Each rider has a car that nobody else can reach, so only the queue decides the order of calls.
+// A late decline may have a round gathered more than once.
+test "a rider is only overtaken after two calls that gave nothing, whatever the cause" (seed: u32) {
+  var rng = random.new(seed), market = Market.new()
+  riders = rng.between(2, 5)
+  var arrivals = List<Int>(), wasted = List.filled(riders, 0)
+  for _ in 0..12 {
+    newcomer = rng.below(riders)
+    _ = market.hear([cancel("r{newcomer}"), request("r{newcomer}", 100 * newcomer)])
+    arrivals = arrivals.filter(n => n != newcomer) + [newcomer]
+    wasted[newcomer] = 0
+    for n in arrivals { _ = market.hear([position("d{n}", 100 * n)]) }
+
+    round = market.open_round(policy.reach)
+    asked = round.questions.map(
+      question => arrivals.first_where(n => question.to == at_block(100 * n))
+        else panic("it's a rider")
+    )
+    for at, n in arrivals {
+      if wasted[n] < 2 {
+        expect arrivals[at + 1..].all(
+          later => asked.find(n) is some(turn) and not asked[..turn].has(later)
+        )
+      }
+    }
+
+    // A time is of no use, since its driver signs off.
+    answers = asked.map(
+      _ => [Answer.not_asked, :failed("down"), :times([none]), :times([10])][rng.below(4)]
+    )
+    for at, n in asked {
+      _ = market.hear([offline("d{n}")])
+      if answers[at] is not :not_asked { wasted[n] += 1 }
+    }
+
+    if rng.chance(0.5) { _ = market.gather(round, answers, policy, 0s) }
+    market.finish_round(round, answers, 0s)
+  }
 }
 
 // The cab is nearer, but its null ranks it behind the van.
