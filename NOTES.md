@@ -10,9 +10,6 @@
 - **How long is "never"?** A declined pairing stays barred for the whole run, even for the rider's
   later requests. Nothing is saved, so a restart forgets it, along with everything else.
   Offer numbers start again too, so a stray accept from the last run could confirm another's offer.
-- **Should a failed call cost a rider their place?** It sends them to the back of the queue for
-  calls, so that riders whom the service can't route don't use up its limit. But in a long queue,
-  one passing error then means a second long wait. The alternative is to forgive the first failure.
 - **Should first come get its own pickup times?** It only knows the round's, so in a tight market it
   leaves out riders whose listed cars are all taken, though others are free: 3% of 10,000 riders
   with as many cars. That flatters the round's count of matches. More times would cost more calls.
@@ -41,8 +38,10 @@
   cars, the one whose latest null is oldest comes first, and then the nearer. An answer with a time
   puts it back in its usual place. A new position doesn't, nor does signing off and on, and a failed
   call says nothing about any car.
-- A rider whose routing call gave nothing usable goes to the back of the queue for calls, and keeps
-  their weight. A call is never retried within a round, even if its connection drops.
+- Each request is forgiven its first call that gives nothing usable. Each later one sends the rider
+  to the back of the queue for calls, and they keep their weight. A call that's `not_asked` counts
+  as neither.
+- A call is never retried within a round, even if its connection drops.
 - A call counts against the limit when it begins, for 1.1 seconds, to allow for delay on the way.
 - If standard error is full, the line about failed calls waits for room, and is lost if the run
   ends first.

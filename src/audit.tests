@@ -26,6 +26,7 @@ data ModelRider {
   since: Duration,
   weight: Int = 0,
   ignored_by: List<DriverId> = [],
+  was_forgiven: Bool = false,
   // The cars that got null in each answer, oldest answer first. A car is only in its latest.
   nulls: List<List<DriverId>> = [],
 }
@@ -227,6 +228,7 @@ fn Model.hear(edit self, calls: [Call], answers: [Answer]) -> List<Time> {
     }
 
     if answers[c] is not :not_asked and not times.any(time => time.rider == call.rider) {
+      if not replace(edit @riders[call.rider].was_forgiven, true) { continue }
       @queue.retain(number => number != call.number)
       @queue.push(call.number)
     }

@@ -22,6 +22,8 @@ type Rider {
   ticket: Ticket,
   // The rider's place in the queue for the routing service.
   routing_turn: Ticket,
+  // The calls that were made for this request, and gave nothing usable.
+  wasted_calls: Int = 0,
   // When the rider last began to wait for a round.
   held_since: Duration,
   times_carried: Int = 0,
@@ -29,6 +31,8 @@ type Rider {
   // The cars whose latest answer was that they have no route here, and the round that heard it.
   null_rounds: Map<DriverId, Int> = Map(),
 }
+  // One passing error costs nobody their place.
+  claim @routing_turn == @ticket or @wasted_calls >= 2
 
 type Driver { place: Place, times_carried: Int = 0 }
 

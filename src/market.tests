@@ -173,11 +173,15 @@ test "a driver who is passed over gains weight too" {
   expect not winners[..5].has(true) and winners[5..].has(true)
 }
 
-test "a rider whose call gave nothing is asked last next time, unless it was never made" {
+test "a rider whose second call gave nothing is asked last next time, unless it was never made" {
   (outcome, next_first) = each((Answer.failed("down"), 20), (:times([none]), 20), (:not_asked, 0))
   var market = market_of([request("ann", 0), request("bo", 20), position("cab", 1)])
-  market.finish_round(market.open_round(policy.reach), [outcome, :not_asked], 0s)
-  expect market.hear([]) == "round 1"
+  for _ in 0..2 {
+    expect market.open_round(policy.reach).questions[0].to == at_block(0)
+    market.finish_round(market.open_round(policy.reach), [outcome, :not_asked], 0s)
+  }
+
+  expect market.hear([]) == "round 1, round 2"
   expect market.open_round(policy.reach).questions[0].to == at_block(next_first)
 }
 
@@ -246,7 +250,10 @@ test "of two cars that are equally quick, first come takes the nearer, even if i
 
 test "first come serves riders in order of arrival, whatever their turns for routing" {
   var market = market_of([request("ann", 0), request("bo", 3), position("cab", 2)])
-  market.finish_round(market.open_round(policy.reach), [:failed("down"), :not_asked], 0s)
+  for _ in 0..2 {
+    market.finish_round(market.open_round(policy.reach), [:failed("down"), :not_asked], 0s)
+  }
+
   round = market.open_round(policy.reach)
   expect round.questions[0].to == at_block(3)
 

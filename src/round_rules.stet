@@ -72,6 +72,7 @@ spec fn Market.has_only_learned(self, before: Market) -> Bool {
       @riders.get(id) is some(rider) and identical(rider, Rider {
         ..was,
         routing_turn: rider.routing_turn,
+        wasted_calls: rider.wasted_calls,
         null_rounds: rider.null_rounds,
       })
     }

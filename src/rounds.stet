@@ -332,9 +332,13 @@ fn Market.learn_from(edit self, outcomes: [Outcome], round: Int) {
 
     if outcome.was_usable or outcome.answer is :not_asked { continue }
 
-    // Otherwise riders whom the service can't route would use up its limit in every round.
-    turn = @next_ticket()
-    @riders[id].routing_turn = turn
+    // The first is forgiven. Forgiving more would let riders whom the service can't route use up
+    // its limit in every round.
+    @riders[id].wasted_calls += 1
+    if @riders[id].wasted_calls > 1 {
+      turn = @next_ticket()
+      @riders[id].routing_turn = turn
+    }
   }
 }
 
