@@ -2,9 +2,11 @@
 import json
 import tasks
 import unix
+import ./events { Event }
 import ./questions { Question }
 import ./stories {
-  accept, cancel, decline, lines_of, notices_in, position, position_at, request, request_at,
+  accept, cancel, decline, lines_of, notices_in, offline, position, position_at, request,
+  request_at,
 }
 import server/scenarios {
   CommandResult, FakeResponse, HostProcess, PeerRequest, Peers, peer_address, run_command, set_peer,
@@ -691,5 +693,24 @@ test "a second failed call sends them to the back" with Peers = Hiccups { errors
     _ = play_rush(7)
     expect Peers.asked.size == 302 and Peers.asked.last() == 0
     expect Peers.asked[..100].count(rider => rider == 0) == 2
+  })
+}
+
+// ## Cars that are equally near
+
+test "of two cars at one spot, the one that signed on earlier gets the offer" {
+  options = each("--candidates 1", "")
+  does_van_return = each(false, true)
+  var events: List<Event> = [
+    position_at("far", 52.5),
+    position_at("van", 51.501),
+    position_at("cab", 51.501),
+    offline("far"),
+  ]
+  if does_van_return { events += [offline("van"), position_at("van", 51.501)] }
+  with_routing(() => {
+    run = run_command(options, input: lines_of(events + [request_at("ann", 51.5)]))
+    expect stories.told(notices_in(run.stdout))
+      .starts_with(if does_van_return { "offer 1 ann cab" } else { "offer 1 ann van" })
   })
 }
