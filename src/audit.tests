@@ -35,6 +35,7 @@ type Model {
   policy: Policy,
   now: Duration = 0s,
   riders: Map<RiderId, ModelRider> = Map(),
+  // These are in the order that they signed on.
   drivers: Map<DriverId, ModelDriver> = Map(),
   offers: List<ModelOffer> = [],
   declined: List<(RiderId, DriverId)> = [],
@@ -100,7 +101,8 @@ fn Model.obey(edit self, event: Event) {
       @end(at, :rider_canceled)
     }
     :offline(by) => {
-      _ = @drivers.swap_remove(by.driver) else fail Refusal.unknown_driver
+      if not @drivers.has(by.driver) { fail Refusal.unknown_driver }
+      @drivers.retain((id, _) => id != by.driver)
       at = @offers.find_where(offer => offer.is_open() and offer.pairing.driver == by.driver)
         else return
       @end(at, :driver_offline)
@@ -169,9 +171,10 @@ fn Model.carry(edit self, rider: RiderId) {
 data Call { rider: RiderId, number: Int, drivers: List<DriverId> }
 data Time { rider: RiderId, driver: DriverId, seconds: Int }
 
-// Every place is on the equator.
+// Every place is on the equator, at a whole number of blocks.
 fn Model.meters(self, rider: RiderId, driver: DriverId) -> F64 {
-  (@riders[rider].place.lon - @drivers[driver].place.lon).abs() * 111_195.0
+  blocks = ((@riders[rider].place.lon - @drivers[driver].place.lon).abs() * 1000.0).round()
+  blocks * 111.195
 }
 
 fn Model.calls(self) -> List<Call> {
@@ -378,16 +381,15 @@ fn Model.stop(edit self) {
 // `trouble` is the chance that a routing call gives no times. It makes nulls likelier too.
 type Story { rng: random.Rng, market: Market, model: Model, trouble: F64 }
 
-// Each driver keeps a different distance past the riders' stops, so no two are equally near.
+// Cars stand near the riders' stops, so two are often equally near, on one side or on both.
 fn Story.random_event(edit self) -> Event {
   rider = "r{@rng.below(4)}"
-  car = @rng.below(4)
-  driver = "d{car}"
+  driver = "d{@rng.below(4)}"
   stop = 10 * @rng.below(5)
   recent_offer = @model.offers.size + 1 - @rng.below(5)
   match @rng.below(12) {
     0..=2 => request(rider, stop)
-    3..=5 => position(driver, stop + 1 + car)
+    3..=5 => position(driver, stop + [-1, 1, 2, 5][@rng.below(4)])
     6 => cancel(rider)
     7 => offline(driver)
     8 => dropoff(driver)
