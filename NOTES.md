@@ -34,6 +34,8 @@
 - Each rider ranks the cars in reach, nearest first. A round asks about their first `--candidates`,
   and they reserve the first that no earlier rider has, which is asked about too. Riders who could
   reserve a car are asked about first, and then the longest waiting.
+- Of cars that are equally near, to the millimeter, the one that signed on earlier comes first. A
+  driver who signs off and on again counts from the later time.
 - A car that gets null ranks behind every other car in reach, for that request alone. Among such
   cars, the one whose latest null is oldest comes first, and then the nearer. An answer with a time
   puts it back in its usual place. A new position doesn't, nor does signing off and on, and a failed

@@ -34,7 +34,8 @@ type Rider {
   // One passing error costs nobody their place.
   claim @routing_turn == @ticket or @wasted_calls >= 2
 
-type Driver { place: Place, times_carried: Int = 0 }
+// `ticket` is from when they last signed on. The map of drivers doesn't keep that order.
+type Driver { place: Place, ticket: Ticket, times_carried: Int = 0 }
 
 pub type Market {
   riders: Map<RiderId, Rider> = Map(),
@@ -195,7 +196,12 @@ fn Market.cancel(edit self, rider: RiderId) {
 
 // A position doesn't end a trip, since a car keeps reporting while it carries someone.
 fn Market.move_driver(edit self, driver: DriverId, place: Place) {
-  @drivers.get_or_insert(driver, Driver { place }).place = place
+  if edit @drivers.get(driver) is some(known) {
+    known.place = place
+  } else {
+    ticket = @next_ticket()
+    @drivers[driver] = Driver { place, ticket }
+  }
 }
 
 fn Market.drop_off(edit self, driver: DriverId) {

@@ -25,6 +25,10 @@ pub fn Point.gap(self, other: Point) -> F64 {
   x * x + y * y + z * z
 }
 
+// The length of a gap's chord, in whole millimeters. Points that are equally far in different
+// directions have gaps that differ in their last bits, and this makes them equal.
+pub fn millimeters_of_gap(gap: F64) -> F64 { (gap.sqrt() * earth_radius_meters * 1000.0).round() }
+
 // The gap between points that are this far apart on the ground.
 pub fn gap_of_meters(meters: Int) -> F64 {
   angle = F64(meters) / earth_radius_meters

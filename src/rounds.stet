@@ -88,7 +88,8 @@ pub fn Market.open_round(self, reach: Reach) -> OpenRound {
   claim every at, subject in result.subjects { @is_asked_by(subject, result.questions[at]) }
 
   waiting = @riders.keys().filter(id => @is_waiting(id)).sorted_by(id => @riders[id].routing_turn)
-  free = @drivers.keys().filter(id => @offers.of_driver(id) is none)
+  free =
+    @drivers.keys().filter(id => @offers.of_driver(id) is none).sorted_by(id => @drivers[id].ticket)
   pickups = waiting.map(id => @riders[id].place)
   cars = free.map(id => @drivers[id].place)
   lists = shortlists(

@@ -1,6 +1,7 @@
 // Chooses the pickup times that are worth asking for, since the routing service can't give them
-// all. Riders and drivers are numbered by their positions in the lists that are passed in.
-import ./places { Place, Point, gap_of_meters }
+// all. Riders and drivers are numbered by their positions in the lists that are passed in,
+// and of drivers who are equally near, the earlier comes first.
+import ./places { Place, Point, gap_of_meters, millimeters_of_gap }
 
 pub type Positive = Int where it >= 1
 
@@ -12,7 +13,7 @@ data Candidate { null_round: Int?, gap: F64, driver: Size }
 
 // A car that had no route goes behind every other, and behind those whose null is older. Rounds
 // count from 1.
-fn Candidate.rank(self) -> (Int, F64) { (@null_round else 0, @gap) }
+fn Candidate.rank(self) -> (Int, F64) { (@null_round else 0, millimeters_of_gap(@gap)) }
 
 // Gives each rider the best-ranked drivers in reach. A crowd would all get the same few, so each
 // rider in turn also reserves the best-ranked driver that no earlier rider has reserved. A list is
@@ -60,7 +61,7 @@ pub fn shortlists(
       listed.push_unique(driver)
     }
 
-    listed.sort_by(at => (points[at].gap(pickup), at))
+    listed.sort_by(at => (millimeters_of_gap(points[at].gap(pickup)), at))
     list = Shortlist { rider, drivers: listed }
     if own is none { competing.push(list) } else { reserving.push(list) }
   }
@@ -68,7 +69,7 @@ pub fn shortlists(
   reserving + competing
 }
 
-// The earlier driver wins a tie. The closures are only asked about drivers who are near enough.
+// The closures are only asked about drivers who are near enough.
 fn best_ranked(
   drivers: [Point],
   pickup: Point,
