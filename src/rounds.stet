@@ -41,7 +41,7 @@ pub type Gathered {
   riders: Set<RiderId>,
   drivers: Set<DriverId>,
   calls: Calls,
-  // These are only for the requests that haven't ended.
+  // One for each call that was made, unless its request has ended.
   outcomes: List<Outcome>,
   // The batch's times, with names in place of numbers.
   known: ProofOnly<List<Match>>,
@@ -161,7 +161,10 @@ pub fn Market.gather(
 
     if not @has_request(subject.request) { continue }
     usable = @usable_times(subject, answers[at])
-    outcomes.push(Outcome { subject, answer: answers[at], was_usable: not usable.is_empty() })
+    if answers[at] is not :not_asked {
+      outcomes.push(Outcome { subject, answer: answers[at], was_usable: not usable.is_empty() })
+    }
+
     known.append(usable)
   }
 
@@ -331,7 +334,7 @@ fn Market.learn_from(edit self, outcomes: [Outcome], round: Int) {
       @riders[id].note_routes(outcome.subject.drivers, times, round)
     }
 
-    if outcome.was_usable or outcome.answer is :not_asked { continue }
+    if outcome.was_usable { continue }
 
     // The first is forgiven. Forgiving more would let riders whom the service can't route use up
     // its limit in every round.

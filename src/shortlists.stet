@@ -9,11 +9,9 @@ pub data Reach { candidates: Positive, radius_meters: Positive }
 
 pub data Shortlist { rider: Size, drivers: List<Size> }
 
-data Candidate { null_round: Int?, gap: F64, driver: Size }
-
-// A car that had no route goes behind every other, and behind those whose null is older. Rounds
-// count from 1.
-fn Candidate.rank(self) -> (Int, F64) { (@null_round else 0, millimeters_of_gap(@gap)) }
+// The lowest rank is best. It's the round of the car's null, or 0 if it has none, and then its
+// distance. So a car that had no route goes behind every other, and behind those with older nulls.
+data Candidate { rank: (Int, F64), gap: F64, driver: Size }
 
 // Gives each rider the best-ranked drivers in reach. A crowd would all get the same few, so each
 // rider in turn also reserves the best-ranked driver that no earlier rider has reserved. A list is
@@ -23,7 +21,7 @@ fn Candidate.rank(self) -> (Int, F64) { (@null_round else 0, millimeters_of_gap(
 // Otherwise the order is kept. A rider with nobody in reach is left out.
 //
 // `null_round` is the round in which the service said that this driver has no route to this rider,
-// if that's the last that it said of them.
+// if that's the last that it said of them. Rounds count from 1.
 pub fn shortlists(
   riders: [Place],
   drivers: [Place],
@@ -78,18 +76,21 @@ fn best_ranked(
   is_allowed: fn(Size) -> Bool,
   null_round: fn(Size) -> Int?,
 ) -> List<Size> {
-  var best = List<Candidate>()
-  for driver, point in drivers {
-    gap = point.gap(pickup)
+  var best = List<Candidate>(), gap_to_beat = max_gap.nextafter(F64.infinity()), from = 0
 
-    // Any car in reach may displace one that had no route.
-    has_room = best.size < count or best[count - 1].null_round is not none
-    is_near = if has_room { gap <= max_gap } else { gap < best[count - 1].gap }
-    if is_near and is_allowed(driver) {
-      candidate = Candidate { null_round: null_round(driver), gap, driver }
-      best.insert(best.partition_point(other => other.rank() <= candidate.rank()), candidate)
-      best.truncate(count)
-    }
+  // Most of a large round is spent in this search, which is faster with nothing else in its loop.
+  while drivers[from..].find_where(point => point.gap(pickup) < gap_to_beat) is some(skipped) {
+    driver = from + skipped
+    from = driver + 1
+    if not is_allowed(driver) { continue }
+
+    gap = drivers[driver].gap(pickup)
+    rank = (null_round(driver) else 0, millimeters_of_gap(gap))
+    best.insert(best.partition_point(other => other.rank <= rank), Candidate { rank, gap, driver })
+    best.truncate(count)
+
+    // Any car in reach may still displace one that had no route.
+    if best.get(count - 1) is some(last) and last.rank.0 == 0 { gap_to_beat = last.gap }
   }
 
   best.map(candidate => candidate.driver)
