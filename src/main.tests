@@ -124,6 +124,19 @@ test "without a routing service, it says so" {
   })
 }
 
+test "a refusal to start names what's wrong, and writes no notice" {
+  (options, named) = each(
+    ("", "ROUTING_URL"),
+    ("--candidates 0", "--candidates"),
+    ("--routing-time 0s", "--routing-time"),
+    ("--routing-rate 0", "--routing-rate"),
+  )
+  scenarios.run(main, autostart: false, () => {
+    run = run_command(options, input: lines_of([request_at("ann", 51.5)]))
+    expect run.exit_code == 2 and run.stdout == "" and run.stderr.contains(named)
+  })
+}
+
 test "a signal withdraws the live offers and sums up, even in the middle of a round" {
   (signal, exit_code) = each((unix.SignalKind.term, 143), (:int, 130))
   with_routing(() => {
