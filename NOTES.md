@@ -1,18 +1,14 @@
 # Notes
 
 ## Open questions
-- **What is a "weighted cost"?** Multiplying a pickup time by a weight would make someone who has
-  waited the *dearest* person to match, so they would lose again whenever cars are scarce. Here a
-  weight is a credit: a match costs its pickup seconds, less the weights of its rider and driver.
-- **May an ignored offer be made again?** The spec only bars declined ones. But a nearby driver who
-  never answers would then hold a rider forever, so an ignored pairing is barred until that request
-  ends.
-- **How long is "never"?** A declined pairing stays barred for the whole run, even for the rider's
-  later requests. Nothing is saved, so a restart forgets it, along with everything else.
-  Offer numbers start again too, so a stray accept from the last run could confirm another's offer.
-- **Should first come get its own pickup times?** It only knows the round's, so in a tight market it
-  leaves out riders whose listed cars are all taken, though others are free: 3% of 10,000 riders
-  with as many cars. That flatters the round's count of matches. More times would cost more calls.
+- **Should rule 7 outrank the order of cars?** The order is as the owner gave it, and in three cases
+  it can still leave a rider beside an idle car. Each would end if a rider who has waited long were
+  also asked about the car that has gone longest without a question.
+  - Every round brings `--candidates` cars that are new to the request, rank ahead and have no route.
+  - The service fails every call that has a certain car in it. A failed call says nothing about any
+    car, so the next call has that car too.
+  - With `--rider-weight 0`, newcomers win the rider's nearest cars in every round, and those come
+    free again in time for the next.
 
 ## Rules that must always hold
 1. No driver or rider has two live offers, or gets an offer during a trip.
@@ -29,6 +25,9 @@
 8. Riders whom the service can't route never keep it from being asked about the others.
 
 ## Other rules
+- A weight is a credit, so whoever has waited is cheaper to match.
+- An ignored pairing is barred until that request ends. A declined one is barred for the whole run,
+  even for the rider's later requests.
 - Rounds begin a window apart, or as soon as the last one closes if it overran. There's no round
   while nobody is waiting. A rider who arrives during a round waits for the next.
 - Each rider ranks the cars in reach, nearest first. A round asks about their first `--candidates`,

@@ -52,6 +52,10 @@ withdrawn. A malformed line is reported on standard error and skipped, and the e
 It's 2 for a bad option or setting, and 3 if output was lost. If there may be many malformed lines,
 keep reading standard error or send it to a file, since their reports wait for room in a full pipe.
 
+Nothing is saved, so a restart forgets everything: riders, drivers, trips, declines and offer
+numbers. Those begin again at 1, so don't pass a reply from one run on to the next, where it could
+answer somebody else's offer.
+
 **Routing.** For each rider, the worker sends `POST /pickup-times` with
 `{"from":[place,…],"to":place}`. The reply is `{"seconds":[40,null,…]}`, with whole seconds for each
 car, or null if it has no route. A round begins calls for `--routing-time`, and each call has that
@@ -60,6 +64,9 @@ A round's `calls` counts those `answered`, `failed` and `not_asked`. If any fail
 `first_failure`, with a reason such as `"status 500"`. The first round that has one writes a line to
 standard error too, and no later round does.
 
+A rider's call is about their nearest cars, but one that got null goes behind the others until it
+gets a time or the request ends. So the cars with no route are tried in turn, after all the rest.
+
 **Cost.** A match costs its pickup seconds, less the weights of its rider and driver. Weights start
 at 0, and grow by `--rider-weight` or `--driver-weight` each time that someone is carried forward.
 
@@ -67,7 +74,9 @@ at 0, and grow by `--rider-weight` or `--driver-weight` each time that someone i
 each rider, in order of arrival, had taken the quickest car left. `both` covers the riders that both
 ways serve, with their total `seconds_saved` and the `ms_held` that they waited for this round. First
 come gets the same people and known times as the round, so it isn't a separate history: it can use a
-car that came free during the wait, and it can't use one that wasn't asked about.
+car that came free during the wait, and it can't use one that wasn't asked about. So this can
+understate first come's matches: it leaves out a rider whose listed cars are all taken, even if
+others are free.
 
 ## What's proved, and what's tested
 
@@ -86,6 +95,11 @@ car that came free during the wait, and it can't use one that wasn't asked about
   unless one of the two has left or is busy, or the pairing was declined or ignored.
 - Each routing call waits for a turn from the rate limiter, and is sent once, with the HTTP client's
   resending and redirects turned off. Nothing else uses the network.
+- A rider keeps their turn in the queue for calls until two of their calls have been counted as
+  giving nothing usable. Counting them is only tested.
+- The worker's own code only writes to the log, which stops it while standard error is full, about
+  bad input or as it exits. The line about failed calls goes there only if standard error can't be
+  opened as a stream. That it's written once, and that the HTTP client writes none, is only tested.
 
 These proofs begin at an event and its time, or at a round's answers, and end at the notices that
 are queued for output. They cover the calls that return, so they don't rule out a crash.
@@ -99,14 +113,17 @@ offers. That it passes is only tested.
   shutting down. So is that a decline which is read during a solve keeps its pairing from being
   offered.
 - Which cars are asked about and in what order, reading the service's replies, the rate itself and
-  the pause after a 429. So is that routing trouble never holds up an answer to an offer, and that
-  a service which replies in time has every call used.
+  the pause after a 429. So is that routing trouble never holds up an answer to an offer, even
+  if nobody reads standard error, and that a service which replies in time has every call used.
+- That nobody is left beside an idle car with a route, and that riders with no route don't keep the
+  others from being asked about. NOTES.md has three cases where the first can still happen.
 - What events do to trips and weights beyond the above, barring an ignored pairing, and that more
   weight never costs a rider their match.
 - The notices other than `offer` and `pickup`, including the comparison with first come.
 
-A slow model predicts every question and notice of random stories, in which calls fail and cars are
-out of reach. Other tests run the whole worker against a routing service that hangs, fails and drops
-connections, and with a slow reader of its output. The largest is a round of 10,000 riders and
-20,000 cars, which takes the worker under 3 seconds of processor time and 80 MB. Choosing cars
-takes time in proportion to riders times cars, and replies to offers are confirmed after it.
+A slow model predicts every question and notice of random stories, in which calls fail, and cars
+tie, have no route or are out of reach. Other tests run the whole worker against a routing service
+that hangs, fails and drops connections, and with a slow reader of its output. The largest is a
+round of 10,000 riders and 20,000 cars, which takes the worker under 3 seconds of processor time and
+80 MB. Choosing cars takes time in proportion to riders times cars, and replies to offers are
+confirmed after it.
