@@ -38,7 +38,7 @@
 - A car that gets null ranks behind every other car in reach, for that request alone. Among such
   cars, the one whose latest null is oldest comes first, and then the nearer. An answer with a time
   puts it back in its usual place. A new position doesn't, nor does signing off and on, and a failed
-  call says nothing about any car.
+  call says nothing about any car. Each such car takes about 100 bytes until the request ends.
 - Each request is forgiven its first call that gives nothing usable. Each later one sends the rider
   to the back of the queue for calls, and they keep their weight. A call that's `not_asked` counts
   as neither.
