@@ -2,8 +2,8 @@
 
 ## Open questions
 - **Should rule 7 outrank the order of cars?** The order is as the owner gave it, and in three cases
-  it can still leave a rider beside an idle car. Each would end if a rider who has waited long were
-  also asked about the car that has gone longest without a question.
+  it can still leave a rider beside an idle car. The alternative is for some of a long wait's calls
+  to be about just the car that has gone longest without a question.
   - Every round brings `--candidates` cars that are new to the request, rank ahead and have no route.
   - The service fails every call that has a certain car in it. A failed call says nothing about any
     car, so the next call has that car too.
