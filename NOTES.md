@@ -1,14 +1,7 @@
 # Notes
 
 ## Open questions
-- **Should rule 7 outrank the order of cars?** The order is as the owner gave it, and in three cases
-  it can still leave a rider beside an idle car. The alternative is for some of a long wait's calls
-  to be about just the car that has gone longest without a question.
-  - Every round brings `--candidates` cars that are new to the request, rank ahead and have no route.
-  - The service fails every call that has a certain car in it. A failed call says nothing about any
-    car, so the next call has that car too.
-  - With `--rider-weight 0`, newcomers win the rider's nearest cars in every round, and those come
-    free again in time for the next.
+None.
 
 ## Rules that must always hold
 1. No driver or rider has two live offers, or gets an offer during a trip.
@@ -21,8 +14,17 @@
    answer to an offer. However long it's down, an accept that's sent in time is confirmed, even if
    nobody reads standard error.
 7. No rider waits for good while a car in reach, which has a route and may be offered to them,
-   stands idle.
+   stands idle. The order of cars outranks this rule, which gives it three limits:
+   - Every round brings `--candidates` cars that are new to the request, rank ahead and have no route.
+   - The service fails every call that has a certain car in it. A failed call says nothing about any
+     car, so the next call has that car too.
+   - With `--rider-weight 0`, newcomers win the rider's nearest cars in every round, and those come
+     free again in time for the next.
 8. Riders whom the service can't route never keep it from being asked about the others.
+9. Each history of a replay counts every request exactly once: served, canceled or unserved.
+10. A history's line depends only on the log and its own settings, never on the other windows or the
+    machine's speed.
+11. Rules 1 to 4, on offers, declines and best rounds, hold in a replay too.
 
 ## Other rules
 - A weight is a credit, so whoever has waited is cheaper to match.
@@ -65,3 +67,12 @@
   matches, the round is solved again.
 - Until the dropoff, a cancel or a sign-off cancels a confirmed pickup. After a sign-off, the rider
   waits again.
+
+## Other rules of a replay
+- Its clock counts whole milliseconds, so a fraction of one in an option is dropped.
+- The worker's `--window` and `--routing-…` options are refused, since they'd have no effect.
+- An `accept`, `decline` or `dropoff` in the log is malformed. An unknown field is skipped.
+- A drive's meters are along the ground, as the radius is.
+- A driver replies even if the offer has ended or they've signed off, so a late decline still bars
+  the pairing. If the reply time isn't below the offer time, every accept is late and nobody is served.
+- A driver who signs off with a rider aboard, and then on again, is free at once at the new position.
