@@ -67,6 +67,17 @@ pub fn shortlists(
   reserving + competing
 }
 
+// The best-ranked drivers for a rider who has had no null.
+pub fn nearest(
+  drivers: [Point],
+  pickup: Point,
+  max_gap: F64,
+  count: Positive,
+  is_allowed: fn(Size) -> Bool,
+) -> List<Size> {
+  best_ranked(drivers, pickup, max_gap, count, is_allowed, _ => none)
+}
+
 // The closures are only asked about drivers who are near enough.
 fn best_ranked(
   drivers: [Point],

@@ -1,0 +1,50 @@
+import ./stories { at_block }
+
+// Reach is 9 blocks.
+fn within_1_km() -> Nearby { Nearby.new(Reach { candidates: 1, radius_meters: 1001 }) }
+
+fn rider_at(number: Size, block: Int) -> Waiting {
+  Waiting { number, point: at_block(block).point() }
+}
+
+fn car_at(name: Str, ticket: Int, block: Int) -> Car {
+  Car { driver: DriverId(name), ticket, point: at_block(block).point() }
+}
+
+test "the earliest rider with a car in reach gets the nearest, in whatever order they were added" {
+  var nearby = within_1_km()
+  nearby.add_rider(rider_at(2, 0))
+  nearby.add_car(car_at("cab", 1, 0))
+  nearby.add_rider(rider_at(1, 9))
+  nearby.add_rider(rider_at(0, -10))
+  nearby.add_car(car_at("van", 2, 12))
+  expect nearby.first_come((_, _) => true) == (1, DriverId("van"))
+
+  nearby.remove_car(DriverId("van"))
+  expect nearby.first_come((_, _) => true) == (1, DriverId("cab"))
+  nearby.remove_rider(1)
+  nearby.remove_rider(1)
+  expect nearby.first_come((_, _) => true) == (2, DriverId("cab"))
+  nearby.remove_rider(2)
+  expect nearby.first_come((_, _) => true) is none
+}
+
+test "of equally near cars, the one that signed on earlier comes first" {
+  var nearby = within_1_km()
+  nearby.add_rider(rider_at(0, 5))
+  nearby.add_car(car_at("cab", 2, 3))
+  nearby.add_car(car_at("van", 1, 7))
+  expect nearby.first_come((_, _) => true) == (0, DriverId("van"))
+}
+
+test "a barred pairing holds up neither its rider nor its car" {
+  var nearby = within_1_km()
+  nearby.add_rider(rider_at(0, 0))
+  nearby.add_rider(rider_at(1, 0))
+  nearby.add_car(car_at("cab", 1, 1))
+  nearby.add_car(car_at("van", 2, 2))
+  expect nearby.first_come((rider, driver) => rider == 1 or driver != DriverId("cab"))
+    == (0, DriverId("van"))
+  expect nearby.first_come((rider, _) => rider == 1) == (1, DriverId("cab"))
+  expect nearby.first_come((_, _) => false) is none
+}
