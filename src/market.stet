@@ -13,11 +13,11 @@ import ./questions { Answer, Question, first_failure }
 import ./shortlists { Reach, shortlists }
 
 // A place in a queue. Later tickets are higher.
-type Ticket = Int
+pub type Ticket = Int
 
 // One request, from when it's made until its dropoff or cancellation. Whether the rider is waiting
 // isn't stored here, since the book of offers says so.
-type Rider {
+pub type Rider {
   place: Place,
   ticket: Ticket,
   // The rider's place in the queue for the routing service.
@@ -35,12 +35,12 @@ type Rider {
   claim @routing_turn == @ticket or @wasted_calls >= 2
 
 // `ticket` is from when they last signed on. The map of drivers doesn't keep that order.
-type Driver { place: Place, ticket: Ticket, times_carried: Int = 0 }
+pub type Driver { pub readonly place: Place, pub readonly ticket: Ticket, times_carried: Int = 0 }
 
 pub type Market {
-  riders: Map<RiderId, Rider> = Map(),
-  drivers: Map<DriverId, Driver> = Map(),
-  offers: Offers = Offers.new(),
+  pub readonly riders: Map<RiderId, Rider> = Map(),
+  pub readonly drivers: Map<DriverId, Driver> = Map(),
+  pub readonly offers: Offers = Offers.new(),
   outbox: List<Notice> = [],
   last_ticket: Ticket = 0,
   summary: Summary = Summary {},
@@ -255,10 +255,17 @@ fn Rider.carry_forward(edit self, now: Duration) {
   @held_since = now
 }
 
-fn Market.may_pair(self, pair: Pair) -> Bool {
+pub fn Market.may_pair(self, pair: Pair) -> Bool {
   claim if @drivers.has(pair.driver) { result == @can_pair(pair) }
 
   @offers.allows(pair) and not @riders[pair.rider].ignored_by.has(pair.driver)
+}
+
+// Makes an offer outside any round, as a replay does when it sends the nearest car.
+pub fn Market.offer_at_once(edit self, pair: Pair, pickup_seconds: Int, deadline: Duration) {
+  require @drivers.has(pair.driver) and @may_pair(pair)
+
+  @make_offer(pair, pickup_seconds, deadline)
 }
 
 fn Market.make_offer(edit self, pair: Pair, pickup_seconds: Int, deadline: Duration) {

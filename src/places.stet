@@ -35,6 +35,11 @@ pub fn gap_of_meters(meters: Int) -> F64 {
   if angle >= pi { F64.infinity() } else { (2.0 * (angle / 2.0).sin()).powi(2) }
 }
 
+// The distance on the ground. Rounding can leave a chord between opposite points a little over 2.
+pub fn meters_of_gap(gap: F64) -> F64 {
+  2.0 * earth_radius_meters * min(gap.sqrt() / 2.0, 1.0).asin()
+}
+
 test "a hundredth of a degree at the equator is 1,112 m, even across the 180th meridian" {
   (west, east) = each((0.0, 0.01), (179.995, -179.995))
   gap = Place { lat: 0.0, lon: west }.point().gap(Place { lat: 0.0, lon: east }.point())
@@ -55,4 +60,11 @@ test "distances are right away from the equator, and across a pole" {
     (Place { lat: 89.99, lon: 0.0 }, Place { lat: 89.99, lon: 180.0 }, 2224),
   )
   expect gap_of_meters(meters - 1) < from.point().gap(to.point()) < gap_of_meters(meters + 1)
+  expect meters_of_gap(from.point().gap(to.point())).round() == F64(meters)
+}
+
+test "opposite points are half the globe apart" {
+  lat = F64(each(0..90))
+  gap = Place { lat, lon: -170.0 }.point().gap(Place { lat: -lat, lon: 10.0 }.point())
+  expect meters_of_gap(gap).round() == 20_015_087.0
 }

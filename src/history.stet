@@ -1,0 +1,217 @@
+// One play of a log, on the log's own clock. The worker's market makes and ends the offers, and
+// this stands in for the drivers who would answer them and drive.
+import ./batches { Seconds }
+import ./events { ByDriver, Event, Position, Reply, Request }
+import ./fates { Fate, Pickup }
+import ./logs { EventLog, Logged, Ride }
+import ./market { Market, Policy }
+import ./nearby { Car, Nearby, Waiting }
+import ./notices { Pairing }
+import ./offers { OfferId }
+import ./people { DriverId, Pair, RiderId }
+import ./places { Point, meters_of_gap }
+import ./shortlists { Positive }
+
+// `speed` is in meters a second. The times are whole milliseconds.
+pub data Settings { policy: Policy, speed: Positive, reply_time: Duration }
+
+// What happens next to an offer or its trip, unless that has ended by then.
+type Step = accept | decline | expiry | boarding | dropoff
+
+data Timer { due: Duration, offer: OfferId, step: Step }
+
+type History {
+  log: read EventLog,
+  settings: Settings,
+  // The log's `ms` at which the history's clock reads 0.
+  origin_ms: Int,
+  now: Duration = 0s,
+  next_entry: Size = 0,
+  timers: Heap<Timer> = Heap(),
+  market: Market = Market.new(),
+  nearby: Nearby,
+  // These two are by rider number.
+  requested_at: List<Duration> = [],
+  fates: List<Fate>,
+}
+
+// Returns what became of each request, in order.
+pub fn play(log: EventLog, settings: Settings) -> List<Fate> uses nothing {
+  var history = History {
+    log,
+    settings,
+    origin_ms: log.entries.first()?.ms else 0,
+    nearby: Nearby.new(settings.policy.reach),
+    fates: List.filled(log.rides.size, :unserved),
+  }
+
+  while history.next_time() is some(time) { history.play_millisecond(time) }
+  history.fates
+}
+
+fn History.next_time(self) -> Duration? {
+  [@timers.peek()?.due, @next_entry_time()].filter_map(time => time).min()
+}
+
+fn History.next_entry_time(self) -> Duration? {
+  Duration.from_ms((try @log.entries.get(@next_entry)).ms - @origin_ms)
+}
+
+fn History.play_millisecond(edit self, time: Duration) {
+  @now = time
+  while @timers.peek() is some(timer) and timer.due <= @now {
+    (offer, step) = (timer.offer, timer.step)
+    @timers.pop(is_sooner)
+    @take_step(offer, step)
+  }
+
+  while @next_entry_time() == @now {
+    @obey(@log.entries[@next_entry].event.value)
+    @next_entry += 1
+  }
+
+  // Otherwise every accept is late, and there's no need to offer each rider every car to see that.
+  if @settings.reply_time < @settings.policy.offer_time { @send_nearest_cars() }
+}
+
+fn is_sooner(a: Timer, b: Timer) -> Bool { (a.due, a.offer) < (b.due, b.offer) }
+
+fn History.schedule(edit self, offer: OfferId, step: Step, after: Duration) {
+  @timers.push(Timer { due: @now + after, offer, step }, is_sooner)
+}
+
+// ## Riders and drivers
+
+fn History.obey(edit self, event: Logged) {
+  match event {
+    :request(ride) => {
+      @requested_at.push(@now)
+      @tell_market(:request(Request { rider: ride.rider, at: ride.at }))
+      @update_rider(ride.rider)
+    }
+    :cancel(by) => if @market.riders.has(by.rider) and not @has_boarded(by.rider) {
+      @fates[@number_of(by.rider)] = :canceled
+      @tell_market(:cancel(by))
+      @update_rider(by.rider)
+    }
+    :position(position) => if not @market.drivers.has(position.driver) {
+      @tell_market(:position(position))
+      @update_car(position.driver)
+    }
+    :offline(by) => {
+      // The market knows nothing of boarding, and would have the rider wait again.
+      if @market.offers.of_driver(by.driver) is some(trip) and @has_boarded(trip.pair.rider) {
+        @tell_market(:dropoff(by))
+      }
+
+      @tell_market(:offline(by))
+      @update_car(by.driver)
+    }
+  }
+}
+
+fn History.take_step(edit self, offer: OfferId, step: Step) {
+  match step {
+    :accept => @tell_market(:accept(Reply { offer }))
+    :decline => @tell_market(:decline(Reply { offer }))
+    :expiry => {
+      @market.expire_offers(@now)
+      @hear_notices()
+    }
+    :boarding => {
+      trip = @market.offers.open.get(offer) else return
+      number = @number_of(trip.pair.rider)
+      wait = @now - @requested_at[number]
+      @fates[number] = :served(Pickup { wait_ms: wait.ms(), seconds: trip.pickup_seconds })
+      ride = @log.rides.value_at(number)
+      @schedule(offer, :dropoff, 1s * @settings.drive(ride.at.point(), ride.to.point()))
+    }
+    :dropoff => {
+      Pair { rider, driver } = copy (@market.offers.open.get(offer) else return).pair
+      @tell_market(:dropoff(ByDriver { driver }))
+      @tell_market(:position(Position { driver, at: @log.rides[rider].to }))
+      @update_car(driver)
+    }
+  }
+}
+
+fn Settings.drive(self, from: Point, to: Point) -> Seconds {
+  seconds = (meters_of_gap(from.gap(to)) / F64(@speed)).round()
+  Seconds(seconds.to_int() else panic("a distance is finite"))
+}
+
+fn History.number_of(self, rider: RiderId) -> Size {
+  @log.rides.position(rider) else panic("the market's riders are from the log")
+}
+
+fn History.has_boarded(self, rider: RiderId) -> Bool { @fates[@number_of(rider)] is :served(_) }
+
+// ## The market
+
+// A refusal is ignored, so it needs no line number.
+fn History.tell_market(edit self, event: Event) {
+  @market.apply(event, 0, @now)
+  @hear_notices()
+}
+
+fn History.hear_notices(edit self) {
+  for notice in @market.take_notices() {
+    match notice {
+      :offer(pairing) => {
+        @schedule_reply(pairing)
+        @update_rider(pairing.rider)
+        @update_car(pairing.driver)
+      }
+      :offer_ended(ending) | :pickup_canceled(ending) => {
+        @update_rider(ending.rider)
+        @update_car(ending.driver)
+      }
+      :pickup(pairing) => @schedule(pairing.offer, :boarding, 1s * pairing.pickup_seconds)
+      :refused(_) | :round(_) | :summary(_) => {}
+    }
+  }
+}
+
+fn History.schedule_reply(edit self, pairing: Pairing) {
+  ride = @log.rides[pairing.rider]
+  if ride.declined_by.has(pairing.driver) {
+    @schedule(pairing.offer, :decline, @settings.reply_time)
+  } else if ride.ignored_by.has(pairing.driver) {
+    @schedule(pairing.offer, :expiry, @settings.policy.offer_time)
+  } else {
+    @schedule(pairing.offer, :accept, @settings.reply_time)
+  }
+}
+
+// These two make `nearby` agree with the market, about someone who may have changed.
+fn History.update_rider(edit self, rider: RiderId) {
+  number = @number_of(rider)
+  @nearby.remove_rider(number)
+  if @market.riders.has(rider) and @market.offers.of_rider(rider) is none {
+    @nearby.add_rider(Waiting { number, point: @log.rides[rider].at.point() })
+  }
+}
+
+fn History.update_car(edit self, driver: DriverId) {
+  @nearby.remove_car(driver)
+  if @market.drivers.get(driver) is some(known) and @market.offers.of_driver(driver) is none {
+    @nearby.add_car(Car { driver, ticket: known.ticket, point: known.place.point() })
+  }
+}
+
+// ## Matching
+
+fn may_pair(market: Market, log: EventLog, rider: Size, driver: DriverId) -> Bool {
+  market.may_pair(Pair { rider: log.rides.key_at(rider), driver })
+}
+
+fn History.send_nearest_cars(edit self) {
+  while @nearby.first_come((rider, driver) => may_pair(@market, @log, rider, driver))
+      is some((number, driver)) {
+    ride = @log.rides.value_at(number)
+    seconds = @settings.drive(@market.drivers[driver].place.point(), ride.at.point())
+    deadline = @now + @settings.policy.offer_time
+    @market.offer_at_once(Pair { rider: ride.rider, driver }, seconds, deadline)
+    @hear_notices()
+  }
+}

@@ -1,0 +1,113 @@
+import format
+import ./events { ByRider }
+import ./logs { Entry }
+import ./shortlists { Reach }
+import ./stories { at_block }
+
+// A block takes a second, and reach is 44 blocks.
+const usual = Settings {
+  policy: Policy {
+    reach: Reach { candidates: 8, radius_meters: 5000 },
+    offer_time: 15s,
+    rider_weight: 15,
+    driver_weight: 2,
+  },
+  speed: 111,
+  reply_time: 2s,
+}
+
+fn on(driver: Str, block: Int) -> Logged {
+  :position(Position { driver: DriverId(driver), at: at_block(block) })
+}
+
+fn off(driver: Str) -> Logged { :offline(ByDriver { driver: DriverId(driver) }) }
+fn quit(rider: Str) -> Logged { :cancel(ByRider { rider: RiderId(rider) }) }
+
+fn ask(rider: Str, from: Int, to: Int, declined_by: [Str] = [], ignored_by: [Str] = []) -> Logged {
+  :request(Ride {
+    rider: RiderId(rider),
+    at: at_block(from),
+    to: at_block(to),
+    declined_by: declined_by.map(name => DriverId(name)),
+    ignored_by: ignored_by.map(name => DriverId(name)),
+  })
+}
+
+// For example, "ann 5s, bo canceled", where Ann waited for 5 s.
+fn played(events: [(Int, Logged)], settings: Settings = usual) -> Text {
+  var log = EventLog.new()
+  for (ms, event) in events { log.add(Entry { ms, event: format.Flat(event) }) }
+  var told = List<Text>()
+  for at, fate in play(log, settings) {
+    what: Text = match fate {
+      :served(pickup) => "{Duration.from_ms(pickup.wait_ms)}"
+      :canceled => "canceled"
+      :unserved => "unserved"
+    }
+
+    told.push("{log.rides.key_at(at)} {what}")
+  }
+
+  told.join(", ")
+}
+
+test "a car drives to the rider and on to their stop, whatever its later positions say" {
+  expect played([
+    (0, on("cab", 3)),
+    (0, on("cab", 0)),
+    (0, ask("ann", 0, 10)),
+    (0, ask("bo", 14, 0)),
+    (0, ask("cy", 99, 0)),
+  ]) == "ann 5s, bo 21s, cy unserved"
+}
+
+test "all of a millisecond's lines come before its matching" {
+  expect played([(7, on("cab", 9)), (7, ask("ann", 0, 1)), (7, on("van", 1))]) == "ann 3s"
+  expect played([(7, on("cab", 9)), (7, ask("ann", 0, 1)), (8, on("van", 1))]) == "ann 11s"
+}
+
+test "a decline takes the reply time, and an ignored offer the offer time" {
+  cars = [(0, on("cab", 1)), (0, on("van", 2))]
+  expect played(cars + [(0, ask("ann", 0, 1, ["cab"], ["cab"]))]) == "ann 6s"
+  expect played(cars + [(0, ask("ann", 0, 1, [], ["cab"]))]) == "ann 19s"
+  expect played(cars + [(0, ask("ann", 0, 1, ["van"], ["cab"]))]) == "ann unserved"
+}
+
+test "an accept at the deadline is too late" {
+  events = [(0, on("cab", 1)), (0, ask("ann", 0, 1))]
+  expect played(events, Settings { ..usual, reply_time: 14_999ms }) == "ann 15.999s"
+  expect played(events, Settings { ..usual, reply_time: 15s }) == "ann unserved"
+}
+
+test "a cancel counts from the request until boarding, and leaves the car where it started" {
+  start = [(0, quit("ann")), (0, on("cab", 3)), (0, ask("ann", 0, 10))]
+  expect played(start + [(4999, quit("ann")), (20_000, ask("bo", 4, 0))]) == "ann canceled, bo 3s"
+  expect played(start + [(5000, quit("ann")), (20_000, ask("bo", 4, 0))]) == "ann 5s, bo 8s"
+}
+
+test "a sign-off has the rider wait again only until boarding" {
+  start = [(0, on("cab", 3)), (0, on("van", 9)), (0, ask("ann", 0, 10))]
+  expect played(start + [(4999, off("cab"))]) == "ann 15.999s"
+  expect played(start + [(5000, off("cab")), (20_000, ask("bo", 10, 0))]) == "ann 5s, bo 3s"
+}
+
+test "a trip that a sign-off cut short doesn't end the driver's next" {
+  expect played([
+    (0, on("cab", 0)),
+    (0, ask("ann", 0, 10)),
+    (3000, off("cab")),
+    (3000, on("cab", 20)),
+    (3000, ask("bo", 20, 40)),
+    (3000, ask("cy", 40, 0)),
+  ]) == "ann 2s, bo 2s, cy 24s"
+}
+
+test "a decline that comes after a sign-off ends the pairing's next offer" {
+  expect played([
+    (0, on("cab", 1)),
+    (0, on("van", 2)),
+    (0, ask("ann", 0, 1, ["cab"])),
+    (1000, off("cab")),
+    (1000, on("cab", 1)),
+  ]) == "ann 6s"
+}
