@@ -4,12 +4,13 @@ import ./batches { Seconds }
 import ./events { ByDriver, Event, Position, Reply, Request }
 import ./fates { Fate, Pickup }
 import ./logs { EventLog, Logged, Ride }
-import ./market { Market, Policy }
+import ./market { Market, OpenRound, Policy }
 import ./nearby { Car, Nearby, Waiting }
 import ./notices { Pairing }
 import ./offers { OfferId }
 import ./people { DriverId, Pair, RiderId }
 import ./places { Point, meters_of_gap }
+import ./questions { Answer }
 import ./shortlists { Positive }
 
 // `speed` is in meters a second. The times are whole milliseconds.
@@ -20,9 +21,15 @@ type Step = accept | decline | expiry | boarding | dropoff
 
 data Timer { due: Duration, offer: OfferId, step: Step }
 
+// A waiting rider is carried forward by every round, but most rounds can do nothing for them, and
+// there may be billions. So the market is only told when it matters. By then they've been carried
+// `head_start` times more than there have been multiples of the window.
+data Requested { at: Duration, point: Point, head_start: Int = 0 }
+
 type History {
   log: read EventLog,
   settings: Settings,
+  window: Duration?,
   // The log's `ms` at which the history's clock reads 0.
   origin_ms: Int,
   now: Duration = 0s,
@@ -31,16 +38,20 @@ type History {
   market: Market = Market.new(),
   nearby: Nearby,
   // These two are by rider number.
-  requested_at: List<Duration> = [],
+  requests: List<Requested> = [],
   fates: List<Fate>,
 }
 
-// Returns what became of each request, in order.
-pub fn play(log: EventLog, settings: Settings) -> List<Fate> uses nothing {
+// Returns what became of each request, in order. With no window, the nearest car is sent.
+pub fn play(log: EventLog, settings: Settings, window: Duration?) -> List<Fate> uses nothing {
+  // The clock starts at a multiple of the window, and before any round that has work to do.
+  step = (window else 1ms).ms()
+  origin_ms = max((log.entries.first()?.ms else 0) / step - 1, 0) * step
   var history = History {
     log,
     settings,
-    origin_ms: log.entries.first()?.ms else 0,
+    window,
+    origin_ms,
     nearby: Nearby.new(settings.policy.reach),
     fates: List.filled(log.rides.size, :unserved),
   }
@@ -50,7 +61,22 @@ pub fn play(log: EventLog, settings: Settings) -> List<Fate> uses nothing {
 }
 
 fn History.next_time(self) -> Duration? {
-  [@timers.peek()?.due, @next_entry_time()].filter_map(time => time).min()
+  [@timers.peek()?.due, @next_entry_time(), @next_round()].filter_map(time => time).min()
+}
+
+fn History.next_round(self) -> Duration? {
+  window = try @window
+  if @can_match() { @now.round_down(window) + window } else { none }
+}
+
+// If every accept would be late, there's no need to offer each rider every car to see that.
+fn History.can_match(self) -> Bool {
+  @settings.reply_time < @settings.policy.offer_time and @nearby.has_pair()
+}
+
+fn History.rounds_before_now(self) -> Int {
+  window = @window else return 0
+  max(@now - 1ms, 0s) / window
 }
 
 fn History.next_entry_time(self) -> Duration? {
@@ -70,8 +96,9 @@ fn History.play_millisecond(edit self, time: Duration) {
     @next_entry += 1
   }
 
-  // Otherwise every accept is late, and there's no need to offer each rider every car to see that.
-  if @settings.reply_time < @settings.policy.offer_time { @send_nearest_cars() }
+  if not @can_match() { return }
+  window = @window else return @send_nearest_cars()
+  if @now > 0s and @now % window == 0s { @play_round() }
 }
 
 fn is_sooner(a: Timer, b: Timer) -> Bool { (a.due, a.offer) < (b.due, b.offer) }
@@ -85,7 +112,7 @@ fn History.schedule(edit self, offer: OfferId, step: Step, after: Duration) {
 fn History.obey(edit self, event: Logged) {
   match event {
     :request(ride) => {
-      @requested_at.push(@now)
+      @requests.push(Requested { at: @now, point: ride.at.point() })
       @tell_market(:request(Request { rider: ride.rider, at: ride.at }))
       @update_rider(ride.rider)
     }
@@ -121,7 +148,7 @@ fn History.take_step(edit self, offer: OfferId, step: Step) {
     :boarding => {
       trip = @market.offers.open.get(offer) else return
       number = @number_of(trip.pair.rider)
-      wait = @now - @requested_at[number]
+      wait = @now - @requests[number].at
       @fates[number] = :served(Pickup { wait_ms: wait.ms(), seconds: trip.pickup_seconds })
       ride = @log.rides.value_at(number)
       @schedule(offer, :dropoff, 1s * @settings.drive(ride.at.point(), ride.to.point()))
@@ -183,12 +210,14 @@ fn History.schedule_reply(edit self, pairing: Pairing) {
   }
 }
 
-// These two make `nearby` agree with the market, about someone who may have changed.
+// These two make `nearby` agree with the market, about someone who has just come, gone, been
+// taken or been freed.
 fn History.update_rider(edit self, rider: RiderId) {
   number = @number_of(rider)
   @nearby.remove_rider(number)
-  if @market.riders.has(rider) and @market.offers.of_rider(rider) is none {
-    @nearby.add_rider(Waiting { number, point: @log.rides[rider].at.point() })
+  if @market.riders.get(rider) is some(known) and @market.offers.of_rider(rider) is none {
+    @requests[number].head_start = known.times_carried - @rounds_before_now()
+    @nearby.add_rider(Waiting { number, point: @requests[number].point })
   }
 }
 
@@ -214,4 +243,37 @@ fn History.send_nearest_cars(edit self) {
     @market.offer_at_once(Pair { rider: ride.rider, driver }, seconds, deadline)
     @hear_notices()
   }
+}
+
+fn History.play_round(edit self) {
+  contenders = @nearby.contenders((rider, driver) => may_pair(@market, @log, rider, driver))
+  riders = contenders.riders.map(number => copy @log.rides.key_at(number))
+  for at, number in contenders.riders {
+    @market.carry_until(riders[at], @requests[number].head_start + @rounds_before_now())
+  }
+
+  round = @market.open_round_among(riders, contenders.drivers, @settings.policy.reach)
+  answers = round.questions.map(question => {
+    to = question.to.point()
+    Answer.times(question.from.map(from => @settings.drive(from.point(), to)))
+  })
+
+  close_round(edit @market, round, answers, @settings.policy, @now)
+  @hear_notices()
+}
+
+fn close_round(
+  edit market: Market,
+  round: OpenRound,
+  answers: [Answer],
+  policy: Policy,
+  now: Duration,
+) {
+  // A round is only closed with the best plan for these answers, as the worker's is.
+  claim before Market.close_round(_, solved, used, _) {
+    used == policy and (old market).is_best_plan(round, answers, policy, solved.plan())
+  }
+
+  solved = market.gather(round, answers, policy, now).solve()
+  market.close_round(solved, policy, now)
 }

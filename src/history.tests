@@ -34,11 +34,11 @@ fn ask(rider: Str, from: Int, to: Int, declined_by: [Str] = [], ignored_by: [Str
 }
 
 // For example, "ann 5s, bo canceled", where Ann waited for 5 s.
-fn played(events: [(Int, Logged)], settings: Settings = usual) -> Text {
+fn played(events: [(Int, Logged)], settings: Settings = usual, window: Duration? = none) -> Text {
   var log = EventLog.new()
   for (ms, event) in events { log.add(Entry { ms, event: format.Flat(event) }) }
   var told = List<Text>()
-  for at, fate in play(log, settings) {
+  for at, fate in play(log, settings, window) {
     what: Text = match fate {
       :served(pickup) => "{Duration.from_ms(pickup.wait_ms)}"
       :canceled => "canceled"
@@ -110,4 +110,43 @@ test "a decline that comes after a sign-off ends the pairing's next offer" {
     (1000, off("cab")),
     (1000, on("cab", 1)),
   ]) == "ann 6s"
+}
+
+// ## Rounds
+
+test "a round falls at each positive multiple of the window, after that millisecond's lines" {
+  (ms, wait) = each(
+    (0, "6s"),
+    (1, "5.999s"),
+    (3000, "3s"),
+    (3001, "5.999s"),
+    (1_800_000_000_000, "3s"),
+    (1_800_000_000_001, "5.999s"),
+    (Int.max_value(), "4.193s"),
+  )
+  expect played([(ms, on("cab", 1)), (ms, ask("ann", 0, 1))], window: 3s) == "ann {wait}"
+}
+
+test "a round serves two where the nearest car serves one" {
+  events = [(0, on("cab", 1)), (0, on("van", -40)), (0, ask("ann", 0, 999)), (0, ask("bo", 9, 0))]
+  expect played(events) == "ann 3s, bo unserved"
+  expect played(events, window: 1s) == "ann 43s, bo 11s"
+}
+
+// Ann is 31 s farther from the cab than Bo, which takes three rounds' credit to make up.
+test "a rider gains weight in each round, even one that has no car" {
+  (ms, story) = each((9000, "ann unserved, bo 2s"), (12_000, "ann 45s, bo unserved"))
+  events = [(0, ask("ann", 31, 999)), (ms, ask("bo", 0, 999)), (ms, on("cab", 0))]
+  expect played(events, window: 3s) == story
+}
+
+test "a wait of decades in the shortest window takes no time to play" {
+  events = [(0, ask("ann", 0, 1)), (1_800_000_000_000, on("cab", 1))]
+  expect played(events, window: 1ms) == "ann 1800000003s"
+}
+
+test "the rounds end once nobody else can be served" {
+  events = [(0, on("cab", 1)), (0, on("van", 2)), (0, ask("ann", 0, 1, ["cab"], ["van"]))]
+  expect played(events, window: 1ms) == "ann unserved"
+  expect played(events, Settings { ..usual, reply_time: 15s }, 1ms) == "ann unserved"
 }

@@ -26,7 +26,7 @@ pub type Rider {
   wasted_calls: Int = 0,
   // When the rider last began to wait for a round.
   held_since: Duration,
-  times_carried: Int = 0,
+  pub readonly times_carried: Int = 0,
   ignored_by: Set<DriverId> = Set(),
   // The cars whose latest answer was that they have no route here, and the round that heard it.
   null_rounds: Map<DriverId, Int> = Map(),

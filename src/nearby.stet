@@ -60,6 +60,9 @@ pub fn Nearby.remove_car(edit self, driver: DriverId) {
   if @free.find_where(each => each.car.driver == driver) is some(at) { @free.remove(at) }
 }
 
+// If this is false, no offer can be made until someone is added.
+pub fn Nearby.has_pair(self) -> Bool { @free.any(each => not each.riders.is_empty()) }
+
 // Afterward, each car's first rider may be offered it.
 fn Nearby.drop_barred(edit self, may_pair: fn(Size, DriverId) -> Bool) {
   for edit each in @free {
@@ -77,4 +80,20 @@ pub fn Nearby.first_come(edit self, may_pair: fn(Size, DriverId) -> Bool) -> (Si
   [at] = nearest(points, pickup, @max_gap, 1, at => may_pair(rider, @free[at].car.driver))
     else panic("a car has this rider in reach")
   (rider, @free[at].car.driver)
+}
+
+// Both are in order: the riders of request, and the drivers of signing on.
+pub data Contenders { riders: List<Size>, drivers: List<DriverId> }
+
+// A round among just these people makes the same offers as one among everybody.
+pub fn Nearby.contenders(edit self, may_pair: fn(Size, DriverId) -> Bool) -> Contenders {
+  @drop_barred(may_pair)
+  var riders = Set<Size>(), drivers = List<DriverId>()
+  for each in @free {
+    if each.riders.is_empty() { continue }
+    riders.extend(each.riders)
+    drivers.push(each.car.driver)
+  }
+
+  Contenders { riders: riders.keys().sorted(), drivers }
 }

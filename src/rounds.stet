@@ -90,6 +90,24 @@ pub fn Market.open_round(self, reach: Reach) -> OpenRound {
   waiting = @riders.keys().filter(id => @is_waiting(id)).sorted_by(id => @riders[id].routing_turn)
   free =
     @drivers.keys().filter(id => @offers.of_driver(id) is none).sorted_by(id => @drivers[id].ticket)
+  @open_round_among(waiting, free, reach)
+}
+
+// `waiting` is in order of routing turn, and `free` in order of signing on. A replay leaves out
+// those who can make no difference to the round.
+pub fn Market.open_round_among(
+  self,
+  waiting: [RiderId],
+  free: [DriverId],
+  reach: Reach,
+) -> OpenRound {
+  claim every key: RequestKey {
+    result.requests.has(key) == (@is_current(key) and waiting.has(key.rider))
+  }
+
+  claim result.questions.size == result.subjects.size
+  claim every at, subject in result.subjects { @is_asked_by(subject, result.questions[at]) }
+
   pickups = waiting.map(id => @riders[id].place)
   cars = free.map(id => @drivers[id].place)
   lists = shortlists(
@@ -323,6 +341,13 @@ fn Market.carry_forward(edit self, round: Gathered, now: Duration) {
 
     if @offers.of_driver(driver) is none { @drivers[driver].times_carried += 1 }
   }
+}
+
+// Makes up for the rounds that a replay left this rider out of.
+pub fn Market.carry_until(edit self, rider: RiderId, times_carried: Int) {
+  require @riders.get(rider) is some(known) and known.times_carried <= times_carried
+
+  @riders[rider].times_carried = times_carried
 }
 
 fn Market.learn_from(edit self, outcomes: [Outcome], round: Int) {
