@@ -246,10 +246,15 @@ fn History.send_nearest_cars(edit self) {
 }
 
 fn History.play_round(edit self) {
-  contenders = @nearby.contenders((rider, driver) => may_pair(@market, @log, rider, driver))
+  rounds = @rounds_before_now()
+  contenders = @nearby.contenders(
+    (rider, driver) => may_pair(@market, @log, rider, driver),
+    (rider, car) => @settings.drive(car, @requests[rider].point)
+      - (@requests[rider].head_start + rounds) * @settings.policy.rider_weight,
+  )
   riders = contenders.riders.map(number => copy @log.rides.key_at(number))
   for at, number in contenders.riders {
-    @market.carry_until(riders[at], @requests[number].head_start + @rounds_before_now())
+    @market.carry_until(riders[at], @requests[number].head_start + rounds)
   }
 
   round = @market.open_round_among(riders, contenders.drivers, @settings.policy.reach)

@@ -6,7 +6,7 @@
 // rider and a driver, and once it has said no it has to go on saying so.
 import ./people { DriverId }
 import ./places { Point, gap_of_meters }
-import ./shortlists { Reach, nearest }
+import ./shortlists { Positive, Reach, nearest }
 
 pub data Waiting { number: Size, point: Point }
 
@@ -17,9 +17,16 @@ pub data Car { driver: DriverId, ticket: Int, point: Point }
 data FreeCar { car: Car, riders: List<Size> }
 
 // `waiting` is in order of number, and `free` in order of ticket.
-pub type Nearby { max_gap: F64, waiting: List<Waiting> = [], free: List<FreeCar> = [] }
+pub type Nearby {
+  candidates: Positive,
+  max_gap: F64,
+  waiting: List<Waiting> = [],
+  free: List<FreeCar> = [],
+}
 
-pub fn Nearby.new(reach: Reach) -> Nearby { Nearby { max_gap: gap_of_meters(reach.radius_meters) } }
+pub fn Nearby.new(reach: Reach) -> Nearby {
+  Nearby { candidates: reach.candidates, max_gap: gap_of_meters(reach.radius_meters) }
+}
 
 pub fn Nearby.add_rider(edit self, rider: Waiting) {
   @waiting.insert(@place_in_line(rider.number), rider)
@@ -75,25 +82,84 @@ fn Nearby.drop_barred(edit self, may_pair: fn(Size, DriverId) -> Bool) {
 pub fn Nearby.first_come(edit self, may_pair: fn(Size, DriverId) -> Bool) -> (Size, DriverId)? {
   @drop_barred(may_pair)
   rider = try @free.filter_map(each => each.riders.first()).min()
-  pickup = @waiting[@place_in_line(rider)].point
-  points = @free.map(each => each.car.point)
-  [at] = nearest(points, pickup, @max_gap, 1, at => may_pair(rider, @free[at].car.driver))
+  [at] = @nearest_cars(rider, @free.map(each => each.car.point), 1, may_pair)
     else panic("a car has this rider in reach")
   (rider, @free[at].car.driver)
+}
+
+// `points` has the place of each car in `free`, and the result has positions there.
+fn Nearby.nearest_cars(
+  self,
+  rider: Size,
+  points: [Point],
+  count: Positive,
+  may_pair: fn(Size, DriverId) -> Bool,
+) -> List<Size> {
+  pickup = @waiting[@place_in_line(rider)].point
+  nearest(points, pickup, @max_gap, count, at => may_pair(rider, @free[at].car.driver))
 }
 
 // Both are in order: the riders of request, and the drivers of signing on.
 pub data Contenders { riders: List<Size>, drivers: List<DriverId> }
 
-// A round among just these people makes the same offers as one among everybody.
-pub fn Nearby.contenders(edit self, may_pair: fn(Size, DriverId) -> Bool) -> Contenders {
+// The people who can make a difference to a round. When cars are short, thousands of riders may be
+// in reach of the one or two that are free, and a round among them all would be slow.
+//
+// Say that no plan can match `enough` riders. A car then needs only:
+// - Its first `enough` riders. They can't all reserve other cars, so no later rider reserves this.
+// - The riders who list it, unless `enough` earlier ones list it and cost no more. One of those
+//   goes without a car in any plan, and would do at least as well.
+//
+// So those who are left have the same shortlists as in the whole round, and their best plan is one
+// of its best. `cost` is of matching a rider with a car at that point, apart from the car's weight.
+pub fn Nearby.contenders(
+  edit self,
+  may_pair: fn(Size, DriverId) -> Bool,
+  cost: fn(Size, Point) -> Int,
+) -> Contenders {
   @drop_barred(may_pair)
-  var riders = Set<Size>(), drivers = List<DriverId>()
-  for each in @free {
+  enough = @most_matches(may_pair) + 1
+  points = @free.map(each => each.car.point)
+  var riders = Set<Size>(), drivers = List<DriverId>(), shortlists = Map<Size, List<Size>>()
+  for at, each in @free {
     if each.riders.is_empty() { continue }
-    riders.extend(each.riders)
     drivers.push(each.car.driver)
+    if each.riders.size <= enough {
+      riders.extend(each.riders)
+      continue
+    }
+
+    var earlier = 0, lowest_costs = List<Int>()
+    for rider in each.riders {
+      own_cost = cost(rider, each.car.point)
+      rivals = lowest_costs.partition_point(other => other <= own_cost)
+      if rivals == enough or not may_pair(rider, each.car.driver) { continue }
+
+      is_listed = shortlists
+        .get_or_insert_by(rider, () => @nearest_cars(rider, points, @candidates, may_pair))
+        .has(at)
+      if is_listed or earlier < enough { riders.add(rider) }
+      earlier += 1
+      if is_listed {
+        lowest_costs.insert(rivals, own_cost)
+        lowest_costs.truncate(enough)
+      }
+    }
   }
 
   Contenders { riders: riders.keys().sorted(), drivers }
+}
+
+// No plan has more matches than this. Each car in turn takes any rider who's left, and then every
+// pairing that's allowed has someone who was taken.
+fn Nearby.most_matches(self, may_pair: fn(Size, DriverId) -> Bool) -> Size {
+  var taken = Set<Size>()
+  for each in @free {
+    if each.riders.first_where(rider => not taken.has(rider) and may_pair(rider, each.car.driver))
+        is some(rider) {
+      taken.add(rider)
+    }
+  }
+
+  2 * taken.size
 }

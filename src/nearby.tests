@@ -48,3 +48,28 @@ test "a barred pairing holds up neither its rider nor its car" {
   expect nearby.first_come((rider, _) => rider == 1) == (1, DriverId("cab"))
   expect nearby.first_come((_, _) => false) is none
 }
+
+// One car makes at most one match, so three riders are more than enough.
+test "a round leaves out a rider only if enough earlier ones cost no more" {
+  costs = [5, 5, 5, 5, 9, 4, 5, 1, 4, 4, 0]
+  var nearby = within_1_km()
+  for number in 0..costs.size { nearby.add_rider(rider_at(number, 0)) }
+  nearby.add_car(car_at("cab", 1, 1))
+  nearby.add_car(car_at("far", 2, 99))
+  expect nearby.contenders((rider, _) => rider != 10, (rider, _) => costs[rider])
+    == Contenders { riders: [0, 1, 2, 5, 7, 8], drivers: [DriverId("cab")] }
+}
+
+// The first ten list only the cab, so they're no rivals for the van. The first five might reserve
+// it.
+test "a round keeps a car's cheapest riders of those who list it" {
+  var nearby = within_1_km()
+  for number in 0..20 {
+    nearby.add_rider(rider_at(number, if number < 10 { 0 } else { 9 }))
+  }
+
+  nearby.add_car(car_at("cab", 1, 1))
+  nearby.add_car(car_at("van", 2, 8))
+  expect nearby.contenders((_, _) => true, (rider, _) => rider).riders
+    == [0, 1, 2, 3, 4, 10, 11, 12, 13, 14]
+}

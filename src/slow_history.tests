@@ -259,3 +259,7 @@ fn check_town(seed: u32, town: Town) {
 test "every request has the model's fate, in a small town" (seed: u32) {
   check_town(seed, Town { lines: 60, drivers: 5, blocks: 20, pause: 0.4 })
 }
+
+test "every request has the model's fate, when a crowd waits for a few cars" (seed: u32) {
+  check_town(seed, Town { lines: 120, drivers: 7, blocks: 30, pause: 0.05 })
+}

@@ -44,3 +44,6 @@ assert replay("one of its windows", usual, "--windows 3s") == [nearest, windows[
 far = {"lat": 40, "lon": 0}
 stranded = [dict(event, at=far) if "to" in event and n % 3 == 0 else event for n, event in enumerate(usual)]
 assert all(history["unserved"] > 5000 for history in replay("riders out of reach", stranded, ""))
+
+for options in ("--speed 2 --windows 3s,1m", "--speed 1 --radius 50000 --rider-weight 0"):
+    assert replay("thousands waiting", usual, options)[0]["wait_ms"]["p90"] > 3_600_000
