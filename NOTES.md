@@ -76,3 +76,6 @@ None.
 - A driver replies even if the offer has ended or they've signed off, so a late decline still bars
   the pairing. If the reply time isn't below the offer time, every accept is late and nobody is served.
 - A driver who signs off with a rider aboard, and then on again, is free at once at the new position.
+- A history that outgrows its numbers ends the replay with exit 1 and no output. That takes 36,000
+  years from the log's first line, or a wait in milliseconds or a weight that's over 2^59 divided by
+  the number of requests and offers.

@@ -16,6 +16,12 @@ import ./shortlists { Positive }
 // `speed` is in meters a second. The times are whole milliseconds.
 pub data Settings { policy: Policy, speed: Positive, reply_time: Duration }
 
+// A time, a wait or a weight has outgrown the numbers that hold it, which takes many years.
+pub data TooLong {}
+
+// A Duration stops here, after about 36,000 years.
+const end_of_time = Duration.from_ms(Int.max_value())
+
 // What happens next to an offer or its trip, unless that has ended by then.
 type Step = accept | decline | expiry | boarding | dropoff
 
@@ -36,6 +42,7 @@ type History {
   next_entry: Size = 0,
   timers: Heap<Timer> = Heap(),
   market: Market = Market.new(),
+  offer_count: Int = 0,
   nearby: Nearby,
   // These two are by rider number.
   requests: List<Requested> = [],
@@ -84,6 +91,7 @@ fn History.next_entry_time(self) -> Duration? {
 }
 
 fn History.play_millisecond(edit self, time: Duration) {
+  if time == end_of_time { fail TooLong {} }
   @now = time
   while @timers.peek() is some(timer) and timer.due <= @now {
     (offer, step) = (timer.offer, timer.step)
@@ -105,6 +113,12 @@ fn is_sooner(a: Timer, b: Timer) -> Bool { (a.due, a.offer) < (b.due, b.offer) }
 
 fn History.schedule(edit self, offer: OfferId, step: Step, after: Duration) {
   @timers.push(Timer { due: @now + after, offer, step }, is_sooner)
+}
+
+// Waits and weights are added up over riders and over offers, and the solver's prices reach several
+// times such a sum.
+fn History.check_size(self, amount: Int) {
+  if amount > Int.max_value() / 16 / (@log.rides.size + @offer_count) { fail TooLong {} }
 }
 
 // ## Riders and drivers
@@ -148,8 +162,9 @@ fn History.take_step(edit self, offer: OfferId, step: Step) {
     :boarding => {
       trip = @market.offers.open.get(offer) else return
       number = @number_of(trip.pair.rider)
-      wait = @now - @requests[number].at
-      @fates[number] = :served(Pickup { wait_ms: wait.ms(), seconds: trip.pickup_seconds })
+      wait_ms = (@now - @requests[number].at).ms()
+      @check_size(wait_ms)
+      @fates[number] = :served(Pickup { wait_ms, seconds: trip.pickup_seconds })
       ride = @log.rides.value_at(number)
       @schedule(offer, :dropoff, 1s * @settings.drive(ride.at.point(), ride.to.point()))
     }
@@ -185,6 +200,7 @@ fn History.hear_notices(edit self) {
   for notice in @market.take_notices() {
     match notice {
       :offer(pairing) => {
+        @offer_count += 1
         @schedule_reply(pairing)
         @update_rider(pairing.rider)
         @update_car(pairing.driver)
@@ -254,7 +270,10 @@ fn History.play_round(edit self) {
   )
   riders = contenders.riders.map(number => copy @log.rides.key_at(number))
   for at, number in contenders.riders {
-    @market.carry_until(riders[at], @requests[number].head_start + rounds)
+    times_carried = @requests[number].head_start + rounds
+    @check_size(times_carried * @settings.policy.rider_weight)
+    @check_size((@now - @requests[number].at).ms())
+    @market.carry_until(riders[at], times_carried)
   }
 
   round = @market.open_round_among(riders, contenders.drivers, @settings.policy.reach)

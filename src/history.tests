@@ -150,3 +150,28 @@ test "the rounds end once nobody else can be served" {
   expect played(events, window: 1ms) == "ann unserved"
   expect played(events, Settings { ..usual, reply_time: 15s }, 1ms) == "ann unserved"
 }
+
+// ## The largest numbers
+
+test "a history that outlasts the clock fails, and doesn't stop the clock" {
+  window: Duration? = each(none, 3s)
+  expect played(
+    [(0, ask("ann", 0, 1)), (Int.max_value(), on("cab", 1))],
+    window: window,
+  ) fails TooLong {}
+}
+
+// Thirty riders each wait 2^n ms for thirty cars, of which five decline.
+test "however long a crowd waits, it's served or the history fails, and nothing overflows" {
+  ms = 1 << each(40, 43, 50, 51)
+  (window, rider_weight): (Duration?, Int) = each((none, 0), (1ms, 0), (1ms, 3600))
+  declining: List<Str> = ["d0", "d1", "d2", "d3", "d4"]
+  events = List.filled_by(30, n => (0, ask("r{n}", n, 0, declining)))
+    + List.filled_by(30, n => (ms, on("d{n}", n)))
+  settings = Settings { ..usual, policy: Policy { ..usual.policy, rider_weight } }
+  if ms <= 1 << if rider_weight == 0 { 50 } else { 40 } {
+    expect not played(events, settings, window).contains("unserved")
+  } else {
+    expect played(events, settings, window) fails TooLong {}
+  }
+}

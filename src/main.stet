@@ -87,7 +87,8 @@ Windows is FromText {
 
 type Period = Duration where it >= 1ms, "must be at least 1ms"
 
-// The limit keeps a round's sums far from overflowing, however long someone waits.
+// The limit keeps a round's sums far from overflowing, however long someone waits. A replay
+// can wait for longer than any worker, so it checks.
 type Weight = Int where 0 <= it <= 3600
 
 fn Options.policy(self) -> Policy {

@@ -20,7 +20,14 @@ pub fn run(settings: Settings, windows: [Duration]) -> u8 {
     }
   }
 
-  lines = compare(log, settings, windows).map(report => "{json.encode(report)}\n")
+  reports = compare(log, settings, windows) catch history.TooLong {} {
+    return io.report(
+      1,
+      "ride-rounds: a history lasts too many years for its waits and weights to be counted",
+    )
+  }
+
+  lines = reports.map(report => "{json.encode(report)}\n")
   io.write_stdout(lines.join("")) catch e {
     return io.report(3, "ride-rounds: output was lost: {e}")
   }

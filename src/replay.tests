@@ -261,3 +261,11 @@ test "if nobody reads a replay's output, it ends with 3" {
     expect process.wait_for_exit(5s) == 3
   })
 }
+
+test "a log that spans more time than the clock holds ends it with 1" {
+  log = lines([position(0, "cab", "51.5"), request(Int.max_value(), "ann", "51.5", "51.51")])
+  scenarios.run(main.main, autostart: false, () => {
+    run = run_command("replay", input: log)
+    expect run.exit_code == 1 and run.stdout == "" and run.stderr.contains("too many years")
+  })
+}
