@@ -48,9 +48,12 @@ type History {
   requests: List<Requested> = [],
   fates: List<Fate>,
 }
+  claim every method { @fates.size == old @fates.size }
 
 // Returns what became of each request, in order. With no window, the nearest car is sent.
 pub fn play(log: EventLog, settings: Settings, window: Duration?) -> List<Fate> uses nothing {
+  claim if succeeds { result.size == log.rides.size }
+
   // The clock starts at a multiple of the window, and before any round that has work to do.
   step = (window else 1ms).ms()
   origin_ms = max((log.entries.first()?.ms else 0) / step - 1, 0) * step

@@ -35,7 +35,27 @@ pub fn run(settings: Settings, windows: [Duration]) -> u8 {
   0
 }
 
-fn compare(log: EventLog, settings: Settings, windows: [Duration]) -> List<fates.Report> {
+fn compare(log: EventLog, settings: Settings, windows: [Duration]) -> List<fates.Report>
+    uses nothing {
+  // Each history counts every request exactly once.
+  claim if succeeds {
+    result.size == windows.size + 1 and every report in result {
+      report.served + report.canceled + report.unserved
+        == log.entries.count(entry => entry.event.value is :request(_))
+    }
+  }
+
+  // A window's line is the same whichever other windows are played.
+  claim if succeeds {
+    every at, window in windows {
+      result[at + 1] == fates.report(
+        window.ms(),
+        history.play(log, settings, window),
+        history.play(log, settings, none),
+      )
+    }
+  }
+
   nearest = history.play(log, settings, none)
   [fates.report(0, nearest, nearest)]
     + windows.map(window => fates.report(window.ms(), history.play(log, settings, window), nearest))
