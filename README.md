@@ -3,6 +3,7 @@
 A worker that matches riders and drivers in short rounds. It reads events on standard input, asks a
 routing service for pickup times, and makes each round's best offers while earlier ones are still
 being answered. It writes confirmed pickups, and compares each round with first-come matching.
+Its `replay` command plays a log under several windows, to show what waiting buys.
 
 ## Try it
 
@@ -76,7 +77,74 @@ ways serve, with their total `seconds_saved` and the `ms_held` that they waited 
 come gets the same people and known times as the round, so it isn't a separate history: it can use a
 car that came free during the wait, and it can't use one that wasn't asked about. So this can
 understate first come's matches: it leaves out a rider whose listed cars are all taken, even if
-others are free.
+others are free. A replay has neither gap.
+
+## Replaying a log
+
+`replay` plays a log on the log's own clock, once sending the nearest car and once for each window.
+Each play is a history. It needs no routing service.
+
+    tmp/main replay --windows 3s,600ms <<'END'
+    {"ms":0,"type":"position","driver":"cab","at":{"lat":51.512,"lon":0}}
+    {"ms":0,"type":"position","driver":"van","at":{"lat":51.507,"lon":0}}
+    {"ms":500,"type":"request","rider":"ann","at":{"lat":51.51,"lon":0},"to":{"lat":51.52,"lon":0}}
+    {"ms":1000,"type":"request","rider":"bo","at":{"lat":51.514,"lon":0},"to":{"lat":51.52,"lon":0}}
+    END
+
+It writes a line for each history: the nearest car first, as window 0, then the windows as given.
+
+    {"window_ms":0,"served":2,"canceled":0,"unserved":0,"wait_ms":{"mean":64500,"p90":99000,"max":99000},"pickup_seconds":125,"both":{"riders":2,"ms_saved":0,"better":0,"worse":0}}
+    {"window_ms":3000,"served":2,"canceled":0,"unserved":0,"wait_ms":{"mean":39250,"p90":46500,"max":46500},"pickup_seconds":70,"both":{"riders":2,"ms_saved":50500,"better":1,"worse":1}}
+    {"window_ms":600,"served":2,"canceled":0,"unserved":0,"wait_ms":{"mean":64650,"p90":99200,"max":99200},"pickup_seconds":125,"both":{"riders":2,"ms_saved":-300,"better":0,"worse":2}}
+
+A window of 3 s sees both riders and swaps their cars, which saves 50.5 seconds in all, though Ann
+waits longer. One of 600 ms sees them one at a time, and only holds them up. For a whole day, try
+`python3 demo/day.py | tmp/main replay --windows 1s,3s,10s`.
+
+| Field | Meaning |
+|-|-|
+| `served`, `canceled`, `unserved` | Riders who boarded, who canceled first, and who are still waiting at the end |
+| `wait_ms` | From request to boarding, for the served, or null if there are none. The `mean` rounds down, and `p90` is the shortest wait that at least 90% don't exceed |
+| `pickup_seconds` | The total of the drives to the served riders |
+| `both` | The `riders` served here and by the nearest car, their total `ms_saved`, which may be negative, and how many waited less (`better`) or more (`worse`) here |
+
+**Options.** `--windows` (3s by default), `--speed` in whole meters a second (8) and `--reply-time`
+(2s). `--offer-time`, the two weights, `--candidates` and `--radius` are the worker's. A bad option
+exits with 2.
+
+**The log** has `position`, `offline`, `request` and `cancel` events. Each has a whole `ms`, from 0
+up, which never falls and may be a Unix time. A request also has a place `to`, and may list drivers
+in `declined_by` and `ignored_by`. No two requests name the same rider. Blank lines are skipped. The
+first bad line is reported by its number, with exit code 1 and no output. Lost output exits with 3.
+
+**Every history** follows the worker's rules, and these:
+- A drive takes its straight-line meters over the speed, to the nearest second.
+- A driver in `declined_by` declines after the reply time. Otherwise one in `ignored_by` never
+  replies. Any other accepts after the reply time.
+- The rider boards `pickup_seconds` after the accept. The car drives to `to`, and is free there.
+- Each history moves its own cars, so a `position` only signs a driver on. A canceled pickup leaves
+  the car where it started.
+- A cancel after boarding is ignored. A sign-off after boarding removes the car, and the rider stays
+  served. Events that the worker would refuse are ignored.
+- Within one millisecond, replies, expiries, boardings and dropoffs come first, then the log's lines
+  in order, then matching. After the log's end, play goes on until nobody else can be served.
+- With a window, a round falls at each positive multiple of it. It's the worker's round, with every
+  call answered at once.
+- With the nearest car, nobody is held. Whenever anything happens, each waiting rider, in order of
+  request, is offered the nearest free car in reach that may be offered to them, whatever the weights.
+
+**What a replay leaves out**
+- Streets and traffic. Every car has a route, and they all go straight at one speed.
+- The routing service's delay, limits and failures, and the time that a round takes to solve. So it
+  holds riders for less time than the live worker would.
+- Cars that cruise, or move toward demand, and the time that it takes to get in and out.
+- People who react. A rider cancels when the log says so, however long they've waited or however near
+  their car is, and a driver's answer and sign-off don't depend on the drive.
+- The waits of riders who aren't served. Histories may serve different riders, so read `wait_ms`
+  together with the counts and `both`.
+
+A day of 20,000 requests and 500 cars takes about half a second for each history, and 1 to 7 seconds
+if there are too few cars and thousands wait. If all 20,000 ask at once, it takes 10 to 30 seconds.
 
 ## What's proved, and what's tested
 
@@ -88,7 +156,7 @@ others are free.
 - A pickup is confirmed exactly when a live offer is accepted before its deadline, and only once.
 - Expiry ends every live offer that is due, and no other.
 - A request ends only by its rider's cancel or dropoff, and its weight never falls. Every waiting
-  rider is in the next round that opens. A round carries forward, once each, the riders that it
+  rider is in the worker's next round. A round carries forward, once each, the riders that it
   leaves with no offer, and the drivers that it leaves with none though it had a time for them.
 - A round's offers, and its `offer` notices, are the best plan for its answers: no other has more
   matches, and none with as many has a lower weighted cost. Every time that it was given counts,
@@ -100,9 +168,13 @@ others are free.
 - The worker's own code only writes to the log, which stops it while standard error is full, about
   bad input or as it exits. The line about failed calls goes there only if standard error can't be
   opened as a stream. That it's written once, and that the HTTP client writes none, is only tested.
+- In each of a replay's lines, `served`, `canceled` and `unserved` add up to the requests in the log.
+  A line is worked out from just the log and its own settings, with no other window and no clock.
+- A replay's offers are made by the worker's market, so the rules above on offers, declines and
+  pickups hold there too. Each of its rounds is the best plan for the people who were put in it.
 
-These proofs begin at an event and its time, or at a round's answers, and end at the notices that
-are queued for output. They cover the calls that return, so they don't rule out a crash.
+These proofs begin at an event and its time, or at a round's answers, and end at the notices or
+figures that are ready for output. They cover the calls that return, so they don't rule out a crash.
 
 **Checked on every round, by a check that's proved right:** the solver's matching, which the best
 plan rests on. If the solver ever failed that check, the worker would stop and make none of those
@@ -116,10 +188,14 @@ offers. That it passes is only tested.
   the pause after a 429. So is that routing trouble never holds up an answer to an offer, even
   if nobody reads standard error, and that a service which replies in time has every call used.
 - That nobody is left beside an idle car with a route, and that riders with no route don't keep the
-  others from being asked about. NOTES.md has three cases where the first can still happen.
+  others from being asked about. NOTES.md states three limits of the first.
 - What events do to trips and weights beyond the above, barring an ignored pairing, and that more
   weight never costs a rider their match.
 - The notices other than `offer` and `pickup`, including the comparison with first come.
+- The rest of a replay: reading the log, its clock and drives, the nearest car, each request's fate
+  and the other figures. For speed, it skips rounds that can't make an offer, leaves out people who
+  can't change one, and makes up their weight later. That this changes nothing is checked against a
+  model that holds every round with everybody.
 
 A slow model predicts every question and notice of random stories, in which calls fail, and cars
 tie, have no route or are out of reach. Other tests run the whole worker against a routing service

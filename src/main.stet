@@ -61,7 +61,8 @@ data Options {
 Options is cli.Cli { command as "COMMAND" }
 
 type Command =
-  | replay(ReplayOptions)  // play a log under several windows, and with the nearest car
+  // play a log under several windows, and with the nearest car; takes no --window or routing option
+  | replay(ReplayOptions)
 
 data ReplayOptions is cli.Cli {
   windows: Windows = Windows { periods: [3s] },  // the windows to try, such as 1s,3s,10s
