@@ -73,3 +73,17 @@ test "a round keeps a car's cheapest riders of those who list it" {
   expect nearby.contenders((_, _) => true, (rider, _) => rider).riders
     == [0, 1, 2, 3, 4, 10, 11, 12, 13, 14]
 }
+
+// Everyone lists just the cab, but riders 10 and 11 are the first who can reserve the other two.
+test "a round keeps the riders who might reserve a car that nobody lists" {
+  var nearby = within_1_km()
+  for number in 0..20 {
+    nearby.add_rider(rider_at(number, if number < 10 { -1 } else { 2 }))
+  }
+
+  nearby.add_car(car_at("cab", 1, 0))
+  nearby.add_car(car_at("van", 2, 10))
+  nearby.add_car(car_at("bus", 3, 11))
+  expect nearby.contenders((_, _) => true, (rider, _) => rider).riders
+    == [0, 1, 2, 3, 4, 5, 6, 10, 11, 12, 13, 14, 15, 16]
+}
