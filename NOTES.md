@@ -1,7 +1,12 @@
 # Notes
 
 ## Open questions
-None.
+- **Should a driver lapse during a trip?** The ticket on `--silence` makes no exception for one. But
+  their next `position` would then make them a free car with a rider aboard, against rule 1. So the
+  lapse waits, from the accept until the trip ends. They lapse right after its dropoff or cancel,
+  unless they've reported in time by then. The price is that a rider whose driver goes silent after
+  accepting stays with that driver until they cancel. If a lapse should cancel the pickup, as a
+  sign-off does, rule 1 has to say so.
 
 ## Rules that must always hold
 1. No driver or rider has two live offers, or gets an offer during a trip.
@@ -25,6 +30,9 @@ None.
 10. A history's line depends only on the log and its own settings, never on the other windows or the
     machine's speed.
 11. Rules 1 to 4, on offers, declines and best rounds, hold in a replay too.
+12. Without `--silence`, nobody lapses and no answer depends on how long a driver has been quiet.
+13. No offer is made to a driver whose latest `position` is the silence time old, or older.
+14. A driver who keeps reporting in time never lapses.
 
 ## Other rules
 - A weight is a credit, so whoever has waited is cheaper to match.
@@ -55,16 +63,22 @@ None.
 - A rider is carried forward by each round that leaves them out, and by each offer or pickup that a
   driver lets fall. Riders wait until they cancel.
 - A driver is carried forward only by a round that knew a time for them, so a quiet hour earns no
-  weight. A dropoff, a decline, an ignored offer or signing off resets it.
-- A driver stays signed on until `offline`, however quiet. A position doesn't end a trip.
-- A reply is timed when it's read. An accept exactly at the deadline is too late. Reading stops
-  while a million events (about 150 MB) wait to be handled, as they may if nobody reads the output.
-  A reply behind those is timed late, and may be refused.
+  weight. A dropoff, a decline, an ignored offer, signing off or a lapse resets it.
+- A driver stays signed on until `offline` or a lapse. A position doesn't end a trip.
+- A reply or a position is timed when it's read. An accept exactly at the deadline, or at its
+  driver's lapse, is too late. Reading stops while a million events (about 150 MB) wait to be
+  handled, as they may if nobody reads the output. A reply behind those is timed late, and may be
+  refused, and a position may come after its driver's lapse.
+- Lapses and expiries come in the order that they fall due. At the same moment, an expiry comes
+  first, and drivers lapse in the order of their latest positions.
+- An offer that a lapse ends wasn't ignored, so it may be made again if the driver comes back. What
+  they've declined or ignored stays barred, and a null stays too, as after a sign-off.
 - A decline of an offer that has expired or been withdrawn still bars the pairing, and ends any
   newer live offer of it. So declines and unanswered offers take memory until the run ends.
 - An event that's read while a round is being solved takes effect just after it, so a rider who
   cancels then may get an offer that's withdrawn at once. But if a decline bars one of the planned
-  matches, the round is solved again.
+  matches, the round is solved again. So it is if a planned driver has lapsed by then, and that
+  driver is out of the round even if they come back, so that it's sure to close.
 - Until the dropoff, a cancel or a sign-off cancels a confirmed pickup. After a sign-off, the rider
   waits again.
 
@@ -73,8 +87,9 @@ None.
 - The worker's `--window` and `--routing-…` options are refused, since they'd have no effect.
 - An `accept`, `decline` or `dropoff` in the log is malformed. An unknown field is skipped.
 - A drive's meters are along the ground, as the radius is.
-- A driver replies even if the offer has ended or they've signed off, so a late decline still bars
-  the pairing. If the reply time isn't below the offer time, every accept is late and nobody is served.
+- A driver replies even if the offer has ended or they've signed off or lapsed, so a late decline
+  still bars the pairing. An accept in the very millisecond of their lapse is in time.
+- If the reply time isn't below the offer time, every accept is late and nobody is served.
 - A driver who signs off with a rider aboard, and then on again, is free at once at the new position.
 - A history that outgrows its numbers ends the replay with exit 1 and no output. That takes 36,000
   years from the log's first line, or a wait in milliseconds or a weight that's over 2^59 divided by
