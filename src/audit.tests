@@ -6,7 +6,7 @@ import ./events { Event }
 import ./market { Market, Policy }
 import ./matching { Edge }
 import ./notices {
-  Calls, EndReason, Ending, Notice, Pairing, Refusal, Refused, RoundReport, Summary,
+  Calls, EndReason, Ending, Lapsed, Notice, Pairing, Refusal, Refused, RoundReport, Summary,
 }
 import ./people { DriverId, RiderId }
 import ./places { Place }
@@ -17,7 +17,9 @@ import ./stories { accept, cancel, decline, dropoff, offline, position, request 
 
 type State = live | on_trip | unanswered | over
 data ModelOffer { pairing: Pairing, made: Duration, state: State }
-data ModelDriver { place: Place, weight: Int = 0 }
+
+// `heard` is the time of their latest position, and how many positions there had been by then.
+data ModelDriver { place: Place, heard: (Duration, Int), weight: Int = 0 }
 
 // `number` counts the requests, and `since` is when the rider began to wait for the next round.
 data ModelRider {
@@ -40,6 +42,7 @@ type Model {
   offers: List<ModelOffer> = [],
   declined: List<(RiderId, DriverId)> = [],
   requests: Int = 0,
+  positions: Int = 0,
   // Request numbers, in the order that they get routing calls.
   queue: List<Int> = [],
   pickups: Int = 0,
@@ -79,9 +82,42 @@ fn Model.expire(edit self) {
   }
 }
 
+// Those who aren't on a trip and have been silent for too long, longest first.
+fn Model.overdue(self) -> List<DriverId> {
+  silence = @policy.silence else return []
+  @drivers.keys()
+    .filter(id => @now - @drivers[id].heard.0 >= silence)
+    .filter(id => not @offers.any(offer => offer.state is :on_trip and offer.pairing.driver == id))
+    .sorted_by(id => @drivers[id].heard)
+}
+
+fn Model.lapse(edit self) {
+  for driver in @overdue() {
+    @remove(driver, :driver_lapsed)
+    @told.push(:lapsed(Lapsed { driver }))
+  }
+}
+
+fn Model.remove(edit self, driver: DriverId, reason: EndReason) {
+  @drivers.retain((id, _) => id != driver)
+  at = @offers.find_where(offer => offer.is_open() and offer.pairing.driver == driver) else return
+  @end(at, reason)
+  @carry(copy @offers[at].pairing.rider)
+}
+
+fn Model.wait(edit self, seconds: Int) {
+  for _ in 0..seconds {
+    @now += 1s
+    if @overdue().is_empty() { continue }
+    @expire()
+    @lapse()
+  }
+}
+
 fn Model.apply(edit self, event: Event, line: Int) {
   @expire()
   @obey(event) catch reason { @told.push(:refused(Refused { line, reason })) }
+  @lapse()
 }
 
 fn Model.obey(edit self, event: Event) {
@@ -92,8 +128,11 @@ fn Model.obey(edit self, event: Event) {
       @riders[new.rider] = ModelRider { place: new.at, number: @requests, since: @now }
       @queue.push(@requests)
     }
-    :position(new) =>
-      @drivers.get_or_insert(new.driver, ModelDriver { place: new.at }).place = new.at
+    :position(new) => {
+      @positions += 1
+      weight = @drivers.get(new.driver)?.weight else 0
+      @drivers[new.driver] = ModelDriver { place: new.at, heard: (@now, @positions), weight }
+    }
     :cancel(by) => {
       _ = @riders.swap_remove(by.rider) else fail Refusal.unknown_rider
       at = @offers.find_where(offer => offer.is_open() and offer.pairing.rider == by.rider)
@@ -102,11 +141,7 @@ fn Model.obey(edit self, event: Event) {
     }
     :offline(by) => {
       if not @drivers.has(by.driver) { fail Refusal.unknown_driver }
-      @drivers.retain((id, _) => id != by.driver)
-      at = @offers.find_where(offer => offer.is_open() and offer.pairing.driver == by.driver)
-        else return
-      @end(at, :driver_offline)
-      @carry(copy @offers[at].pairing.rider)
+      @remove(by.driver, :driver_offline)
     }
     :dropoff(by) => {
       edit trip = @offers.first_where(
@@ -413,7 +448,8 @@ fn Story.random_answer(edit self, question: Question) -> Answer {
 
 fn Story.play_events(edit self, count: Int) {
   for _ in 0..count {
-    @model.now += 1s * @rng.below(3)
+    @model.wait(@rng.below(3))
+    @market.lapse_drivers(@model.now)
     if @rng.chance(0.1) {
       @market.expire_offers(@model.now)
       @model.expire()
@@ -447,7 +483,7 @@ fn Story.play_round(edit self) {
 fn play_story(seed: u32, policy: Policy, trouble: F64) {
   var story = Story {
     rng: random.new(seed),
-    market: Market.new(),
+    market: Market.new(policy.silence),
     model: Model { policy },
     trouble,
   }
@@ -477,4 +513,17 @@ test "every notice keeps them when cars are out of reach and routing calls fail"
   }
 
   play_story(seed, policy, 0.3)
+}
+
+test "every notice keeps them when drivers fall silent" (seed: u32) {
+  var rng = random.new(~seed)
+  policy = Policy {
+    reach: Reach { candidates: 4, radius_meters: 50_000 },
+    offer_time: 1s * rng.between(1, 10),
+    rider_weight: 15,
+    driver_weight: 2,
+    silence: 1s * rng.between(1, 25),
+  }
+
+  play_story(seed, policy, 0.1)
 }

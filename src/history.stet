@@ -212,6 +212,7 @@ fn History.hear_notices(edit self) {
         @update_rider(ending.rider)
         @update_car(ending.driver)
       }
+      :lapsed(lapsed) => @update_car(lapsed.driver)
       :pickup(pairing) => @schedule(pairing.offer, :boarding, 1s * pairing.pickup_seconds)
       :refused(_) | :round(_) | :summary(_) => {}
     }

@@ -5,12 +5,13 @@ part rounds, round_rules
 import ./assignment { Assignment }
 import ./batches { Batch, BatchRider, PickupTime, Seconds }
 import ./events { Event }
-import ./notices { Calls, EndReason, Notice, Refusal, Refused, RoundReport, Summary }
+import ./notices { Calls, EndReason, Lapsed, Notice, Refusal, Refused, RoundReport, Summary }
 import ./offers { Offer, OfferId, Offers }
 import ./people { DriverId, Pair, RiderId }
 import ./places { Place }
 import ./questions { Answer, Question, first_failure }
 import ./shortlists { Reach, shortlists }
+import ./silences { Silences }
 
 // A place in a queue. Later tickets are higher.
 pub type Ticket = Int
@@ -41,6 +42,7 @@ pub type Market {
   pub readonly riders: Map<RiderId, Rider> = Map(),
   pub readonly drivers: Map<DriverId, Driver> = Map(),
   pub readonly offers: Offers = Offers.new(),
+  pub readonly silences: Silences,
   outbox: List<Notice> = [],
   last_ticket: Ticket = 0,
   summary: Summary = Summary {},
@@ -100,11 +102,14 @@ spec fn Market.accepted_by(self, event: Event, now: Duration) -> Offer? {
 
 spec fn pickups_in(outbox: [Notice]) -> [Notice] { outbox.filter(notice => notice is :pickup(_)) }
 
-pub fn Market.new() -> Market { Market {} }
+pub fn Market.new(silence: Duration? = none) -> Market {
+  Market { silences: Silences.new(silence) }
+}
 
 pub fn Market.take_notices(edit self) -> List<Notice> { replace(edit @outbox, []) }
 
-// `line` is the event's line number, by which a refusal names it.
+// `line` is the event's line number, by which a refusal names it. The caller first has drivers
+// lapse, since a replay's replies come before the lapses of their millisecond.
 pub fn Market.apply(edit self, event: Event, line: Int, now: Duration) {
   // Nobody is forgotten.
   claim every rider, _ in old @riders {
@@ -143,7 +148,10 @@ pub fn Market.apply(edit self, event: Event, line: Int, now: Duration) {
   match event {
     :request(request) => @request(request.rider, request.at, now)
     :cancel(by) => @cancel(by.rider)
-    :position(position) => @move_driver(position.driver, position.at)
+    :position(position) => {
+      @hear_from(position.driver, now)
+      @move_driver(position.driver, position.at)
+    }
     :dropoff(by) => @drop_off(by.driver)
     :offline(by) => @sign_off(by.driver, now)
     :accept(reply) => @accept(reply.offer, now)
@@ -166,6 +174,24 @@ pub fn Market.expire_offers(edit self, now: Duration) {
     @turned_down(offer, :expired, now)
   }
 }
+
+// No driver lapses before this, unless their trip ends.
+pub fn Market.next_lapse(self) -> Duration? { @silences.next_due() }
+
+// Drops the drivers who have fallen silent by now, each after the offers that expired first. One
+// who's on a trip lapses when it ends, or they could come back as a free car with a rider aboard.
+pub fn Market.lapse_drivers(edit self, now: Duration) {
+  while @silences.take_due(now) is some(alarm) {
+    driver = alarm.driver
+    if not @drivers.has(driver) or @offers.of_driver(driver)?.is_accepted == true { continue }
+    @expire_offers(alarm.due)
+    @remove_driver(driver, :driver_lapsed, alarm.due)
+    @outbox.push(:lapsed(Lapsed { driver }))
+  }
+}
+
+// Breaks the driver's silence, and doesn't move them.
+pub fn Market.hear_from(edit self, driver: DriverId, now: Duration) { @silences.hear(driver, now) }
 
 // Withdraws the live offers, since nobody will hear their replies, and sums up the run.
 pub fn Market.stop(edit self) {
@@ -190,7 +216,11 @@ fn Market.next_ticket(edit self) -> Ticket {
 
 fn Market.cancel(edit self, rider: RiderId) {
   if not @riders.has(rider) { fail Refusal.unknown_rider }
-  if @offers.of_rider(rider) is some(offer) { @withdraw(offer, :rider_canceled) }
+  if @offers.of_rider(rider) is some(offer) {
+    @withdraw(offer, :rider_canceled)
+    @lapse_after_trip(offer.pair.driver)
+  }
+
   @riders.swap_remove(rider)
 }
 
@@ -210,12 +240,25 @@ fn Market.drop_off(edit self, driver: DriverId) {
   @offers.close(trip.id)
   @riders.swap_remove(trip.pair.rider)
   @drivers[driver].times_carried = 0
+  @lapse_after_trip(driver)
+}
+
+fn Market.lapse_after_trip(edit self, driver: DriverId) {
+  require @offers.of_driver(driver) is none
+
+  if not @silences.has_run_out(driver) { return }
+  @drivers.swap_remove(driver)
+  @outbox.push(:lapsed(Lapsed { driver }))
 }
 
 fn Market.sign_off(edit self, driver: DriverId, now: Duration) {
   if not @drivers.has(driver) { fail Refusal.unknown_driver }
+  @remove_driver(driver, :driver_offline, now)
+}
+
+fn Market.remove_driver(edit self, driver: DriverId, reason: EndReason, now: Duration) {
   if @offers.of_driver(driver) is some(offer) {
-    @withdraw(offer, :driver_offline)
+    @withdraw(offer, reason)
     @riders[offer.pair.rider].carry_forward(now)
   }
 

@@ -64,6 +64,65 @@ test "an event about nobody, or about a trip that hasn't begun, is refused" {
     == "refused unknown_rider, refused unknown_driver, refused not_on_trip, refused offer_not_live"
 }
 
+// ## Silence
+
+// The same as `with_one_offer`, and the cab last reported at 0 s.
+fn with_silence(silence: Duration) -> Market {
+  var market = Market.new(silence)
+  expect market.hear([request("ann", 0), position("cab", 1)]) == ""
+  market.make_offer(ann_and_cab, 60, 15s)
+  expect market.hear([]) == "offer 1 ann cab"
+  market
+}
+
+fn Market.hear_at(edit self, now: Duration, events: [Event] = []) -> Text {
+  @lapse_drivers(now)
+  @hear(events, now)
+}
+
+test "a lapse ends a live offer first, and a position at that moment signs the driver on afresh" {
+  var market = with_silence(10s)
+  expect market.hear_at(10s - 1us) == ""
+  expect market.hear_at(10s, [accept(1), offline("cab"), position("cab", 7)])
+    == "driver_lapsed 1, lapsed cab, refused offer_not_live, refused unknown_driver"
+  expect market.riders[RiderId("ann")].times_carried == 1 and market.may_pair(ann_and_cab)
+  expect market.drivers[DriverId("cab")].place == at_block(7)
+  expect market.hear([decline(1)], 10s) == "" and not market.may_pair(ann_and_cab)
+}
+
+test "a lapse and an expiry come in the order that they fell due, however late they're seen" {
+  (silence, story) = each((14s, "driver_lapsed 1"), (15s, "expired 1"), (16s, "expired 1"))
+  var market = with_silence(silence)
+  expect market.hear_at(1h) == "{story}, lapsed cab"
+}
+
+test "only a position breaks a silence, and a driver who has signed off doesn't lapse" {
+  var market = with_silence(10s)
+  _ = market.hear_at(1s, [position("van", 0), position("bus", 0), offline("bus")])
+  expect market.hear_at(9s, [accept(1), dropoff("cab"), position("van", 0)]) == "pickup 1 ann cab"
+  expect market.hear_at(10s) == "lapsed cab" and market.hear_at(18s) == ""
+  expect market.hear_at(19s) == "lapsed van"
+}
+
+test "a driver who falls silent on a trip keeps it, and lapses as it ends" {
+  (event, story) = each(
+    (dropoff("cab"), "lapsed cab"),
+    (cancel("ann"), "rider_canceled pickup 1, lapsed cab"),
+    (offline("cab"), "driver_offline pickup 1"),
+  )
+  var market = with_silence(10s)
+  expect market.hear_at(1s, [accept(1)]) == "pickup 1 ann cab" and market.hear_at(1m) == ""
+  expect market.hear_at(1h, [event]) == story and market.drivers.is_empty()
+}
+
+test "a position on a silent trip doesn't free the car, and saves it from lapsing" {
+  var market = with_silence(10s)
+  _ = market.hear_at(1s, [accept(1)])
+  expect market.hear_at(60s, [position("cab", 3), request("bo", 3)]) == ""
+  expect not market.may_pair(Pair { rider: RiderId("bo"), driver: DriverId("cab") })
+  expect market.hear_at(69s, [dropoff("cab")]) == "" and market.hear_at(70s) == "lapsed cab"
+}
+
 // ## Rounds
 
 const policy = Policy {

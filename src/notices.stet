@@ -9,6 +9,7 @@ pub type Notice =
   | offer_ended(Ending)
   | pickup(Pairing)
   | pickup_canceled(Ending)
+  | lapsed(Lapsed)
   | refused(Refused)
   | round(RoundReport)
   | summary(Summary)
@@ -17,8 +18,10 @@ pub Notice is Json { tag = :member("type") }
 
 pub data Pairing { offer: OfferId, rider: RiderId, driver: DriverId, pickup_seconds: Int }
 
-pub type EndReason = declined | expired | rider_canceled | driver_offline | stopped
+pub type EndReason = declined | expired | rider_canceled | driver_offline | driver_lapsed | stopped
 pub data Ending { offer: OfferId, rider: RiderId, driver: DriverId, reason: EndReason }
+
+pub data Lapsed { driver: DriverId }
 
 // Why a well-formed event had no effect. Most are races, such as an accept that comes too late.
 pub type Refusal = already_requested | unknown_rider | unknown_driver | not_on_trip | offer_not_live

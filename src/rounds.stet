@@ -10,6 +10,8 @@ pub data Policy {
   // The seconds of credit that a person gains each time that they're carried forward.
   rider_weight: Int,
   driver_weight: Int,
+  // How long a driver may go without a position. With none, nobody lapses.
+  silence: Duration? = none,
 }
 
 // A rider may cancel and ask again from elsewhere during a round, so the name isn't enough.

@@ -45,6 +45,7 @@ pub fn told(notices: [Notice]) -> Text {
       :pickup(pairing) => "pickup {pairing.offer} {pairing.rider} {pairing.driver}"
       :offer_ended(ending) => "{ending.reason.name} {ending.offer}"
       :pickup_canceled(ending) => "{ending.reason.name} pickup {ending.offer}"
+      :lapsed(lapsed) => "lapsed {lapsed.driver}"
       :refused(refused) => "refused {refused.reason.name}"
       :round(report) => "round {report.round}"
       :summary(summary) => "{summary.pickups} picked up and {summary.waiting} waiting"
