@@ -1,7 +1,7 @@
 // One play of a log, on the log's own clock. The worker's market makes and ends the offers, and
 // this stands in for the drivers who would answer them and drive.
 import ./batches { Seconds }
-import ./events { ByDriver, Event, Position, Reply, Request }
+import ./events { ByDriver, Event, Reply, Request }
 import ./fates { Fate, Pickup }
 import ./logs { EventLog, Logged, Ride }
 import ./market { Market, OpenRound, Policy }
@@ -41,7 +41,7 @@ type History {
   now: Duration = 0s,
   next_entry: Size = 0,
   timers: Heap<Timer> = Heap(),
-  market: Market = Market.new(),
+  market: Market,
   offer_count: Int = 0,
   nearby: Nearby,
   // These two are by rider number.
@@ -62,6 +62,7 @@ pub fn play(log: EventLog, settings: Settings, window: Duration?) -> List<Fate> 
     settings,
     window,
     origin_ms,
+    market: Market.new(settings.policy.silence),
     nearby: Nearby.new(settings.policy.reach),
     fates: List.filled(log.rides.size, :unserved),
   }
@@ -70,8 +71,11 @@ pub fn play(log: EventLog, settings: Settings, window: Duration?) -> List<Fate> 
   history.fates
 }
 
+// Once only lapses are left, nobody else can be served, so a long silence doesn't prolong a
+// history.
 fn History.next_time(self) -> Duration? {
-  [@timers.peek()?.due, @next_entry_time(), @next_round()].filter_map(time => time).min()
+  next = try [@timers.peek()?.due, @next_entry_time(), @next_round()].filter_map(time => time).min()
+  min(next, @market.next_lapse() else next)
 }
 
 fn History.next_round(self) -> Duration? {
@@ -102,6 +106,8 @@ fn History.play_millisecond(edit self, time: Duration) {
     @take_step(offer, step)
   }
 
+  @market.lapse_drivers(@now)
+  @hear_notices()
   while @next_entry_time() == @now {
     @obey(@log.entries[@next_entry].event.value)
     @next_entry += 1
@@ -138,7 +144,9 @@ fn History.obey(edit self, event: Logged) {
       @tell_market(:cancel(by))
       @update_rider(by.rider)
     }
-    :position(position) => if not @market.drivers.has(position.driver) {
+    :position(position) => if @market.drivers.has(position.driver) {
+      @market.hear_from(position.driver, @now)
+    } else {
       @tell_market(:position(position))
       @update_car(position.driver)
     }
@@ -173,8 +181,8 @@ fn History.take_step(edit self, offer: OfferId, step: Step) {
     }
     :dropoff => {
       Pair { rider, driver } = copy (@market.offers.open.get(offer) else return).pair
+      @market.place_car(driver, @log.rides[rider].to)
       @tell_market(:dropoff(ByDriver { driver }))
-      @tell_market(:position(Position { driver, at: @log.rides[rider].to }))
       @update_car(driver)
     }
   }

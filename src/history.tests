@@ -1,5 +1,5 @@
 import format
-import ./events { ByRider }
+import ./events { ByRider, Position }
 import ./logs { Entry }
 import ./shortlists { Reach }
 import ./stories { at_block }
@@ -149,6 +149,40 @@ test "the rounds end once nobody else can be served" {
   events = [(0, on("cab", 1)), (0, on("van", 2)), (0, ask("ann", 0, 1, ["cab"], ["van"]))]
   expect played(events, window: 1ms) == "ann unserved"
   expect played(events, Settings { ..usual, reply_time: 15s }, 1ms) == "ann unserved"
+}
+
+// ## Silence
+
+fn silent_after(silence: Duration) -> Settings {
+  Settings { ..usual, policy: Policy { ..usual.policy, silence } }
+}
+
+test "a lapse comes after its millisecond's accept, and before its round" {
+  events = [(0, on("cab", 1)), (0, ask("ann", 0, 1))]
+  expect played(events, silent_after(2s)) == "ann 3s"
+  expect played(events, silent_after(1999ms)) == "ann unserved"
+  expect played(events + [(3000, on("cab", 1))], silent_after(3001ms), 3s) == "ann 6s"
+  expect played(events + [(3001, on("cab", 9))], silent_after(3s), 3s) == "ann unserved"
+}
+
+test "a silent car finishes its trip, and the dropoff doesn't break its silence" {
+  events = [(0, on("cab", 10)), (0, on("van", 99)), (0, ask("ann", 0, 20)), (0, ask("bo", 20, 0))]
+  expect played(events, silent_after(5s)) == "ann 12s, bo unserved"
+  expect played(events, silent_after(33s)) == "ann 12s, bo unserved"
+  expect played(events, silent_after(34s)) == "ann 12s, bo 34s"
+}
+
+// The dropoff is at 32 s, at Bo's block.
+test "a position frees a silent car only once its trip is over" {
+  events = [(0, on("cab", 10)), (0, ask("ann", 0, 20)), (0, ask("bo", 20, 0))]
+  expect played(events + [(31_999, on("cab", 25))], silent_after(5s)) == "ann 12s, bo 34s"
+  expect played(events + [(32_000, on("cab", 25))], silent_after(5s)) == "ann 12s, bo 39s"
+}
+
+test "a silence that outlasts the clock changes nothing" {
+  window: Duration? = each(none, 3s)
+  events = [(0, on("cab", 1)), (9000, ask("ann", 0, 1))]
+  expect played(events, silent_after(end_of_time), window) == "ann 3s"
 }
 
 // ## The largest numbers

@@ -193,6 +193,13 @@ pub fn Market.lapse_drivers(edit self, now: Duration) {
 // Breaks the driver's silence, and doesn't move them.
 pub fn Market.hear_from(edit self, driver: DriverId, now: Duration) { @silences.hear(driver, now) }
 
+// Moves the car, and doesn't break its driver's silence.
+pub fn Market.place_car(edit self, driver: DriverId, place: Place) {
+  require @drivers.has(driver)
+
+  @drivers[driver].place = place
+}
+
 // Withdraws the live offers, since nobody will hear their replies, and sums up the run.
 pub fn Market.stop(edit self) {
   for offer in @offers.open.values().sorted_by(offer => offer.id) {

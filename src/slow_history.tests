@@ -22,7 +22,7 @@ type Stage = offered | fetching | carrying
 // `ends` is when this stage does.
 data Job { rider: Size, offered_at: Duration, seconds: Int, stage: Stage, ends: Duration }
 
-data ModelCar { driver: DriverId, place: Place, weight: Int = 0, job: Job? = none }
+data ModelCar { driver: DriverId, place: Place, heard: Duration, weight: Int = 0, job: Job? = none }
 
 data ModelRider {
   ride: Ride,
@@ -104,15 +104,17 @@ fn Model.end_stage(edit self, car: Size) {
       @riders[job.rider].fate = :served(Pickup { wait_ms, seconds: job.seconds })
       @cars[car].job = Job { ..job, stage: :carrying, ends: @now + 1s * @drive(ride.at, ride.to) }
     }
-    :carrying => @cars[car] = ModelCar { driver: @cars[car].driver, place: ride.to }
+    :carrying => @cars[car] = ModelCar { ..@cars[car], place: ride.to, weight: 0, job: none }
   }
 }
 
 fn Model.obey(edit self, event: Logged) {
   match event {
     :request(ride) => @riders.push(ModelRider { ride, asked_at: @now })
-    :position(new) => if @cars.all(car => car.driver != new.driver) {
-      @cars.push(ModelCar { driver: new.driver, place: new.at })
+    :position(new) => if @cars.find_where(car => car.driver == new.driver) is some(at) {
+      @cars[at].heard = @now
+    } else {
+      @cars.push(ModelCar { driver: new.driver, place: new.at, heard: @now })
     }
     :cancel(by) => {
       at = @riders.find_where(rider => rider.ride.rider == by.rider and rider.fate is :unserved)
@@ -125,6 +127,16 @@ fn Model.obey(edit self, event: Logged) {
     :offline(by) => {
       gone = @cars.remove(@cars.find_where(car => car.driver == by.driver) else return)
       if gone.job is some(job) { @riders[job.rider].weight += @settings.policy.rider_weight }
+    }
+  }
+}
+
+fn Model.lapse(edit self) {
+  silence = @settings.policy.silence else return
+  for car in copy @cars {
+    is_on_trip = car.job is some(job) and job.stage is not :offered
+    if @now - car.heard >= silence and not is_on_trip {
+      @obey(:offline(ByDriver { driver: car.driver }))
     }
   }
 }
@@ -190,8 +202,11 @@ fn slow_play(log: EventLog, settings: Settings, window: Duration?) -> List<Fate>
   var model = Model { settings }
   while log.entries.any(entry => entry.ms >= model.now.ms()) or not model.is_idle() {
     model.advance()
+    model.lapse()
     for entry in log.entries {
-      if entry.ms == model.now.ms() { model.obey(entry.event.value) }
+      if entry.ms != model.now.ms() { continue }
+      model.obey(entry.event.value)
+      model.lapse()
     }
 
     match window {
@@ -236,7 +251,7 @@ fn random_log(edit rng: random.Rng, town: Town) -> EventLog {
   log
 }
 
-fn check_town(seed: u32, town: Town) {
+fn check_town(seed: u32, town: Town, silence: Duration? = none) {
   var rng = random.new(seed)
   log = random_log(edit rng, town)
   settings = Settings {
@@ -245,6 +260,7 @@ fn check_town(seed: u32, town: Town) {
       offer_time: tick * rng.between(3, 12),
       rider_weight: rng.below(4),
       driver_weight: rng.below(4),
+      silence,
     },
     speed: 100 * rng.between(1, 4),
     reply_time: tick * rng.between(1, 4),
@@ -262,4 +278,10 @@ test "every request has the model's fate, in a small town" (seed: u32) {
 
 test "every request has the model's fate, when a crowd waits for a few cars" (seed: u32) {
   check_town(seed, Town { lines: 120, drivers: 7, blocks: 30, pause: 0.05 })
+}
+
+type Ticks = Int where 1 <= it <= 60
+
+test "every request has the model's fate, when drivers fall silent" (seed: u32, ticks: Ticks) {
+  check_town(seed, Town { lines: 80, drivers: 5, blocks: 20, pause: 0.3 }, tick * ticks)
 }
