@@ -48,6 +48,7 @@ claim never uses market.Market.close_round except [
 data Options {
   window: Period = 3s,           // the time between rounds
   offer_time: Period = 15s,      // how long a driver has to answer an offer
+  silence: Period?,              // drop a driver who sends no position for this long
   rider_weight: Weight = 15,     // seconds of credit each time a rider is carried forward
   driver_weight: Weight = 2,     // the same for a driver
   candidates: Positive = 8,      // ask about this many of the nearest cars for each rider
@@ -98,6 +99,7 @@ fn Options.policy(self) -> Policy {
     offer_time: @offer_time,
     rider_weight: @rider_weight,
     driver_weight: @driver_weight,
+    silence: @silence,
   }
 }
 
@@ -142,7 +144,11 @@ fn run_replay(policy: Policy, options: ReplayOptions) -> u8 {
 
   replay.run(
     history.Settings {
-      policy: Policy { ..policy, offer_time: policy.offer_time.round_down(1ms) },
+      policy: Policy {
+        ..policy,
+        offer_time: policy.offer_time.round_down(1ms),
+        silence: policy.silence.map(time => time.round_down(1ms)),
+      },
       speed: options.speed,
       reply_time: options.reply_time.round_down(1ms),
     },

@@ -5,7 +5,7 @@ import unix
 import ./events { Event }
 import ./questions { Question }
 import ./stories {
-  accept, cancel, decline, lines_of, notices_in, offline, position, position_at, request,
+  accept, cancel, decline, dropoff, lines_of, notices_in, offline, position, position_at, request,
   request_at,
 }
 import server/scenarios {
@@ -130,6 +130,8 @@ test "a refusal to start names what's wrong, and writes no notice" {
     ("--candidates 0", "--candidates"),
     ("--routing-time 0s", "--routing-time"),
     ("--routing-rate 0", "--routing-rate"),
+    ("--silence 999us", "--silence"),
+    ("--silence 5", "--silence"),
   )
   scenarios.run(main, autostart: false, () => {
     run = run_command(options, input: lines_of([request_at("ann", 51.5)]))
@@ -343,6 +345,7 @@ test "every option reaches the worker as it was given" (options: Options) {
   config = options.config(web.site("http://routing.example"))
   expect config.window == options.window
     and config.policy.offer_time == options.offer_time
+    and config.policy.silence == options.silence
     and config.policy.rider_weight == options.rider_weight
     and config.policy.driver_weight == options.driver_weight
     and config.policy.reach.candidates == options.candidates
@@ -350,6 +353,65 @@ test "every option reaches the worker as it was given" (options: Options) {
     and config.limits.calls_per_second == options.routing_rate
     and config.limits.calls_at_once == options.routing_calls
     and config.limits.time_limit == options.routing_time
+}
+
+// ## Silence
+
+test "a driver lapses on time, though nobody is waiting and no event comes" {
+  with_routing(() => {
+    process = start_command("--silence 10s --window 1h")
+    process.type_text(lines_of([position("cab", 1)]))
+    wait(9900ms)
+    expect story_of(process) == ""
+    wait(1m)
+    expect without_times(process.stdout()) == `{"type":"lapsed","ms":_,"driver":"cab"}` + "\n"
+    expect seconds_of(process, "lapsed") == [10]
+  })
+}
+
+test "a lapse ends a live offer, and the driver is unknown until their next position" {
+  with_routing(() => {
+    process = start_command("--silence 5s")
+    process.type_text(lines_of([request("ann", 0), position("cab", 1)]))
+    wait(7s)
+    process.type_text(lines_of([offline("cab"), position("cab", 4)]))
+    wait(3s)
+    expect story_of(process)
+      == "offer 1 ann cab, round 1, driver_lapsed 1, lapsed cab, round 2, refused unknown_driver, "
+        + "offer 2 ann cab, round 3"
+    expect process.stdout().contains(`"reason":"driver_lapsed"`)
+
+    // Ann was carried forward by the lapse and by the second round.
+    expect reports_of(process)[2].comparison.batch.weighted_cost == 40 - 2 * 15
+  })
+}
+
+test "a driver who lapses while the routing service is being asked gets no offer" {
+  with_routing(() => {
+    Peers.delay_ms = 800
+    process = start_command("--silence 3500ms")
+    process.type_text(lines_of([request("ann", 0), position("cab", 1), position("van", 9)]))
+    wait(2s)
+    process.type_text(lines_of([position("van", 9)]))
+    wait(2s)
+    expect story_of(process) == "lapsed cab, offer 1 ann van, round 1"
+  })
+}
+
+test "neither person gets an offer during a trip whose driver falls silent" {
+  with_routing(() => {
+    process = start_command("--silence 5s")
+    process.type_text(lines_of([request("ann", 0), position("cab", 1)]))
+    wait(4s)
+    process.type_text(lines_of([accept(1)]))
+    wait(6s)
+    process.type_text(lines_of([position("cab", 2), request("bo", 2)]))
+    wait(6s)
+    expect story_of(process) == "offer 1 ann cab, round 1, pickup 1 ann cab, round 2, round 3"
+    process.type_text(lines_of([dropoff("cab")]))
+    wait(3s)
+    expect story_of(process).ends_with("round 3, lapsed cab, round 4")
+  })
 }
 
 // ## A limited, slow or failing routing service

@@ -187,6 +187,143 @@ test "with nobody served, there are no waits" {
   )
 }
 
+// ## Silence
+
+test "a silent car isn't sent" {
+  check_replay(
+    "--silence 2m",
+    [
+      position(0, "cab", "51.501"),
+      position(0, "van", "51.503"),
+      position(100000, "van", "51.503"),
+      request(130000, "ann", "51.5", "51.501"),
+    ],
+    [
+      `{"window_ms":0,"served":1,"canceled":0,"unserved":0,`
+        + `"wait_ms":{"mean":44000,"p90":44000,"max":44000},"pickup_seconds":42,`
+        + `"both":{"riders":1,"ms_saved":0,"better":0,"worse":0}}`,
+      `{"window_ms":3000,"served":1,"canceled":0,"unserved":0,`
+        + `"wait_ms":{"mean":46000,"p90":46000,"max":46000},"pickup_seconds":42,`
+        + `"both":{"riders":1,"ms_saved":-2000,"better":0,"worse":1}}`,
+    ],
+  )
+}
+
+test "without --silence, a silent car is still sent" {
+  check_replay(
+    "",
+    [
+      position(0, "cab", "51.501"),
+      position(0, "van", "51.503"),
+      position(100000, "van", "51.503"),
+      request(130000, "ann", "51.5", "51.501"),
+    ],
+    [
+      `{"window_ms":0,"served":1,"canceled":0,"unserved":0,`
+        + `"wait_ms":{"mean":16000,"p90":16000,"max":16000},"pickup_seconds":14,`
+        + `"both":{"riders":1,"ms_saved":0,"better":0,"worse":0}}`,
+      `{"window_ms":3000,"served":1,"canceled":0,"unserved":0,`
+        + `"wait_ms":{"mean":18000,"p90":18000,"max":18000},"pickup_seconds":14,`
+        + `"both":{"riders":1,"ms_saved":-2000,"better":0,"worse":1}}`,
+    ],
+  )
+}
+
+test "a position just in time breaks a silence, and doesn't move the car" {
+  check_replay(
+    "--silence 1m",
+    [
+      position(0, "cab", "51.501"),
+      position(59999, "cab", "51.502"),
+      request(61000, "ann", "51.5", "51.501"),
+    ],
+    [
+      `{"window_ms":0,"served":1,"canceled":0,"unserved":0,`
+        + `"wait_ms":{"mean":16000,"p90":16000,"max":16000},"pickup_seconds":14,`
+        + `"both":{"riders":1,"ms_saved":0,"better":0,"worse":0}}`,
+      `{"window_ms":3000,"served":1,"canceled":0,"unserved":0,`
+        + `"wait_ms":{"mean":18000,"p90":18000,"max":18000},"pickup_seconds":14,`
+        + `"both":{"riders":1,"ms_saved":-2000,"better":0,"worse":1}}`,
+    ],
+  )
+}
+
+test "a position at the very moment of a lapse signs the car on afresh" {
+  check_replay(
+    "--silence 1m",
+    [
+      position(0, "cab", "51.501"),
+      position(60000, "cab", "51.502"),
+      request(61000, "ann", "51.5", "51.501"),
+    ],
+    [
+      `{"window_ms":0,"served":1,"canceled":0,"unserved":0,`
+        + `"wait_ms":{"mean":30000,"p90":30000,"max":30000},"pickup_seconds":28,`
+        + `"both":{"riders":1,"ms_saved":0,"better":0,"worse":0}}`,
+      `{"window_ms":3000,"served":1,"canceled":0,"unserved":0,`
+        + `"wait_ms":{"mean":32000,"p90":32000,"max":32000},"pickup_seconds":28,`
+        + `"both":{"riders":1,"ms_saved":-2000,"better":0,"worse":1}}`,
+    ],
+  )
+}
+
+test "a lapse frees the rider whose offer its driver was ignoring" {
+  check_replay(
+    "--silence 1m",
+    [
+      position(0, "cab", "51.501"),
+      position(50000, "van", "51.502"),
+      request(56000, "ann", "51.5", "51.501", `,"ignored_by":["cab"]`),
+    ],
+    [
+      `{"window_ms":0,"served":1,"canceled":0,"unserved":0,`
+        + `"wait_ms":{"mean":34000,"p90":34000,"max":34000},"pickup_seconds":28,`
+        + `"both":{"riders":1,"ms_saved":0,"better":0,"worse":0}}`,
+      `{"window_ms":3000,"served":1,"canceled":0,"unserved":0,`
+        + `"wait_ms":{"mean":34000,"p90":34000,"max":34000},"pickup_seconds":28,`
+        + `"both":{"riders":1,"ms_saved":0,"better":0,"worse":0}}`,
+    ],
+  )
+}
+
+test "drivers go on lapsing after the log's end" {
+  check_replay(
+    "--silence 1m --windows 10s,1m",
+    [position(0, "cab", "51.501"), request(1000, "ann", "51.5", "51.501")],
+    [
+      `{"window_ms":0,"served":1,"canceled":0,"unserved":0,`
+        + `"wait_ms":{"mean":16000,"p90":16000,"max":16000},"pickup_seconds":14,`
+        + `"both":{"riders":1,"ms_saved":0,"better":0,"worse":0}}`,
+      `{"window_ms":10000,"served":1,"canceled":0,"unserved":0,`
+        + `"wait_ms":{"mean":25000,"p90":25000,"max":25000},"pickup_seconds":14,`
+        + `"both":{"riders":1,"ms_saved":-9000,"better":0,"worse":1}}`,
+      `{"window_ms":60000,"served":0,"canceled":0,"unserved":1,`
+        + `"wait_ms":null,"pickup_seconds":0,`
+        + `"both":{"riders":0,"ms_saved":0,"better":0,"worse":0}}`,
+    ],
+  )
+}
+
+test "a driver who has lapsed can't sign off, and comes back at their next position" {
+  check_replay(
+    "--silence 1m",
+    [
+      position(0, "cab", "51.501"),
+      request(70000, "ann", "51.5", "51.501"),
+      `{"ms":80000,"type":"offline","driver":"cab"}`,
+      position(100000, "cab", "51.502"),
+    ],
+    [
+      `{"window_ms":0,"served":1,"canceled":0,"unserved":0,`
+        + `"wait_ms":{"mean":60000,"p90":60000,"max":60000},"pickup_seconds":28,`
+        + `"both":{"riders":1,"ms_saved":0,"better":0,"worse":0}}`,
+      `{"window_ms":3000,"served":1,"canceled":0,"unserved":0,`
+        + `"wait_ms":{"mean":62000,"p90":62000,"max":62000},"pickup_seconds":28,`
+        + `"both":{"riders":1,"ms_saved":-2000,"better":0,"worse":1}}`,
+    ],
+  )
+}
+
 // ## Refusals and options
 
 test "the first bad line is reported by its number, with no output" {
@@ -218,6 +355,7 @@ test "a bad option is named, and ends it with 2" {
     ("replay --speed 0", "--speed"),
     ("replay --speed 1.5", "--speed"),
     ("replay --reply-time 999us", "--reply-time"),
+    ("replay --silence 0s", "--silence"),
     ("replay --candidates 0", "--candidates"),
     ("replay --window 3s", "--window"),
     ("--window=3s replay", "--window"),
@@ -246,6 +384,8 @@ test "the worker's options apply, and a fraction of a millisecond is dropped" {
     ("--offer-time 2s", `"unserved":1`),
     ("--offer-time 2000500us", `"unserved":1`),
     ("--reply-time 1500us", `"max":17001`),
+    ("--silence 5s", `"max":19000`),
+    ("--silence 4999500us", `"unserved":1`),
   )
   log = lines([position(0, "cab", "51.501"), request(0, "ann", "51.5", "51.51")])
   scenarios.run(main.main, autostart: false, () => {

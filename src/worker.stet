@@ -44,7 +44,14 @@ fn failures(take request: queue.Request<Text>) -> queue.Response<Text> { Failure
 // Runs until the input ends, or it's canceled. Returns false if some of it couldn't be read.
 pub fn run(config: Config) -> Bool {
   started = Clock.monotonic()
-  var dispatcher = Dispatcher { config, started, phase: :gathering, next_round: config.window }
+  var dispatcher = Dispatcher {
+    config,
+    started,
+    phase: :gathering,
+    next_round: config.window,
+    market: Market.new(config.policy.silence),
+  }
+
   with Inbox = queue.Queue<Message>.new(inbox_size),
       ToRoute = queue.Queue<List<Question>>.new(1),
       Failures = queue.Queue<Text>.new(1) {
@@ -128,7 +135,7 @@ type Dispatcher {
   started: MonotonicTime,
   phase: Phase,
   next_round: Duration,
-  market: Market = Market.new(),
+  market: Market,
   // Messages that have left the inbox, and come before those that are still in it.
   unhandled: List<Message> = [],
   has_input_ended: Bool = false,
@@ -159,18 +166,22 @@ fn Dispatcher.run(edit self) {
 fn Dispatcher.time_to_next_timer(self) -> Duration {
   to_round = if @phase is :gathering { @next_round - @now() } else { forever }
   to_expiry = if @market.next_deadline() is some(deadline) { deadline - @now() } else { forever }
-  max(min(to_round, to_expiry), 0s)
+  to_lapse = if @market.next_lapse() is some(due) { due - @now() } else { forever }
+  max(min(to_round, min(to_expiry, to_lapse)), 0s)
 }
 
 // Returns the round's answers, if they've come.
 fn Dispatcher.handle_messages(edit self) -> List<Answer>? {
-  // This is taken first, so that no offer expires ahead of a reply that's already in the inbox.
+  // This is taken first, so that no expiry or lapse gets ahead of an event that's in the inbox.
   now = @now()
   var answers: List<Answer>? = none
   @unhandled.append(queue.drain(inbox))
   for message in replace(edit @unhandled, []) {
     match message {
-      :event(event, line, read_at) => @market.apply(event, line, read_at)
+      :event(event, line, read_at) => {
+        @market.lapse_drivers(read_at)
+        @market.apply(event, line, read_at)
+      }
       :answers(times) => answers = times
       :input_ended(was_clean) => {
         @has_input_ended = true
@@ -179,6 +190,7 @@ fn Dispatcher.handle_messages(edit self) -> List<Answer>? {
     }
   }
 
+  @market.lapse_drivers(now)
   @market.expire_offers(now)
   answers
 }
