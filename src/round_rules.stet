@@ -38,9 +38,11 @@ spec fn Subject.was_told(self, answer: Answer, known: Match) -> Bool {
 
 // One of the round's answers gave this time, and its two people can still be paired.
 spec fn Market.is_usable(self, round: OpenRound, answers: [Answer], known: Match) -> Bool {
-  @can_pair(known.pair) and any at, subject in round.subjects {
-    @is_current(subject.request) and at < answers.size and subject.was_told(answers[at], known)
-  }
+  @can_pair(known.pair)
+    and not round.left_out.has(known.pair.driver)
+    and any at, subject in round.subjects {
+      @is_current(subject.request) and at < answers.size and subject.was_told(answers[at], known)
+    }
 }
 
 spec fn Market.rider_credit(self, policy: Policy, rider: RiderId) -> Int {

@@ -30,6 +30,9 @@ pub type OpenRound {
   requests: List<RequestKey>,
   subjects: List<Subject>,
   pub readonly questions: List<Question>,
+  // The drivers whose lapse has spoiled a plan for this round. If they could come back into it, a
+  // fleet that keeps lapsing could keep it from ever closing.
+  pub readonly left_out: Set<DriverId> = Set(),
 }
   claim every subject in @subjects { @requests.has(subject.request) }
   // The requests are in order of arrival, which is the order that first come serves them in.
@@ -134,6 +137,8 @@ pub fn Market.open_round_among(
   }
 }
 
+pub fn OpenRound.leave_out(edit self, drivers: [DriverId]) { @left_out.extend(drivers) }
+
 pub fn Market.gather(
   self,
   round: OpenRound,
@@ -171,6 +176,7 @@ pub fn Market.gather(
     invariant every each: Match {
       every i in 0..at {
         if @can_pair(each.pair)
+            and not round.left_out.has(each.pair.driver)
             and @is_current(round.subjects[i].request)
             and i < answers.size
             and round.subjects[i].was_told(answers[i], each) {
@@ -180,7 +186,7 @@ pub fn Market.gather(
     }
 
     if not @has_request(subject.request) { continue }
-    usable = @usable_times(subject, answers[at])
+    usable = @usable_times(subject, answers[at], round.left_out)
     if answers[at] is not :not_asked {
       outcomes.push(Outcome { subject, answer: answers[at], was_usable: not usable.is_empty() })
     }
@@ -224,9 +230,17 @@ fn Market.batch_of(
   Gathered { batch, riders, drivers, calls, outcomes, known: proof_only(known) }
 }
 
-fn Market.usable_times(self, subject: Subject, answer: Answer) -> List<Match> {
+fn Market.usable_times(
+  self,
+  subject: Subject,
+  answer: Answer,
+  left_out: Set<DriverId>,
+) -> List<Match> {
   claim every known: Match {
-    result.has(known) == (subject.was_told(answer, known) and @can_pair(known.pair))
+    result.has(known)
+      == (subject.was_told(answer, known)
+        and @can_pair(known.pair)
+        and not left_out.has(known.pair.driver))
   }
 
   :times(times) = answer else return []
@@ -234,7 +248,9 @@ fn Market.usable_times(self, subject: Subject, answer: Answer) -> List<Match> {
   for at, driver in subject.drivers {
     seconds = times[at] else continue
     pair = Pair { rider: subject.request.rider, driver }
-    if @drivers.has(driver) and @may_pair(pair) { usable.push(Match { pair, seconds }) }
+    if @drivers.has(driver) and @may_pair(pair) and not left_out.has(driver) {
+      usable.push(Match { pair, seconds })
+    }
   }
 
   usable
@@ -259,6 +275,14 @@ pub fn Market.bars(self, event: Event, solved: Solved) -> Bool {
     round.riders.key_at(time.rider) == pair.rider
       and round.drivers.key_at(time.driver) == pair.driver
   })
+}
+
+// The drivers whom the round is about to offer a ride, though they've fallen silent.
+pub fn Market.silent_drivers(self, solved: Solved, now: Duration) -> List<DriverId> {
+  Solved { round, best } = solved
+  best.matching
+    .map(at => copy round.drivers.key_at(round.batch.times[at].driver))
+    .filter(driver => @silences.is_silent(driver, now))
 }
 
 pub fn Market.close_round(edit self, solved: Solved, policy: Policy, now: Duration) {

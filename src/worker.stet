@@ -153,14 +153,14 @@ fn Dispatcher.run(edit self) {
     }
 
     answers = @handle_messages()
-    @print_notices()
+    @print_notices(@now())
     if answers is some(times) { @close_round(times) }
     if @phase is :gathering and (@has_input_ended or @now() >= @next_round) { @open_round() }
   }
 
   _ = @handle_messages()
   @market.stop()
-  @print_notices()
+  @print_notices(@now())
 }
 
 fn Dispatcher.time_to_next_timer(self) -> Duration {
@@ -219,21 +219,38 @@ fn Dispatcher.close_round(edit self, answers: [Answer]) {
   gathered = @market.gather(round, answers, @config.policy, @now())
   solved = cores.compute(() => gathered.solve()) else return
 
-  // If a decline that was read meanwhile bars a planned match, it's handled first, and the round is
-  // solved again. Other events wait, or a busy market could keep a round from ever closing.
+  // If a decline that was read meanwhile bars a planned match, or a planned driver has fallen
+  // silent, that's handled first, and the round is solved again. Other events wait, or a busy
+  // market could keep a round from ever closing.
   @unhandled.append(queue.drain(inbox))
-  if @unhandled.any(message => message is :event(event, _, _) and @market.bars(event, solved)) {
+  @hear_waiting_positions()
+  now = @now()
+  silent = @market.silent_drivers(solved, now)
+  if not silent.is_empty()
+      or @unhandled.any(message => message is :event(event, _, _) and @market.bars(event, solved)) {
+    if edit @phase is :routing(open, _) { open.leave_out(silent) }
     @unhandled.push(:answers(answers))
     return
   }
 
   @phase = if is_last { :finished } else { :gathering }
-  @market.close_round(solved, @config.policy, @now())
-  @print_notices()
+  @market.close_round(solved, @config.policy, now)
+  @print_notices(now)
 }
 
-fn Dispatcher.print_notices(edit self) {
-  ms = @now().ms()
+// A position that was read in time breaks its driver's silence, though it hasn't been handled yet.
+// One that came too late has to wait, since it follows their lapse.
+fn Dispatcher.hear_waiting_positions(edit self) {
+  for message in @unhandled {
+    if message is :event(:position(position), _, read_at)
+        and not @market.silences.is_silent(position.driver, read_at) {
+      @market.hear_from(position.driver, read_at)
+    }
+  }
+}
+
+fn Dispatcher.print_notices(edit self, now: Duration) {
+  ms = now.ms()
   var lines = ""
   for notice in @market.take_notices() {
     lines.add("{json.encode(OutputLine { ms, notice: format.Flat(notice) })}\n")

@@ -96,17 +96,24 @@ test "input that can't be read isn't clean" {
 
 // Plays events at these times, with rounds 500 ms apart. Only one routing call is allowed in a
 // second, so most rounds are open for a while. A cancel by "nobody" holds up the dispatcher.
-fn output_of(script: [(Duration, List<Event>)]) -> Text {
+fn output_of(
+  script: [(Duration, List<Event>)],
+  silence: Duration? = none,
+  reply: Str = `{"seconds":[10]}`,
+) -> Text {
   sim.set_max_delay(0ms)
   usual = test_config()
   limits = routing.Limits { ..usual.limits, calls_per_second: 1 }
   var input = FakeStdin.new(lines_of([request("ann", 0), position("cab", 1)]))
   for (time, events) in script { input.after(time, lines_of(events)) }
-  by_url = Map.of_pairs([
-    (Text("http://routing.example/pickup-times"), web.reply(200, `{"seconds":[10]}`)),
-  ])
+  by_url = Map.of_pairs([(Text("http://routing.example/pickup-times"), web.reply(200, reply))])
   with Stdin = take input, Http = web.FakeHttp { by_url } {
-    expect run(Config { ..usual, window: 500ms, limits })
+    expect run(Config {
+      ..usual,
+      window: 500ms,
+      limits,
+      policy: Policy { ..usual.policy, silence },
+    })
   }
 
   Stdout.heard.utf8_lossy()
@@ -150,4 +157,79 @@ test "no offer follows its pairing's decline, whatever the worker is doing when 
     written = json.try_decode<OutputLine>(line) else panic("it's a notice")
     if written.notice.value is :offer(_) { expect written.ms <= declined_at.ms() }
   }
+}
+
+// ## Silences that cross with a round
+
+// The second round is about Ann, the cab and the van. Its answer comes at 1.6 s, and is taken up at
+// 21.2 s, but the round can't close until 41.2 s. Drivers lapse after 30 s, so the cab does at 30 s
+// unless it reports. The van reports in time. Every reply is about two cars, so Ann has to cancel
+// before a round asks about one.
+fn story_of_late_round(events: [(Duration, List<Event>)]) -> Text {
+  usual: List<(Duration, List<Event>)> = [
+    (100ms, [position("van", 2)]),
+    (700ms, [cancel("ann"), request("ann", 0)]),
+    (1200ms, [cancel("nobody")]),
+    (5s, [cancel("nobody")]),
+  ]
+  reports = List.filled_by(8, n => (25s * (n + 1), List<Event>() + [position("van", 2)]))
+  output =
+    output_of((usual + events + reports).sorted_by(step => step.0), 30s, `{"seconds":[10,20]}`)
+  story = told(notices_in(output)).replace("refused unknown_rider, ", "")
+  story.strip_prefix("offer 1 ann cab, round 1, rider_canceled 1, ") else panic("{story}")
+}
+
+test "a round is solved again without a planned driver who has fallen silent" {
+  expect story_of_late_round([(42s, [cancel("ann")])])
+    .starts_with("lapsed cab, offer 2 ann van, round 2")
+}
+
+test "a position that's read in time keeps its driver in a round, however late it's handled" {
+  expect story_of_late_round([(29_900ms, [position("cab", 1)]), (42s, [cancel("ann")])])
+    .starts_with("offer 2 ann cab, round 2")
+}
+
+// Whenever the cab has come back, the dispatcher is held up past its next lapse.
+test "a driver who keeps lapsing and coming back can't keep a round from closing" {
+  flapping = List.filled_by(4, n => (31s * (n + 1), List<Event>() + [position("cab", 1)]))
+  holdups = List.filled_by(8, n => (20s * (n + 2), List<Event>() + [cancel("nobody")]))
+  expect story_of_late_round(flapping + holdups + [(70s, [cancel("ann")])])
+    .starts_with("lapsed cab, offer 2 ann van, round 2")
+}
+
+test "whatever holds up the worker, a driver lapses once for each silence, and gets no offer in it" (
+  seed: u32,
+) {
+  var rng = random.new(seed), script = List<(Duration, List<Event>)>(), now = 550ms
+  var reports: List<Duration> = [0s]
+  silence = 1s * rng.between(1, 30) + 25ms
+  for _ in 0..rng.between(1, 16) {
+    now += [100ms, 200ms, 500ms, 12s][rng.below(4)]
+    step = rng.below(4)
+    if step == 0 { reports.push(now) }
+    script.push(
+      (
+        now,
+        match step {
+          0 => [position("cab", 1)]
+          1 => [cancel("ann"), request("ann", 0)]
+          else => [cancel("nobody")]
+        },
+      )
+    )
+  }
+
+  script.push((now + 31s, [cancel("ann")]))
+  var lapses = 0
+  for line in output_of(script, silence).lines() {
+    written = json.try_decode<OutputLine>(line) else panic("it's a notice")
+    time = Duration.from_ms(written.ms)
+    if written.notice.value is :lapsed(_) { lapses += 1 }
+    if written.notice.value is :offer(_) {
+      expect reports.any(report => report <= time < report + silence)
+    }
+  }
+
+  expect lapses
+    == reports.count(report => not reports.any(next => report < next < report + silence))
 }
