@@ -47,3 +47,12 @@ assert all(history["unserved"] > 5000 for history in replay("riders out of reach
 
 for options in ("--speed 2 --windows 3s,1m", "--speed 1 --radius 50000 --rider-weight 0"):
     assert replay("thousands waiting", usual, options)[0]["wait_ms"]["p90"] > 3_600_000
+
+# Every car reports every five minutes, until well after the last ride. A hundred more fell silent
+# before the day began.
+cars = [event for event in usual if event["type"] == "position"]
+dead = [dict(car, ms=car["ms"] - 600_000, driver=f"dead{n}") for n, car in enumerate(cars[:100])]
+reports = [dict(car, ms=car["ms"] + 300_000 * n) for n in range(1, 26 * 12) for car in cars]
+talking = sorted(dead + usual + reports, key=lambda event: event["ms"])
+assert replay("cars that report in time", talking, "--silence 300001ms") == [nearest, windows[1]]
+assert replay("cars that keep lapsing", talking, "--silence 1m")[0]["wait_ms"] != nearest["wait_ms"]
