@@ -267,8 +267,7 @@ fn History.send_nearest_cars(edit self) {
       is some((number, driver)) {
     ride = @log.rides.value_at(number)
     seconds = @settings.drive(@market.drivers[driver].place.point(), ride.at.point())
-    deadline = @now + @settings.policy.offer_time
-    @market.offer_at_once(Pair { rider: ride.rider, driver }, seconds, deadline)
+    @market.offer_at_once(Pair { rider: ride.rider, driver }, seconds, @settings.policy, @now)
     @hear_notices()
   }
 }
@@ -311,5 +310,6 @@ fn close_round(
   }
 
   solved = market.gather(round, answers, policy, now).solve()
+  if not market.silent_drivers(solved, now).is_empty() { panic("lapses come before a round") }
   market.close_round(solved, policy, now)
 }

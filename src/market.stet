@@ -64,6 +64,11 @@ pub type Market {
   claim every method except [apply, accept, take_notices] {
     pickups_in(@outbox) == pickups_in(old @outbox)
   }
+  // Only these methods can break a silence or end one, and each says when.
+  claim every method except [apply, hear_from, lapse_drivers] {
+    identical(@silences, old @silences)
+  }
+  claim every method { @silences.limit == old @silences.limit }
 
 // The rider has the same request as before, and at least the same weight.
 spec fn Market.keeps(self, before: Market, id: RiderId) -> Bool {
@@ -91,6 +96,25 @@ spec fn ends_trip(event: Event, trip: Pair) -> Bool {
     :dropoff(by) | :offline(by) => by.driver == trip.driver
     else => false
   }
+}
+
+spec fn Market.is_on_trip(self, driver: DriverId) -> Bool {
+  any _, offer in @offers.open { offer.is_accepted and offer.pair.driver == driver }
+}
+
+// Nobody but this driver has come or gone.
+spec fn Market.has_other_drivers_of(self, before: Market, driver: DriverId) -> Bool {
+  every other: DriverId {
+    other == driver or @drivers.has(other) == before.drivers.has(other)
+  }
+}
+
+// Live offers may have ended, but no trip has, and nothing else in the book is new.
+spec fn Market.has_only_ended_offers(self, before: Market) -> Bool {
+  (every id, offer in @offers.open { before.offers.open.get(id) == offer })
+    and every id, trip in before.offers.open {
+      if trip.is_accepted { @offers.open.get(id) == trip }
+    }
 }
 
 // The live offer that this event accepts in time.
@@ -144,6 +168,20 @@ pub fn Market.apply(edit self, event: Event, line: Int, now: Duration) {
   // No other event bars one.
   claim event is :decline(_) or identical(@offers.declined, old @offers.declined)
 
+  // A position breaks its driver's silence, and no other event breaks any.
+  claim if event is :position(position) {
+    @silences.has_heard(old @silences, position.driver, now)
+  } else {
+    identical(@silences, old @silences)
+  }
+
+  // A driver who reports in time stays until they sign off.
+  claim every driver, _ in old @drivers {
+    @drivers.has(driver)
+      or (old @silences).is_silent(driver, now)
+      or (event is :offline(by) and by.driver == driver)
+  }
+
   @expire_offers(now)
   match event {
     :request(request) => @request(request.rider, request.at, now)
@@ -169,6 +207,13 @@ pub fn Market.expire_offers(edit self, now: Duration) {
     @offers.open.get(id) == if offer.is_due(now) { none } else { offer }
   }
 
+  claim every id, offer in @offers.open { (old @offers).open.get(id) == offer }
+  claim every id, offer in (old @offers).open {
+    if offer.is_due(now) { @offers.unanswered.get(id) == offer.pair }
+  }
+
+  claim every driver: DriverId { @drivers.has(driver) == (old @drivers).has(driver) }
+
   for offer in @offers.expire(now) {
     @riders[offer.pair.rider].ignored_by.add(offer.pair.driver)
     @turned_down(offer, :expired, now)
@@ -181,17 +226,61 @@ pub fn Market.next_lapse(self) -> Duration? { @silences.next_due() }
 // Drops the drivers who have fallen silent by now, each after the offers that expired first. One
 // who's on a trip lapses when it ends, or they could come back as a free car with a rider aboard.
 pub fn Market.lapse_drivers(edit self, now: Duration) {
+  // A driver who reports in time never lapses, and keeps the rest of their time.
+  claim every driver: DriverId {
+    (old @silences).is_silent(driver, now)
+      or (@drivers.has(driver) == (old @drivers).has(driver)
+        and @silences.latest.get(driver) == (old @silences).latest.get(driver))
+  }
+
+  // Whoever has fallen silent stays silent, and is dropped unless they're on a trip.
+  claim every driver: DriverId {
+    if (old @silences).is_silent(driver, now) { @silences.has_run_out(driver) }
+  }
+
+  claim every driver, _ in (old @silences).latest {
+    if (old @silences).is_silent(driver, now) and @drivers.has(driver) { @is_on_trip(driver) }
+  }
+
+  // Nobody is freed for another offer in the middle of a trip.
+  claim @has_only_ended_offers(old self)
+
   while @silences.take_due(now) is some(alarm) {
-    driver = alarm.driver
-    if not @drivers.has(driver) or @offers.of_driver(driver)?.is_accepted == true { continue }
-    @expire_offers(alarm.due)
-    @remove_driver(driver, :driver_lapsed, alarm.due)
-    @outbox.push(:lapsed(Lapsed { driver }))
+    invariant @silences.limit == old @silences.limit
+    invariant every driver: DriverId {
+      (@drivers.has(driver) == (old @drivers).has(driver)
+          and @silences.latest.get(driver) == (old @silences).latest.get(driver))
+        or ((old @silences).is_silent(driver, now)
+          and @silences.has_run_out(driver)
+          and (not @drivers.has(driver) or (old self).is_on_trip(driver)))
+    }
+
+    invariant @has_only_ended_offers(old self)
+    invariant every rider, _ in old @riders { @keeps(old self, rider) }
+    invariant @offers.follows(old @offers) and identical(@offers.declined, old @offers.declined)
+    invariant pickups_in(@outbox) == pickups_in(old @outbox)
+
+    @lapse(alarm.driver, alarm.due)
   }
 }
 
+fn Market.lapse(edit self, driver: DriverId, now: Duration) {
+  claim @drivers.has(driver) == (old self).is_on_trip(driver)
+  claim @has_other_drivers_of(old self, driver) and @has_only_ended_offers(old self)
+
+  if not @drivers.has(driver) or @offers.of_driver(driver)?.is_accepted == true { return }
+  @expire_offers(now)
+  @remove_driver(driver, :driver_lapsed, now)
+  @outbox.push(:lapsed(Lapsed { driver }))
+}
+
 // Breaks the driver's silence, and doesn't move them.
-pub fn Market.hear_from(edit self, driver: DriverId, now: Duration) { @silences.hear(driver, now) }
+pub fn Market.hear_from(edit self, driver: DriverId, now: Duration) {
+  claim @silences.has_heard(old @silences, driver, now)
+  claim identical(self, Market { ..old self, silences: @silences })
+
+  @silences.hear(driver, now)
+}
 
 // Moves the car, and doesn't break its driver's silence.
 pub fn Market.place_car(edit self, driver: DriverId, place: Place) {
@@ -222,6 +311,8 @@ fn Market.next_ticket(edit self) -> Ticket {
 }
 
 fn Market.cancel(edit self, rider: RiderId) {
+  claim every driver, _ in old @drivers { @drivers.has(driver) or @silences.has_run_out(driver) }
+
   if not @riders.has(rider) { fail Refusal.unknown_rider }
   if @offers.of_rider(rider) is some(offer) {
     @withdraw(offer, :rider_canceled)
@@ -242,6 +333,8 @@ fn Market.move_driver(edit self, driver: DriverId, place: Place) {
 }
 
 fn Market.drop_off(edit self, driver: DriverId) {
+  claim every id, _ in old @drivers { @drivers.has(id) or @silences.has_run_out(id) }
+
   some(trip) = @offers.of_driver(driver) else fail Refusal.not_on_trip
   if not trip.is_accepted { fail Refusal.not_on_trip }
   @offers.close(trip.id)
@@ -251,7 +344,8 @@ fn Market.drop_off(edit self, driver: DriverId) {
 }
 
 fn Market.lapse_after_trip(edit self, driver: DriverId) {
-  require @offers.of_driver(driver) is none
+  proved require not @offers.holds_driver(driver)
+  claim identical(@offers, old @offers) and identical(@riders, old @riders)
 
   if not @silences.has_run_out(driver) { return }
   @drivers.swap_remove(driver)
@@ -264,6 +358,16 @@ fn Market.sign_off(edit self, driver: DriverId, now: Duration) {
 }
 
 fn Market.remove_driver(edit self, driver: DriverId, reason: EndReason, now: Duration) {
+  claim not @drivers.has(driver) and @has_other_drivers_of(old self, driver)
+  claim every id: OfferId {
+    @offers.open.get(id)
+      == if (old @offers).open.get(id)?.pair.driver == driver {
+        none
+      } else {
+        (old @offers).open.get(id)
+      }
+  }
+
   if @offers.of_driver(driver) is some(offer) {
     @withdraw(offer, reason)
     @riders[offer.pair.rider].carry_forward(now)
@@ -312,10 +416,17 @@ pub fn Market.may_pair(self, pair: Pair) -> Bool {
 }
 
 // Makes an offer outside any round, as a replay does when it sends the nearest car.
-pub fn Market.offer_at_once(edit self, pair: Pair, pickup_seconds: Int, deadline: Duration) {
+pub fn Market.offer_at_once(
+  edit self,
+  pair: Pair,
+  pickup_seconds: Int,
+  policy: Policy,
+  now: Duration,
+) {
   require @drivers.has(pair.driver) and @may_pair(pair)
+  require not @silences.is_silent(pair.driver, now)
 
-  @make_offer(pair, pickup_seconds, deadline)
+  @make_offer(pair, pickup_seconds, now + policy.offer_time)
 }
 
 fn Market.make_offer(edit self, pair: Pair, pickup_seconds: Int, deadline: Duration) {

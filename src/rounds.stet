@@ -88,6 +88,8 @@ pub fn Market.open_round(self, reach: Reach) -> OpenRound {
     result.requests.has(key) == (@is_current(key) and not @offers.holds_rider(key.rider))
   }
 
+  claim result.left_out.is_empty()
+
   // Each question has the places of the very people that its answer will be used for.
   claim result.questions.size == result.subjects.size
   claim every at, subject in result.subjects { @is_asked_by(subject, result.questions[at]) }
@@ -110,6 +112,7 @@ pub fn Market.open_round_among(
     result.requests.has(key) == (@is_current(key) and waiting.has(key.rider))
   }
 
+  claim result.left_out.is_empty()
   claim result.questions.size == result.subjects.size
   claim every at, subject in result.subjects { @is_asked_by(subject, result.questions[at]) }
 
@@ -279,6 +282,12 @@ pub fn Market.bars(self, event: Event, solved: Solved) -> Bool {
 
 // The drivers whom the round is about to offer a ride, though they've fallen silent.
 pub fn Market.silent_drivers(self, solved: Solved, now: Duration) -> List<DriverId> {
+  claim every driver: DriverId {
+    result.has(driver)
+      == (@silences.is_silent(driver, now)
+        and any planned in solved.plan() { planned.pair.driver == driver })
+  }
+
   Solved { round, best } = solved
   best.matching
     .map(at => copy round.drivers.key_at(round.batch.times[at].driver))
@@ -288,6 +297,11 @@ pub fn Market.silent_drivers(self, solved: Solved, now: Duration) -> List<Driver
 pub fn Market.close_round(edit self, solved: Solved, policy: Policy, now: Duration) {
   // An event between `gather` and this could make that false.
   proved require @is_ready_for(solved.round)
+
+  // No offer is made to a driver who has fallen silent.
+  proved require every planned in solved.plan() {
+    not @silences.is_silent(planned.pair.driver, now)
+  }
 
   // The offers are the plan, and the only other notice is the report.
   claim @has_offered(old self, solved.plan(), now + policy.offer_time)

@@ -14,8 +14,35 @@ pub type Silences {
   alarms: Heap<Alarm> = Heap(),
   last_turn: Int = 0,
 }
+  claim every method { @limit == old @limit }
+  claim @limit is not none or @latest.is_empty()
+  // Every driver has an alarm that rings in time.
+  claim is_heap(@alarms.items(), is_sooner)
+  claim every driver, known in @latest {
+    known.driver == driver
+      and any alarm in @alarms.items() { alarm.driver == driver and alarm.due <= known.due }
+  }
 
-pub fn Silences.new(limit: Duration?) -> Silences { Silences { limit } }
+// Every driver but this one is as they were.
+pub spec fn Silences.same_but_for(self, before: Silences, driver: DriverId) -> Bool {
+  every other: DriverId {
+    other == driver or @latest.get(other) == before.latest.get(other)
+  }
+}
+
+// The only change is that this driver is now in time until the limit has passed.
+pub spec fn Silences.has_heard(self, before: Silences, driver: DriverId, now: Duration) -> Bool {
+  @same_but_for(before, driver) and every time: Duration {
+    @is_silent(driver, time)
+      == (before.is_silent(driver, time) and before.limit is some(limit) and time >= now + limit)
+  }
+}
+
+pub fn Silences.new(limit: Duration?) -> Silences {
+  claim result.limit == limit and result.latest.is_empty()
+
+  Silences { limit }
+}
 
 pub fn Silences.is_silent(self, driver: DriverId, now: Duration) -> Bool {
   @limit is not none and not (@latest.get(driver) is some(alarm) and now < alarm.due)
@@ -28,6 +55,8 @@ pub fn Silences.has_run_out(self, driver: DriverId) -> Bool {
 
 // A position that's older than the latest changes nothing.
 pub fn Silences.hear(edit self, driver: DriverId, now: Duration) {
+  claim @has_heard(old self, driver, now)
+
   due = now + (@limit else return)
   @last_turn += 1
   if edit @latest.get(driver) is some(known) {
@@ -43,11 +72,27 @@ pub fn Silences.hear(edit self, driver: DriverId, now: Duration) {
 }
 
 // Nobody falls silent before this.
-pub fn Silences.next_due(self) -> Duration? { @alarms.peek()?.due }
+pub fn Silences.next_due(self) -> Duration? {
+  claim every _, known in @latest { result is some(next) and next <= known.due }
+
+  proof heap_root_is_minimum(@alarms.items(), is_sooner)
+  @alarms.peek()?.due
+}
 
 // Forgets and returns the first driver to have fallen silent by now.
 pub fn Silences.take_due(edit self, now: Duration) -> Alarm? {
+  claim if result is some(alarm) {
+    (old @latest).get(alarm.driver) == alarm
+      and alarm.due <= now
+      and not @latest.has(alarm.driver)
+      and @same_but_for(old self, alarm.driver)
+  } else {
+    identical(@latest, old @latest) and every _, known in @latest { now < known.due }
+  }
+
   while @alarms.peek() is some(first) and first.due <= now {
+    invariant identical(@latest, old @latest)
+
     latest = copy @latest[first.driver]
     is_latest = latest == first
     @alarms.pop(is_sooner)
@@ -59,6 +104,7 @@ pub fn Silences.take_due(edit self, now: Duration) -> Alarm? {
     @alarms.push(latest, is_sooner)
   }
 
+  proof heap_root_is_minimum(@alarms.items(), is_sooner)
   none
 }
 

@@ -215,6 +215,11 @@ fn Dispatcher.close_round(edit self, answers: [Answer]) {
       and (old @market).is_best_plan(round, answers, policy, solved.plan())
   }
 
+  // A driver is only left out of a round for having fallen silent.
+  claim before OpenRound.leave_out(_, drivers) {
+    last Market.silent_drivers returned found and found == drivers
+  }
+
   :routing(round, is_last) = @phase else panic("answers are for a round")
   gathered = @market.gather(round, answers, @config.policy, @now())
   solved = cores.compute(() => gathered.solve()) else return
@@ -224,6 +229,7 @@ fn Dispatcher.close_round(edit self, answers: [Answer]) {
   // market could keep a round from ever closing.
   @unhandled.append(queue.drain(inbox))
   @hear_waiting_positions()
+  proof market.stays_ready(old @market, @market, solved)
   now = @now()
   silent = @market.silent_drivers(solved, now)
   if not silent.is_empty()
@@ -241,6 +247,11 @@ fn Dispatcher.close_round(edit self, answers: [Answer]) {
 // A position that was read in time breaks its driver's silence, though it hasn't been handled yet.
 // One that came too late has to wait, since it follows their lapse.
 fn Dispatcher.hear_waiting_positions(edit self) {
+  claim identical(@market.riders, old @market.riders)
+    and identical(@market.drivers, old @market.drivers)
+    and identical(@market.offers, old @market.offers)
+  claim identical(@config, old @config)
+
   for message in @unhandled {
     if message is :event(:position(position), _, read_at)
         and not @market.silences.is_silent(position.driver, read_at) {
