@@ -175,18 +175,8 @@ proof fn plan_mirrors_matching(market: Market, policy: Policy, gathered: Gathere
 // ## Closing a round
 
 // Every match that the batch knows of can still be made.
-spec fn Market.is_ready_for(self, round: Gathered) -> Bool {
+pub spec fn Market.is_ready_for(self, round: Gathered) -> Bool {
   every known in round.known { @can_pair(known.pair) }
-}
-
-// A change to nothing but the silences leaves a round ready.
-pub proof fn stays_ready(before: Market, market: Market, solved: Solved) {
-  claim if before.is_ready_for(solved.round)
-      and identical(market.riders, before.riders)
-      and identical(market.drivers, before.drivers)
-      and identical(market.offers, before.offers) {
-    market.is_ready_for(solved.round)
-  }
 }
 
 // The notice announces a live offer of this match.

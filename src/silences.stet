@@ -75,7 +75,6 @@ pub fn Silences.hear(edit self, driver: DriverId, now: Duration) {
 pub fn Silences.next_due(self) -> Duration? {
   claim every _, known in @latest { result is some(next) and next <= known.due }
 
-  proof heap_root_is_minimum(@alarms.items(), is_sooner)
   @alarms.peek()?.due
 }
 

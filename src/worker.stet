@@ -11,7 +11,7 @@ import queue
 import tasks
 import web
 import ./events { Event }
-import ./market { Market, OpenRound, Policy }
+import ./market { Gathered, Market, OpenRound, Policy }
 import ./notices { Notice }
 import ./questions { Answer, Question, first_failure }
 import ./routing
@@ -229,7 +229,6 @@ fn Dispatcher.close_round(edit self, answers: [Answer]) {
   // market could keep a round from ever closing.
   @unhandled.append(queue.drain(inbox))
   @hear_waiting_positions()
-  proof market.stays_ready(old @market, @market, solved)
   now = @now()
   silent = @market.silent_drivers(solved, now)
   if not silent.is_empty()
@@ -247,9 +246,10 @@ fn Dispatcher.close_round(edit self, answers: [Answer]) {
 // A position that was read in time breaks its driver's silence, though it hasn't been handled yet.
 // One that came too late has to wait, since it follows their lapse.
 fn Dispatcher.hear_waiting_positions(edit self) {
-  claim identical(@market.riders, old @market.riders)
-    and identical(@market.drivers, old @market.drivers)
-    and identical(@market.offers, old @market.offers)
+  claim every round: Gathered {
+    if (old @market).is_ready_for(round) { @market.is_ready_for(round) }
+  }
+
   claim identical(@config, old @config)
 
   for message in @unhandled {
