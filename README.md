@@ -43,7 +43,8 @@ Each is a JSON object on one line, with a `type`. A place is `{"lat":…,"lon":�
 | Notice | Fields, besides `ms` since the start |
 |-|-|
 | `offer`, `pickup` | `offer`, `rider`, `driver`, `pickup_seconds` |
-| `offer_ended`, `pickup_canceled` | `offer`, `rider`, `driver`, and a `reason`: `declined`, `expired`, `rider_canceled`, `driver_offline` or `stopped` |
+| `offer_ended`, `pickup_canceled` | `offer`, `rider`, `driver`, and a `reason`: `declined`, `expired`, `rider_canceled`, `driver_offline`, `driver_lapsed` or `stopped` |
+| `lapsed` | The `driver`, who has been silent for too long |
 | `refused` | The `line` of an event that had no effect, and a `reason`: `already_requested`, `unknown_rider`, `unknown_driver`, `not_on_trip` or `offer_not_live` |
 | `round` | `round`, `riders`, `drivers`, `known_times`, `clusters`, routing `calls`, and a `comparison` |
 | `summary` | The last line: `rounds`, `pickups`, riders still `waiting`, and the sum of each `comparison` |
@@ -56,6 +57,13 @@ keep reading standard error or send it to a file, since their reports wait for r
 Nothing is saved, so a restart forgets everything: riders, drivers, trips, declines and offer
 numbers. Those begin again at 1, so don't pass a reply from one run on to the next, where it could
 answer somebody else's offer.
+
+**Silence.** With `--silence TIME`, which is at least 1ms, a driver lapses when that long has passed
+since their latest `position`. No other event breaks a silence, and a `position` at exactly that
+moment comes after the lapse. A live offer of theirs ends first, and its rider is carried forward.
+The driver is dropped and loses their weight, and their next `position` signs them on afresh. A trip
+puts off a lapse, from the accept on: they lapse as it ends, if they're still silent. Without the
+option, a driver stays until `offline`.
 
 **Routing.** For each rider, the worker sends `POST /pickup-times` with
 `{"from":[place,…],"to":place}`. The reply is `{"seconds":[40,null,…]}`, with whole seconds for each
@@ -109,8 +117,8 @@ waits longer. One of 600 ms sees them one at a time, and only holds them up. For
 | `both` | The `riders` served here and by the nearest car, their total `ms_saved`, which may be negative, and how many waited less (`better`) or more (`worse`) here |
 
 **Options.** `--windows` (3s by default), `--speed` in whole meters a second (8) and `--reply-time`
-(2s). `--offer-time`, the two weights, `--candidates` and `--radius` are the worker's. A bad option
-exits with 2.
+(2s). `--offer-time`, `--silence`, the two weights, `--candidates` and `--radius` are the worker's. A
+bad option exits with 2.
 
 **The log** has `position`, `offline`, `request` and `cancel` events. Each has a whole `ms`, from 0
 up, which never falls and may be a Unix time. A request also has a place `to`, and may list drivers
@@ -122,12 +130,13 @@ first bad line is reported by its number, with exit code 1 and no output. Lost o
 - A driver in `declined_by` declines after the reply time. Otherwise one in `ignored_by` never
   replies. Any other accepts after the reply time.
 - The rider boards `pickup_seconds` after the accept. The car drives to `to`, and is free there.
-- Each history moves its own cars, so a `position` only signs a driver on. A canceled pickup leaves
-  the car where it started.
+- Each history moves its own cars, so a `position` only signs a driver on, or breaks their silence.
+  A canceled pickup leaves the car where it started.
 - A cancel after boarding is ignored. A sign-off after boarding removes the car, and the rider stays
   served. Events that the worker would refuse are ignored.
-- Within one millisecond, replies, expiries, boardings and dropoffs come first, then the log's lines
-  in order, then matching. After the log's end, play goes on until nobody else can be served.
+- Within one millisecond, replies, expiries, boardings and dropoffs come first, then lapses, then
+  the log's lines in order, then matching. After the log's end, play goes on until nobody else can
+  be served, and drivers go on lapsing.
 - With a window, a round falls at each positive multiple of it. It's the worker's round, with every
   call answered at once.
 - With the nearest car, nobody is held. Whenever anything happens, each waiting rider, in order of
@@ -150,7 +159,7 @@ if there are too few cars and thousands wait. If all 20,000 ask at once, it take
 
 **Proved**
 - Nobody has two live offers or trips, and nobody is held by one that has ended. No event ends a
-  trip but its rider's cancel, or its driver's dropoff or sign-off.
+  trip but its rider's cancel, or its driver's dropoff or sign-off, and no lapse ends one.
 - A decline bars its pairing for the rest of the run, even if the offer had expired or been
   withdrawn, and nothing else bars one for good. No live offer is for a declined pairing.
 - A pickup is confirmed exactly when a live offer is accepted before its deadline, and only once.
@@ -160,7 +169,12 @@ if there are too few cars and thousands wait. If all 20,000 ask at once, it take
   leaves with no offer, and the drivers that it leaves with none though it had a time for them.
 - A round's offers, and its `offer` notices, are the best plan for its answers: no other has more
   matches, and none with as many has a lower weighted cost. Every time that it was given counts,
-  unless one of the two has left or is busy, or the pairing was declined or ignored.
+  unless one of the two has left or is busy, the pairing was declined or ignored, or the driver fell
+  silent while they were in an earlier plan for that round.
+- A position breaks its driver's silence for exactly the silence time, and no other event breaks
+  one. No round makes an offer to a silent driver. No lapse or event drops a driver who isn't
+  silent, except their own sign-off, and without `--silence` nobody is. When lapses are looked for,
+  every driver who has fallen silent since the last look is dropped, unless they're on a trip.
 - Each routing call waits for a turn from the rate limiter, and is sent once, with the HTTP client's
   resending and redirects turned off. Nothing else uses the network.
 - A rider keeps their turn in the queue for calls until two of their calls have been counted as
@@ -180,10 +194,16 @@ figures that are ready for output. They cover the calls that return, so they don
 plan rests on. If the solver ever failed that check, the worker would stop and make none of those
 offers. That it passes is only tested.
 
+**Checked on every offer of a replay:** that its driver isn't silent. If one were, the replay would
+stop with no output. That none ever is, is only tested.
+
 **Only tested**
 - Reading events and timing them, writing notices, the options, when rounds and timers run, and
   shutting down. So is that a decline which is read during a solve keeps its pairing from being
   offered.
+- When lapses are looked for, their order and their notices, and that a silent driver lapses as their
+  trip ends. So is which positions count, of those that are read during a solve or are in a replay's
+  log, and that lapses can't keep a round from closing.
 - Which cars are asked about and in what order, reading the service's replies, the rate itself and
   the pause after a 429. So is that routing trouble never holds up an answer to an offer, even
   if nobody reads standard error, and that a service which replies in time has every call used.
@@ -198,8 +218,8 @@ offers. That it passes is only tested.
   model that holds every round with everybody.
 
 A slow model predicts every question and notice of random stories, in which calls fail, and cars
-tie, have no route or are out of reach. Other tests run the whole worker against a routing service
-that hangs, fails and drops connections, and with a slow reader of its output. The largest is a
-round of 10,000 riders and 20,000 cars, which takes the worker under 3 seconds of processor time and
-80 MB. Choosing cars takes time in proportion to riders times cars, and replies to offers are
-confirmed after it.
+tie, fall silent, have no route or are out of reach. Other tests run the whole worker against a
+routing service that hangs, fails and drops connections, and with a slow reader of its output. The
+largest is a round of 10,000 riders and 20,000 cars, which takes the worker under 3 seconds of
+processor time and 80 MB. Choosing cars takes time in proportion to riders times cars, and replies
+to offers are confirmed after it.
