@@ -154,6 +154,8 @@ first bad line is reported by its number, with exit code 1 and no output. Lost o
 
 A day of 20,000 requests and 500 cars takes about half a second for each history, and 1 to 7 seconds
 if there are too few cars and thousands wait. If all 20,000 ask at once, it takes 10 to 30 seconds.
+With `--silence` and 1.4 million positions it takes 1 to 4 seconds. Each sign-on looks at every
+waiting rider, so a silence so short that every position is one, and nobody is served, takes 45.
 
 ## What's proved, and what's tested
 
