@@ -166,31 +166,34 @@ waiting rider, so a silence so short that every position is one, and nobody is s
   withdrawn, and nothing else bars one for good. No live offer is for a declined pairing.
 - A pickup is confirmed exactly when a live offer is accepted before its deadline, and only once.
 - Expiry ends every live offer that is due, and no other.
-- A request ends only by its rider's cancel or dropoff, and its weight never falls. Every waiting
-  rider is in the worker's next round. A round carries forward, once each, the riders that it
-  leaves with no offer, and the drivers that it leaves with none though it had a time for them.
+- A request ends only by its rider's cancel or dropoff, and its weight never falls.
+- Every waiting rider is in the worker's next round, though it may not ask for their pickup times.
+  A round carries forward, once each, the riders that it leaves with no offer, and the drivers that
+  it leaves with none though it had a time for them.
 - A round's offers, and its `offer` notices, are the best plan for its answers: no other has more
   matches, and none with as many has a lower weighted cost. Every time that it was given counts,
   unless one of the two has left or is busy, the pairing was declined or ignored, or the driver fell
   silent while they were in an earlier plan for that round.
-- A position breaks its driver's silence for exactly the silence time, and no other event breaks
-  one. No round makes an offer to a silent driver. No lapse or event drops a driver who isn't
-  silent, except their own sign-off, and without `--silence` nobody is. When lapses are looked for,
-  every driver who has fallen silent since the last look is dropped, unless they're on a trip.
+- A position keeps its driver from being silent for exactly the silence time, and no other event
+  does. Without `--silence`, nobody is silent. The worker makes no offer to a silent driver.
+- A driver who isn't silent stays until they sign off. Each look for lapses drops every driver who
+  has fallen silent since the last, unless they're on a trip.
 - Each routing call waits for a turn from the rate limiter, and is sent once, with the HTTP client's
   resending and redirects turned off. Nothing else uses the network.
-- A rider keeps their turn in the queue for calls until two of their calls have been counted as
-  giving nothing usable. Counting them is only tested.
-- The worker's own code only writes to the log, which stops it while standard error is full, about
-  bad input or as it exits. The line about failed calls goes there only if standard error can't be
-  opened as a stream. That it's written once, and that the HTTP client writes none, is only tested.
+- A rider keeps their number in the queue for calls until two of their calls have been counted as
+  giving nothing usable. Counting them, and the order in which calls are then made, is only tested.
+- A full standard error can stop the worker's own code only when it reports bad input or exits. The
+  one exception is the line about failed calls, where standard error can't be opened as a stream.
+  That this line is written once, and that the HTTP client writes nothing there, is only tested.
 - In each of a replay's lines, `served`, `canceled` and `unserved` add up to the requests in the log.
   A line is worked out from just the log and its own settings, with no other window and no clock.
 - A replay's offers are made by the worker's market, so the rules above on offers, declines and
-  pickups hold there too. Each of its rounds is the best plan for the people who were put in it.
+  pickups hold there too. Each of its rounds is the best plan for the times and weights it's given.
 
 These proofs begin at an event and its time, or at a round's answers, and end at the notices or
-figures that are ready for output. They cover the calls that return, so they don't rule out a crash.
+figures that are ready for output. In the worker, an event's time is when it's read, and not when it
+was sent. The proofs don't rule out a crash, and don't say that a round ever closes or that a rider
+ever gets a car.
 
 **Checked on every round, by a check that's proved right:** the solver's matching, which the best
 plan rests on. If the solver ever failed that check, the worker would stop and make none of those
@@ -205,13 +208,16 @@ stop with no output. That none ever is, is only tested.
   offered.
 - When lapses are looked for, their order and their notices, and that a silent driver lapses as their
   trip ends. So is which positions count, of those that are read during a solve or are in a replay's
-  log, and that lapses can't keep a round from closing.
+  log, and that lapses can't keep a round from closing. They can delay a very large one by a minute
+  or more (REVIEWS.md, bug 2).
 - Which cars are asked about and in what order, reading the service's replies, the rate itself and
   the pause after a 429. So is that routing trouble never holds up an answer to an offer, even
   if nobody reads standard error, and that a service which replies in time has every call used.
 - That nobody is left beside an idle car with a route, and that riders with no route don't keep the
-  others from being asked about. NOTES.md states three limits of the first.
-- What events do to trips and weights beyond the above, barring an ignored pairing, and that more
+  others from being asked about. NOTES.md states three limits of the first. It also fails if a nearer
+  driver keeps lapsing and coming back without answering (REVIEWS.md, bug 1).
+- That a request adds its rider, that a position signs on or moves its car, and what else events do
+  to trips and weights. So is that an ignored offer isn't made again for that request, and that more
   weight never costs a rider their match.
 - The notices other than `offer` and `pickup`, including the comparison with first come.
 - The rest of a replay: reading the log, its clock and drives, the nearest car, each request's fate
