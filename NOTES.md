@@ -1,13 +1,5 @@
 # Notes
 
-## Open questions
-- **Should a driver lapse during a trip?** The ticket on `--silence` makes no exception for one. But
-  their next `position` would then make them a free car with a rider aboard, against rule 1. So the
-  lapse waits, from the accept until the trip ends. They lapse right after its dropoff or cancel,
-  unless they've reported in time by then. The price is that a rider whose driver goes silent after
-  accepting stays with that driver until they cancel. If a lapse should cancel the pickup, as a
-  sign-off does, rule 1 has to say so.
-
 ## Rules that must always hold
 1. No driver or rider has two live offers, or gets an offer during a trip.
 2. A declined pairing is never offered again.
@@ -65,6 +57,8 @@
 - A driver is carried forward only by a round that knew a time for them, so a quiet hour earns no
   weight. A dropoff, a decline, an ignored offer, signing off or a lapse resets it.
 - A driver stays signed on until `offline` or a lapse. A position doesn't end a trip.
+- A lapse waits for a trip to end, so a rider whose driver goes silent after accepting stays with
+  that driver until they cancel.
 - A reply or a position is timed when it's read. An accept exactly at the deadline, or at its
   driver's lapse, is too late. Reading stops while a million events (about 150 MB) wait to be
   handled, as they may if nobody reads the output. A reply behind those is timed late, and may be
