@@ -414,6 +414,25 @@ test "neither person gets an offer during a trip whose driver falls silent" {
   })
 }
 
+// ## Drivers who leave and come back
+
+test "a driver who signs off and on after each offer gets two, even if they accept first" {
+  does_accept = each(false, true)
+  with_routing(() => {
+    process = start_command("")
+    process.type_text(lines_of([request("ann", 0), position("cab", 1), position("van", 9)]))
+    wait(4s)
+    for offer in 1..=2 {
+      if does_accept { process.type_text(lines_of([accept(offer)])) }
+      process.type_text(lines_of([offline("cab"), position("cab", 1)]))
+      wait(3s)
+    }
+
+    story = story_of(process)
+    expect story.contains("offer 2 ann cab") and story.ends_with("offer 3 ann van, round 3")
+  })
+}
+
 // ## A limited, slow or failing routing service
 
 // Each rider has a car at the same block.

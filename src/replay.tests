@@ -12,6 +12,10 @@ fn position(ms: Int, driver: Str, lat: Str) -> Text {
   "\{\"ms\":{ms},\"type\":\"position\",\"driver\":\"{driver}\",\"at\":{placed(lat)}\}"
 }
 
+fn offline(ms: Int, driver: Str) -> Text {
+  "\{\"ms\":{ms},\"type\":\"offline\",\"driver\":\"{driver}\"\}"
+}
+
 fn request(ms: Int, rider: Str, lat: Str, to: Str, more: Str = "") -> Text {
   "\{\"ms\":{ms},\"type\":\"request\",\"rider\":\"{rider}\","
     + "\"at\":{placed(lat)},\"to\":{placed(to)}{more}\}"
@@ -320,6 +324,113 @@ test "a driver who has lapsed can't sign off, and comes back at their next posit
       `{"window_ms":3000,"served":1,"canceled":0,"unserved":0,`
         + `"wait_ms":{"mean":62000,"p90":62000,"max":62000},"pickup_seconds":28,`
         + `"both":{"riders":1,"ms_saved":-2000,"better":0,"worse":1}}`,
+    ],
+  )
+}
+
+// ## Drivers who leave and come back
+
+test "a driver who keeps signing off and on gets two offers, and then the rider gets another car" {
+  check_replay(
+    "",
+    [
+      request(0, "ann", "51.5", "51.51", `,"ignored_by":["cab"]`),
+      position(0, "van", "51.502"),
+      position(0, "cab", "51.501"),
+      offline(10000, "cab"),
+      position(10000, "cab", "51.501"),
+      offline(20000, "cab"),
+      position(20000, "cab", "51.501"),
+      offline(30000, "cab"),
+      position(30000, "cab", "51.501"),
+      offline(40000, "cab"),
+      position(40000, "cab", "51.501"),
+    ],
+    [
+      `{"window_ms":0,"served":1,"canceled":0,"unserved":0,`
+        + `"wait_ms":{"mean":50000,"p90":50000,"max":50000},"pickup_seconds":28,`
+        + `"both":{"riders":1,"ms_saved":0,"better":0,"worse":0}}`,
+      `{"window_ms":3000,"served":1,"canceled":0,"unserved":0,`
+        + `"wait_ms":{"mean":51000,"p90":51000,"max":51000},"pickup_seconds":28,`
+        + `"both":{"riders":1,"ms_saved":-1000,"better":0,"worse":1}}`,
+    ],
+  )
+}
+
+test "a driver who keeps lapsing gets two offers, and then the rider gets another car" {
+  check_replay(
+    "--silence 10s",
+    [
+      request(0, "ann", "51.5", "51.51", `,"ignored_by":["cab"]`),
+      position(0, "cab", "51.501"),
+      position(0, "van", "51.502"),
+      position(5000, "van", "51.502"),
+      position(10000, "cab", "51.501"),
+      position(10000, "van", "51.502"),
+      position(15000, "van", "51.502"),
+      position(20000, "cab", "51.501"),
+      position(20000, "van", "51.502"),
+      position(25000, "van", "51.502"),
+      position(30000, "cab", "51.501"),
+      position(30000, "van", "51.502"),
+      position(35000, "van", "51.502"),
+      position(40000, "cab", "51.501"),
+      position(40000, "van", "51.502"),
+      position(45000, "van", "51.502"),
+    ],
+    [
+      `{"window_ms":0,"served":1,"canceled":0,"unserved":0,`
+        + `"wait_ms":{"mean":50000,"p90":50000,"max":50000},"pickup_seconds":28,`
+        + `"both":{"riders":1,"ms_saved":0,"better":0,"worse":0}}`,
+      `{"window_ms":3000,"served":1,"canceled":0,"unserved":0,`
+        + `"wait_ms":{"mean":51000,"p90":51000,"max":51000},"pickup_seconds":28,`
+        + `"both":{"riders":1,"ms_saved":-1000,"better":0,"worse":1}}`,
+    ],
+  )
+}
+
+test "each driver who leaves a request is counted separately" {
+  check_replay(
+    "",
+    [
+      position(0, "cab", "51.501"),
+      request(0, "ann", "51.5", "51.51"),
+      offline(7000, "cab"),
+      position(8000, "van", "51.502"),
+      offline(13000, "van"),
+      position(20000, "van", "51.502"),
+    ],
+    [
+      `{"window_ms":0,"served":1,"canceled":0,"unserved":0,`
+        + `"wait_ms":{"mean":50000,"p90":50000,"max":50000},"pickup_seconds":28,`
+        + `"both":{"riders":1,"ms_saved":0,"better":0,"worse":0}}`,
+      `{"window_ms":3000,"served":1,"canceled":0,"unserved":0,`
+        + `"wait_ms":{"mean":51000,"p90":51000,"max":51000},"pickup_seconds":28,`
+        + `"both":{"riders":1,"ms_saved":-1000,"better":0,"worse":1}}`,
+    ],
+  )
+}
+
+test "a lapse and a sign-off count together, and only for that request" {
+  check_replay(
+    "--silence 20s",
+    [
+      position(0, "cab", "51.501"),
+      request(19000, "ann", "51.5", "51.51"),
+      position(25000, "cab", "51.501"),
+      offline(32000, "cab"),
+      position(33000, "cab", "51.501"),
+      request(40000, "bo", "51.503", "51.51"),
+      offline(46000, "cab"),
+      position(47000, "cab", "51.501"),
+    ],
+    [
+      `{"window_ms":0,"served":1,"canceled":0,"unserved":1,`
+        + `"wait_ms":{"mean":37000,"p90":37000,"max":37000},"pickup_seconds":28,`
+        + `"both":{"riders":1,"ms_saved":0,"better":0,"worse":0}}`,
+      `{"window_ms":3000,"served":1,"canceled":0,"unserved":1,`
+        + `"wait_ms":{"mean":38000,"p90":38000,"max":38000},"pickup_seconds":28,`
+        + `"both":{"riders":1,"ms_saved":-1000,"better":0,"worse":1}}`,
     ],
   )
 }
