@@ -2,6 +2,7 @@
 // are chosen or how riders queue for calls: they only look at who is left at the end.
 import random
 import ./batches { Seconds }
+import ./events { Event }
 import ./market { Market, Policy }
 import ./people { DriverId, Pair, RiderId }
 import ./questions { Answer, Question }
@@ -119,4 +120,63 @@ test "nobody is left beside an idle car with a route, however few cars and calls
   for route in town.routes {
     expect town.picked_up.any(trip => trip.rider == route.rider or trip.driver == route.driver)
   }
+}
+
+// ## Drivers who let riders down
+
+// The flaky cars are nearest, never carry anyone, and are always back for the next round. Each
+// rider could have one of the steady cars, which stand farther off.
+test "however drivers let offers fall, a request gets each car at most twice, and then a ride" (
+  seed: u32,
+) {
+  var rng = random.new(seed), now = 0s
+  policy = Policy {
+    reach: Reach { candidates: rng.between(1, 3), radius_meters: 5000 },
+    offer_time: 15s,
+    rider_weight: rng.below(20),
+    driver_weight: rng.below(2),
+    silence: 10s,
+  }
+
+  (riders, flaky) = (rng.between(1, 3), rng.between(1, 4))
+  var market = Market.new(policy.silence), offered = List<Pair>(), picked_up = 0
+  for rider in 0..riders { market.apply(request("r{rider}", rider), 1, now) }
+  for _ in 0..riders * (2 * flaky + 1) {
+    for car in 0..flaky { market.apply(position("flaky{car}", rng.below(5)), 1, now) }
+    for car in 0..riders { market.apply(position("steady{car}", 40), 1, now) }
+    round = market.open_round(policy.reach)
+    answers = round.questions.map(
+      question => Answer.times(question.from.map(car => Seconds(10 * block_of(car.lon))))
+    )
+    market.close_round(market.gather(round, answers, policy, now).solve(), policy, now)
+
+    for notice in market.take_notices() {
+      :offer(offer) = notice else continue
+      pair = Pair { rider: offer.rider, driver: offer.driver }
+      offered.push(pair)
+      expect offered.count(earlier => earlier == pair) <= 2
+
+      driver = "{offer.driver}"
+      if driver.starts_with("steady") {
+        market.apply(accept(offer.offer), 1, now)
+        picked_up += 1
+        continue
+      }
+
+      // A position at 9 s keeps the driver until the offer has expired. With none, they lapse.
+      ways: List<List<Event>> = [
+        [offline(driver)],
+        [accept(offer.offer), offline(driver)],
+        [decline(offer.offer)],
+        [position(driver, 0)],
+        [],
+      ]
+      for event in ways[rng.below(ways.size)] { market.apply(event, 1, now + 9s) }
+    }
+
+    now += 20s
+    market.lapse_drivers(now)
+  }
+
+  expect picked_up == riders
 }
