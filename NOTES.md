@@ -25,6 +25,7 @@
 12. Without `--silence`, nobody lapses and no answer depends on how long a driver has been quiet.
 13. No offer is made to a driver whose latest `position` is the silence time old, or older.
 14. A driver who keeps reporting in time never lapses.
+15. However often a driver leaves and comes back, one request is offered their car at most twice.
 
 ## Other rules
 - A weight is a credit, so whoever has waited is cheaper to match.
@@ -65,8 +66,10 @@
   refused, and a position may come after its driver's lapse.
 - Lapses and expiries come in the order that they fall due. At the same moment, an expiry comes
   first, and drivers lapse in the order of their latest positions.
-- An offer that a lapse ends wasn't ignored, so it may be made again if the driver comes back. What
-  they've declined or ignored stays barred, and a null stays too, as after a sign-off.
+- The first time that a driver's sign-off or lapse ends a request's offer or pickup, the two may be
+  paired again. The second time, of either kind, bars that pairing until the request ends. Each
+  request counts each driver separately.
+- Whatever is barred stays barred after a sign-off or a lapse, and a null stays too.
 - A decline of an offer that has expired or been withdrawn still bars the pairing, and ends any
   newer live offer of it. So declines and unanswered offers take memory until the run ends.
 - An event that's read while a round is being solved takes effect just after it, so a rider who

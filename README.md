@@ -65,6 +65,10 @@ The driver is dropped and loses their weight, and their next `position` signs th
 puts off a lapse, from the accept on: they lapse as it ends, if they're still silent. Without the
 option, a driver stays until `offline`.
 
+**Leaving twice.** A driver whose sign-off or lapse ends an offer or a pickup may be offered that
+request once more. If it happens again, the pairing is barred until the request ends, as it is after
+an ignored offer.
+
 **Routing.** For each rider, the worker sends `POST /pickup-times` with
 `{"from":[place,…],"to":place}`. The reply is `{"seconds":[40,null,…]}`, with whole seconds for each
 car, or null if it has no route. A round begins calls for `--routing-time`, and each call has that
@@ -214,8 +218,7 @@ stop with no output. That none ever is, is only tested.
   the pause after a 429. So is that routing trouble never holds up an answer to an offer, even
   if nobody reads standard error, and that a service which replies in time has every call used.
 - That nobody is left beside an idle car with a route, and that riders with no route don't keep the
-  others from being asked about. NOTES.md states three limits of the first. It also fails if a nearer
-  driver keeps lapsing and coming back without answering (REVIEWS.md, bug 1).
+  others from being asked about. NOTES.md states three limits of the first.
 - That a request adds its rider, that a position signs on or moves its car, and what else events do
   to trips and weights. So is that an ignored offer isn't made again for that request, and that more
   weight never costs a rider their match.

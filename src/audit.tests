@@ -28,6 +28,8 @@ data ModelRider {
   since: Duration,
   weight: Int = 0,
   ignored_by: List<DriverId> = [],
+  // A driver is here once for each offer or pickup that their sign-off or lapse has ended.
+  left_by: List<DriverId> = [],
   was_forgiven: Bool = false,
   // The cars that got null in each answer, oldest answer first. A car is only in its latest.
   nulls: List<List<DriverId>> = [],
@@ -70,6 +72,7 @@ fn Model.may_pair(self, rider: RiderId, driver: DriverId) -> Bool {
     and not @is_driver_busy(driver)
     and not @declined.has((rider, driver))
     and not @riders[rider].ignored_by.has(driver)
+    and @riders[rider].left_by.count(each => each == driver) < 2
 }
 
 fn Model.expire(edit self) {
@@ -102,7 +105,9 @@ fn Model.remove(edit self, driver: DriverId, reason: EndReason) {
   @drivers.retain((id, _) => id != driver)
   at = @offers.find_where(offer => offer.is_open() and offer.pairing.driver == driver) else return
   @end(at, reason)
-  @carry(copy @offers[at].pairing.rider)
+  rider = copy @offers[at].pairing.rider
+  @carry(rider)
+  @riders[rider].left_by.push(driver)
 }
 
 fn Model.wait(edit self, seconds: Int) {

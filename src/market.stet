@@ -28,7 +28,10 @@ pub type Rider {
   // When the rider last began to wait for a round.
   held_since: Duration,
   pub readonly times_carried: Int = 0,
-  ignored_by: Set<DriverId> = Set(),
+  // The drivers whose sign-off or lapse has ended an offer or a pickup of this request.
+  left_by: Set<DriverId> = Set(),
+  // Those who have done that twice, or have ignored an offer.
+  barred: Set<DriverId> = Set(),
   // The cars whose latest answer was that they have no route here, and the round that heard it.
   null_rounds: Map<DriverId, Int> = Map(),
 }
@@ -215,7 +218,7 @@ pub fn Market.expire_offers(edit self, now: Duration) {
   claim every driver: DriverId { @drivers.has(driver) == (old @drivers).has(driver) }
 
   for offer in @offers.expire(now) {
-    @riders[offer.pair.rider].ignored_by.add(offer.pair.driver)
+    @riders[offer.pair.rider].barred.add(offer.pair.driver)
     @turned_down(offer, :expired, now)
   }
 }
@@ -370,7 +373,9 @@ fn Market.remove_driver(edit self, driver: DriverId, reason: EndReason, now: Dur
 
   if @offers.of_driver(driver) is some(offer) {
     @withdraw(offer, reason)
-    @riders[offer.pair.rider].carry_forward(now)
+    edit rider = @riders[offer.pair.rider]
+    rider.carry_forward(now)
+    if not rider.left_by.add(driver) { rider.barred.add(driver) }
   }
 
   @drivers.swap_remove(driver)
@@ -412,7 +417,7 @@ fn Rider.carry_forward(edit self, now: Duration) {
 pub fn Market.may_pair(self, pair: Pair) -> Bool {
   claim if @drivers.has(pair.driver) { result == @can_pair(pair) }
 
-  @offers.allows(pair) and not @riders[pair.rider].ignored_by.has(pair.driver)
+  @offers.allows(pair) and not @riders[pair.rider].barred.has(pair.driver)
 }
 
 // Makes an offer outside any round, as a replay does when it sends the nearest car.

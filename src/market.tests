@@ -58,6 +58,16 @@ test "a rider whose driver lets them down waits again, with more weight" {
   expect market.offers.open.is_empty() and market.riders[RiderId("ann")].times_carried == 1
 }
 
+test "a driver who has left a request twice is barred from it, and not from the rider's next" {
+  var market = with_one_offer()
+  _ = market.hear([offline("cab"), position("cab", 1), offline("cab"), position("cab", 1)])
+  expect market.may_pair(ann_and_cab)
+  market.make_offer(ann_and_cab, 60, 15s)
+  _ = market.hear([offline("cab"), position("cab", 1)])
+  expect not market.may_pair(ann_and_cab)
+  expect market.hear([cancel("ann"), request("ann", 0)]) == "" and market.may_pair(ann_and_cab)
+}
+
 test "an event about nobody, or about a trip that hasn't begun, is refused" {
   var market = with_one_offer()
   expect market.hear([cancel("bo"), offline("van"), dropoff("cab"), decline(2)])

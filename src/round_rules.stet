@@ -7,14 +7,15 @@ spec fn Market.is_current(self, request: RequestKey) -> Bool {
   @riders.get(request.rider)?.ticket == request.ticket
 }
 
-// Both are here and free, and the driver has neither declined this rider nor ignored this request.
+// Both are here and free, and the driver has neither declined this rider nor been barred from this
+// request.
 spec fn Market.can_pair(self, pair: Pair) -> Bool {
   @riders.get(pair.rider) is some(rider)
     and @drivers.has(pair.driver)
     and not @offers.holds_rider(pair.rider)
     and not @offers.holds_driver(pair.driver)
     and not @offers.declined.has(pair)
-    and not rider.ignored_by.has(pair.driver)
+    and not rider.barred.has(pair.driver)
 }
 
 // The question is about where this subject's rider and drivers are.

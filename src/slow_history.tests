@@ -29,6 +29,7 @@ data ModelRider {
   asked_at: Duration,
   weight: Int = 0,
   barred: List<DriverId> = [],
+  left_by: List<DriverId> = [],
   fate: Fate = :unserved,
 }
 
@@ -126,7 +127,10 @@ fn Model.obey(edit self, event: Logged) {
     }
     :offline(by) => {
       gone = @cars.remove(@cars.find_where(car => car.driver == by.driver) else return)
-      if gone.job is some(job) { @riders[job.rider].weight += @settings.policy.rider_weight }
+      edit rider = @riders[(gone.job else return).rider]
+      rider.weight += @settings.policy.rider_weight
+      rider.left_by.push(by.driver)
+      if rider.left_by.count(each => each == by.driver) == 2 { rider.barred.push(by.driver) }
     }
   }
 }
