@@ -168,6 +168,7 @@ waiting rider, so a silence so short that every position is one, and nobody is s
   trip but its rider's cancel, or its driver's dropoff or sign-off, and no lapse ends one.
 - A decline bars its pairing for the rest of the run, even if the offer had expired or been
   withdrawn, and nothing else bars one for good. No live offer is for a declined pairing.
+- One request is offered the same car at most twice, however often its driver leaves and comes back.
 - A pickup is confirmed exactly when a live offer is accepted before its deadline, and only once.
 - Expiry ends every live offer that is due, and no other.
 - A request ends only by its rider's cancel or dropoff, and its weight never falls.
@@ -220,8 +221,8 @@ stop with no output. That none ever is, is only tested.
 - That nobody is left beside an idle car with a route, and that riders with no route don't keep the
   others from being asked about. NOTES.md states three limits of the first.
 - That a request adds its rider, that a position signs on or moves its car, and what else events do
-  to trips and weights. So is that an ignored offer isn't made again for that request, and that more
-  weight never costs a rider their match.
+  to trips and weights. So is that an ignored offer isn't made again for that request, that a driver
+  who has left it only once isn't barred, and that more weight never costs a rider their match.
 - The notices other than `offer` and `pickup`, including the comparison with first come.
 - The rest of a replay: reading the log, its clock and drives, the nearest car, each request's fate
   and the other figures. For speed, it skips rounds that can't make an offer, leaves out people who

@@ -16,6 +16,7 @@ import time
 import web
 import ./history
 import ./market { Policy }
+import ./offers
 import ./replay
 import ./routing { CallCount }
 import ./shortlists { Positive, Reach }
@@ -42,6 +43,9 @@ claim never uses market.Market.close_round except [
   worker.Dispatcher.close_round,
   history.close_round,
 ]
+
+// Every offer is made by the function that's proved to use up one of its request's two.
+claim never uses offers.Offers.make except [market.Market.make_offer]
 
 // Matches riders and drivers in rounds. Reads events as JSON lines, and asks the service at
 // ROUTING_URL for pickup times.

@@ -59,6 +59,9 @@ pub type Market {
   claim every method except [apply, cancel, drop_off] {
     every rider, _ in old @riders { @keeps(old self, rider) }
   }
+  // A request is offered a car at most twice, since each offer uses up one of two that are never
+  // given back. `stop` ends the run, and the other two are halfway through ending an offer.
+  claim every method except [stop, withdraw, turned_down] { @gives_back_no_offer(old self) }
   // The book is never replaced, so what it remembers lasts for the whole run.
   claim every method { @offers.follows(old @offers) }
   // Only a decline bars a pairing for good.
@@ -79,6 +82,21 @@ spec fn Market.keeps(self, before: Market, id: RiderId) -> Bool {
     and @riders.get(id) is some(rider)
     and rider.ticket == was.ticket
     and rider.times_carried >= was.times_carried
+}
+
+// How many more times the rider's present request may be offered this car.
+spec fn Market.offers_left(self, pair: Pair) -> Int {
+  claim 0 <= result <= 2
+
+  rider = @riders.get(pair.rider) else return 0
+  if @offers.declined.has(pair) or rider.barred.has(pair.driver) { return 0 }
+  2 - Int(rider.left_by.has(pair.driver)) - Int(@offers.of_rider(pair.rider)?.pair == pair)
+}
+
+spec fn Market.gives_back_no_offer(self, before: Market) -> Bool {
+  every pair: Pair {
+    if before.riders.has(pair.rider) { @offers_left(pair) <= before.offers_left(pair) }
+  }
 }
 
 // It's the rider's own cancel, or the dropoff of their trip.
@@ -217,7 +235,20 @@ pub fn Market.expire_offers(edit self, now: Duration) {
 
   claim every driver: DriverId { @drivers.has(driver) == (old @drivers).has(driver) }
 
-  for offer in @offers.expire(now) {
+  expired = @offers.expire(now)
+  spec book = @offers
+  for done, offer in expired {
+    invariant identical(@offers, book)
+    invariant every id, was in old @riders {
+      @riders.get(id) is some(rider)
+        and identical(rider.left_by, was.left_by)
+        and every driver in was.barred { rider.barred.has(driver) }
+    }
+
+    invariant every each in expired[..done] {
+      @riders.get(each.pair.rider)?.barred.has(each.pair.driver) == true
+    }
+
     @riders[offer.pair.rider].barred.add(offer.pair.driver)
     @turned_down(offer, :expired, now)
   }
@@ -258,7 +289,7 @@ pub fn Market.lapse_drivers(edit self, now: Duration) {
           and (not @drivers.has(driver) or (old self).is_on_trip(driver)))
     }
 
-    invariant @has_only_ended_offers(old self)
+    invariant @has_only_ended_offers(old self) and @gives_back_no_offer(old self)
     invariant every rider, _ in old @riders { @keeps(old self, rider) }
     invariant @offers.follows(old @offers) and identical(@offers.declined, old @offers.declined)
     invariant pickups_in(@outbox) == pickups_in(old @outbox)
@@ -436,6 +467,7 @@ pub fn Market.offer_at_once(
 
 fn Market.make_offer(edit self, pair: Pair, pickup_seconds: Int, deadline: Duration) {
   proved require @can_pair(pair)
+  claim @offers_left(pair) == (old self).offers_left(pair) - 1
 
   offer = @offers.make(pair, pickup_seconds, deadline)
   @outbox.push(:offer(notices.pairing(offer)))
