@@ -433,6 +433,42 @@ test "a driver who signs off and on after each offer gets two, even if they acce
   })
 }
 
+// ## Dropoffs that name their trips
+
+fn named_dropoff(driver: Str, offer: Str) -> Text {
+  "\{\"type\":\"dropoff\",\"driver\":\"{driver}\",\"offer\":{offer}\}\n"
+}
+
+test "a dropoff that's sent again is refused, and the next rider keeps the car" {
+  with_routing(() => {
+    process = start_command("")
+    process.type_text(lines_of([request("ann", 0), position("cab", 1)]))
+    wait(4s)
+    process.type_text(
+      lines_of([accept(1)]) + named_dropoff("cab", "1") + lines_of([request("bo", 0)])
+    )
+    wait(3s)
+    process.type_text(
+      lines_of([accept(2)]) + named_dropoff("cab", "1") + lines_of([request("cy", 0)])
+    )
+    wait(3s)
+    process.type_text(named_dropoff("cab", "2"))
+    wait(3s)
+    expect story_of(process)
+      == "offer 1 ann cab, round 1, pickup 1 ann cab, offer 2 bo cab, round 2, pickup 2 bo cab, "
+        + "refused not_on_trip, round 3, offer 3 cy cab, round 4"
+  })
+}
+
+test "a dropoff whose offer isn't a whole number is malformed" {
+  offer = each("null", `"1"`, "1.5", "true", "[1]")
+  with_routing(() => {
+    run = run_command("", input: named_dropoff("cab", offer))
+    expect run.exit_code == 1 and run.stderr.starts_with("ride-rounds: line 1: ")
+    expect notices_in(run.stdout) == [:summary(notices.Summary {})]
+  })
+}
+
 // ## A limited, slow or failing routing service
 
 // Each rider has a car at the same block.
