@@ -1,3 +1,4 @@
+import json
 import random
 import ./stories { accept, at_block, cancel, decline, dropoff, offline, position, request, told }
 
@@ -72,6 +73,43 @@ test "an event about nobody, or about a trip that hasn't begun, is refused" {
   var market = with_one_offer()
   expect market.hear([cancel("bo"), offline("van"), dropoff("cab"), decline(2)])
     == "refused unknown_rider, refused unknown_driver, refused not_on_trip, refused offer_not_live"
+}
+
+// Each dropoff names any driver and any offer, whether that's over, live, under way or yet to come.
+test "a dropoff that names an offer ends that driver's trip of that number, or nothing" (
+  seed: u32,
+) {
+  var rng = random.new(seed), market = Market.new(), made = 0, trips = List<(Text, Int)>()
+  for _ in 0..60 {
+    driver = "d{rng.below(3)}"
+    rider = "r{made}"
+    if market.offers.of_driver(DriverId(driver)) is none {
+      _ = market.hear([request(rider, 0), position(driver, 1)])
+      market.make_offer(Pair { rider: RiderId(rider), driver: DriverId(driver) }, 60, 15s)
+      made += 1
+    }
+
+    if rng.chance(0.5) and market.offers.of_driver(DriverId(driver)) is some(offer) {
+      trips.push_unique((driver, offer.id))
+      market.apply(accept(offer.id), 1, 0s)
+    }
+
+    _ = market.take_notices()
+    named = made + 1 - rng.below(6)
+    line = "\{\"type\":\"dropoff\",\"driver\":\"{driver}\",\"offer\":{named}\}"
+    before = copy market
+    story = market.hear([json.decode<Event>(line)])
+    if trips.has((driver, named)) {
+      trips.retain(trip => trip.1 != named)
+      expect story == "" and market.riders.size == before.riders.size - 1
+      expect market.offers.open.keys().sorted()
+        == before.offers.open.keys().sorted().filter(id => id != named)
+    } else {
+      expect story == "refused not_on_trip"
+      expect market.riders == before.riders and market.drivers == before.drivers
+      expect market.offers.open == before.offers.open
+    }
+  }
 }
 
 // ## Silence
