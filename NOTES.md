@@ -26,6 +26,7 @@
 13. No offer is made to a driver whose latest `position` is the silence time old, or older.
 14. A driver who keeps reporting in time never lapses.
 15. However often a driver leaves and comes back, one request is offered their car at most twice.
+16. A `dropoff` that names an offer never ends any other trip.
 
 ## Other rules
 - A weight is a credit, so whoever has waited is cheaper to match.

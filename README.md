@@ -37,7 +37,7 @@ Each is a JSON object on one line, with a `type`. A place is `{"lat":â€¦,"lon":â
 | `cancel` | `rider` | They no longer do |
 | `position` | `driver`, `at` | A driver is here. Their first one signs them on |
 | `accept`, `decline` | `offer` | A driver's reply |
-| `dropoff` | `driver` | The trip is over, and both people are free |
+| `dropoff` | `driver`, and optionally `offer` | The trip is over, and both people are free |
 | `offline` | `driver` | A driver signs off |
 
 | Notice | Fields, besides `ms` since the start |
@@ -55,8 +55,13 @@ It's 2 for a bad option or setting, and 3 if output was lost. If there may be ma
 keep reading standard error or send it to a file, since their reports wait for room in a full pipe.
 
 Nothing is saved, so a restart forgets everything: riders, drivers, trips, declines and offer
-numbers. Those begin again at 1, so don't pass a reply from one run on to the next, where it could
-answer somebody else's offer.
+numbers. Those begin again at 1, so don't pass a reply or a dropoff from one run on to the next, where
+it could be taken for somebody else's offer.
+
+**Dropoffs.** Have a `dropoff` name its trip, as in `{"type":"dropoff","driver":"cab","offer":1}`.
+Unless that is the driver's present trip, it's refused as `not_on_trip` and changes nothing. An
+`offer` that isn't a whole number, even null, makes the line malformed. A `dropoff` with no `offer`
+ends whichever trip the driver is on, so it's **unsafe to resend**: it could end their next.
 
 **Silence.** With `--silence TIME`, which is at least 1ms, a driver lapses when that long has passed
 since their latest `position`. No other event breaks a silence, and a `position` at exactly that
@@ -165,7 +170,8 @@ waiting rider, so a silence so short that every position is one, and nobody is s
 
 **Proved**
 - Nobody has two live offers or trips, and nobody is held by one that has ended. No event ends a
-  trip but its rider's cancel, or its driver's dropoff or sign-off, and no lapse ends one.
+  trip but its rider's cancel, or its driver's dropoff or sign-off, and no lapse ends one. A dropoff
+  that names an offer ends no other trip, and no other rider's request.
 - A decline bars its pairing for the rest of the run, even if the offer had expired or been
   withdrawn, and nothing else bars one for good. No live offer is for a declined pairing.
 - One request is offered the same car at most twice, however often its driver leaves and comes back.

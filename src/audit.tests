@@ -152,6 +152,7 @@ fn Model.obey(edit self, event: Event) {
       edit trip = @offers.first_where(
         offer => offer.state is :on_trip and offer.pairing.driver == by.driver
       ) else fail Refusal.not_on_trip
+      if by.offer is not none and by.offer != trip.pairing.offer { fail Refusal.not_on_trip }
       trip.state = :over
       @riders.swap_remove(trip.pairing.rider)
       @drivers[by.driver].weight = 0
@@ -432,7 +433,7 @@ fn Story.random_event(edit self) -> Event {
     3..=5 => position(driver, stop + [-1, 1, 2, 5][@rng.below(4)])
     6 => cancel(rider)
     7 => offline(driver)
-    8 => dropoff(driver)
+    8 => if @rng.chance(0.5) { dropoff(driver) } else { dropoff(driver, recent_offer) }
     9 | 10 => accept(recent_offer)
     else => decline(recent_offer)
   }

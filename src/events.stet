@@ -8,7 +8,7 @@ pub type Event =
   | request(Request)
   | cancel(ByRider)
   | position(Position)
-  | dropoff(ByDriver)
+  | dropoff(Dropoff)
   | offline(ByDriver)
   | accept(Reply)
   | decline(Reply)
@@ -20,6 +20,11 @@ pub data Position { driver: DriverId, at: Place }
 pub data ByRider { rider: RiderId }
 pub data ByDriver { driver: DriverId }
 pub data Reply { offer: OfferId }
+
+// With no `offer`, it ends whichever trip the driver is on. A null mustn't be taken for that.
+pub data Dropoff { driver: DriverId, offer: OfferId? = none }
+
+pub Dropoff is Json { null_is_none = false }
 
 test "an event is read from its line" {
   expect json.decode<Event>(`{"type":"request","rider":"ann","at":{"lat":51.5,"lon":0}}`)

@@ -1,7 +1,7 @@
 // One play of a log, on the log's own clock. The worker's market makes and ends the offers, and
 // this stands in for the drivers who would answer them and drive.
 import ./batches { Seconds }
-import ./events { ByDriver, Event, Reply, Request }
+import ./events { Dropoff, Event, Reply, Request }
 import ./fates { Fate, Pickup }
 import ./logs { EventLog, Logged, Ride }
 import ./market { Market, OpenRound, Policy }
@@ -153,7 +153,7 @@ fn History.obey(edit self, event: Logged) {
     :offline(by) => {
       // The market knows nothing of boarding, and would have the rider wait again.
       if @market.offers.of_driver(by.driver) is some(trip) and @has_boarded(trip.pair.rider) {
-        @tell_market(:dropoff(by))
+        @tell_market(:dropoff(Dropoff { driver: by.driver }))
       }
 
       @tell_market(:offline(by))
@@ -182,7 +182,7 @@ fn History.take_step(edit self, offer: OfferId, step: Step) {
     :dropoff => {
       Pair { rider, driver } = copy (@market.offers.open.get(offer) else return).pair
       @market.place_car(driver, @log.rides[rider].to)
-      @tell_market(:dropoff(ByDriver { driver }))
+      @tell_market(:dropoff(Dropoff { driver, offer }))
       @update_car(driver)
     }
   }

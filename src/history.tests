@@ -1,5 +1,5 @@
 import format
-import ./events { ByRider, Position }
+import ./events { ByDriver, ByRider, Position }
 import ./logs { Entry }
 import ./shortlists { Reach }
 import ./stories { at_block }

@@ -4,7 +4,7 @@ part rounds, round_rules
 
 import ./assignment { Assignment }
 import ./batches { Batch, BatchRider, PickupTime, Seconds }
-import ./events { Event }
+import ./events { Dropoff, Event }
 import ./notices { Calls, EndReason, Lapsed, Notice, Refusal, Refused, RoundReport, Summary }
 import ./offers { Offer, OfferId, Offers }
 import ./people { DriverId, Pair, RiderId }
@@ -104,19 +104,24 @@ spec fn Market.ends_request(self, event: Event, rider: RiderId) -> Bool {
   match event {
     :cancel(by) => by.rider == rider
     :dropoff(by) => any _, trip in @offers.open {
-      trip.is_accepted and trip.pair.rider == rider and trip.pair.driver == by.driver
+      trip.is_accepted and trip.pair.rider == rider and is_dropoff_of(by, trip)
     }
     else => false
   }
 }
 
-// It's a cancel by this trip's rider, or a dropoff or a sign-off by its driver.
-spec fn ends_trip(event: Event, trip: Pair) -> Bool {
+// It's a cancel by this trip's rider, a sign-off by its driver, or its dropoff.
+spec fn ends_trip(event: Event, trip: Offer) -> Bool {
   match event {
-    :cancel(by) => by.rider == trip.rider
-    :dropoff(by) | :offline(by) => by.driver == trip.driver
+    :cancel(by) => by.rider == trip.pair.rider
+    :offline(by) => by.driver == trip.pair.driver
+    :dropoff(by) => is_dropoff_of(by, trip)
     else => false
   }
+}
+
+spec fn is_dropoff_of(dropoff: Dropoff, trip: Offer) -> Bool {
+  dropoff.driver == trip.pair.driver and (dropoff.offer is none or dropoff.offer == trip.id)
 }
 
 spec fn Market.is_on_trip(self, driver: DriverId) -> Bool {
@@ -163,7 +168,7 @@ pub fn Market.apply(edit self, event: Event, line: Int, now: Duration) {
 
   // Nobody is freed for another offer in the middle of a trip.
   claim every id, trip in (old @offers).open {
-    if trip.is_accepted and not ends_trip(event, trip.pair) { @offers.open.get(id) == trip }
+    if trip.is_accepted and not ends_trip(event, trip) { @offers.open.get(id) == trip }
   }
 
   // A pickup is confirmed exactly when a live offer is accepted in time.
@@ -211,7 +216,7 @@ pub fn Market.apply(edit self, event: Event, line: Int, now: Duration) {
       @hear_from(position.driver, now)
       @move_driver(position.driver, position.at)
     }
-    :dropoff(by) => @drop_off(by.driver)
+    :dropoff(by) => @drop_off(by.driver, by.offer)
     :offline(by) => @sign_off(by.driver, now)
     :accept(reply) => @accept(reply.offer, now)
     :decline(reply) => @decline(reply.offer, now)
@@ -366,11 +371,11 @@ fn Market.move_driver(edit self, driver: DriverId, place: Place) {
   }
 }
 
-fn Market.drop_off(edit self, driver: DriverId) {
+fn Market.drop_off(edit self, driver: DriverId, offer: OfferId?) {
   claim every id, _ in old @drivers { @drivers.has(id) or @silences.has_run_out(id) }
 
   some(trip) = @offers.of_driver(driver) else fail Refusal.not_on_trip
-  if not trip.is_accepted { fail Refusal.not_on_trip }
+  if not trip.is_accepted or (offer is some(id) and id != trip.id) { fail Refusal.not_on_trip }
   @offers.close(trip.id)
   @riders.swap_remove(trip.pair.rider)
   @drivers[driver].times_carried = 0

@@ -1,4 +1,3 @@
-import json
 import random
 import ./stories { accept, at_block, cancel, decline, dropoff, offline, position, request, told }
 
@@ -96,9 +95,8 @@ test "a dropoff that names an offer ends that driver's trip of that number, or n
 
     _ = market.take_notices()
     named = made + 1 - rng.below(6)
-    line = "\{\"type\":\"dropoff\",\"driver\":\"{driver}\",\"offer\":{named}\}"
     before = copy market
-    story = market.hear([json.decode<Event>(line)])
+    story = market.hear([dropoff(driver, named)])
     if trips.has((driver, named)) {
       trips.retain(trip => trip.1 != named)
       expect story == "" and market.riders.size == before.riders.size - 1

@@ -1,6 +1,6 @@
 // Short ways for tests to write events and to read notices.
 import json
-import ./events { ByDriver, ByRider, Event, Position, Reply, Request }
+import ./events { ByDriver, ByRider, Dropoff, Event, Position, Reply, Request }
 import ./notices { Notice }
 import ./people { DriverId, RiderId }
 import ./places { Place }
@@ -25,8 +25,11 @@ pub fn position_at(driver: Str, lat: F64) -> Event {
   :position(Position { driver: DriverId(driver), at: Place { lat, lon: 0.0 } })
 }
 
+pub fn dropoff(driver: Str, offer: Int? = none) -> Event {
+  :dropoff(Dropoff { driver: DriverId(driver), offer })
+}
+
 pub fn cancel(rider: Str) -> Event { :cancel(ByRider { rider: RiderId(rider) }) }
-pub fn dropoff(driver: Str) -> Event { :dropoff(ByDriver { driver: DriverId(driver) }) }
 pub fn offline(driver: Str) -> Event { :offline(ByDriver { driver: DriverId(driver) }) }
 pub fn accept(offer: Int) -> Event { :accept(Reply { offer }) }
 pub fn decline(offer: Int) -> Event { :decline(Reply { offer }) }
