@@ -129,11 +129,11 @@ test "drivers sign off before and after boarding, and on again" {
     ],
     [
       `{"window_ms":0,"served":3,"canceled":0,"unserved":0,`
-        + `"wait_ms":{"mean":34333,"p90":66000,"max":66000},"pickup_seconds":89,`
+        + `"wait_ms":{"mean":338000,"p90":482000,"max":482000},"pickup_seconds":400,`
         + `"both":{"riders":3,"ms_saved":0,"better":0,"worse":0}}`,
       `{"window_ms":4000,"served":3,"canceled":0,"unserved":0,`
-        + `"wait_ms":{"mean":35666,"p90":66000,"max":66000},"pickup_seconds":89,`
-        + `"both":{"riders":3,"ms_saved":-4000,"better":0,"worse":2}}`,
+        + `"wait_ms":{"mean":338000,"p90":482000,"max":482000},"pickup_seconds":400,`
+        + `"both":{"riders":3,"ms_saved":0,"better":0,"worse":0}}`,
     ],
   )
 }
@@ -431,6 +431,72 @@ test "a lapse and a sign-off count together, and only for that request" {
       `{"window_ms":3000,"served":1,"canceled":0,"unserved":1,`
         + `"wait_ms":{"mean":38000,"p90":38000,"max":38000},"pickup_seconds":28,`
         + `"both":{"riders":1,"ms_saved":-1000,"better":0,"worse":1}}`,
+    ],
+  )
+}
+
+// ## Signing off with a rider aboard
+
+test "a car that signs off and on with a rider aboard finishes that trip first" {
+  check_replay(
+    "",
+    [
+      position(0, "cab", "51.5"),
+      request(0, "ann", "51.5", "51.51"),
+      offline(10000, "cab"),
+      position(11000, "cab", "51.5"),
+      request(12000, "bo", "51.5", "51.51"),
+    ],
+    [
+      `{"window_ms":0,"served":2,"canceled":0,"unserved":0,`
+        + `"wait_ms":{"mean":136000,"p90":270000,"max":270000},"pickup_seconds":139,`
+        + `"both":{"riders":2,"ms_saved":0,"better":0,"worse":0}}`,
+      `{"window_ms":3000,"served":2,"canceled":0,"unserved":0,`
+        + `"wait_ms":{"mean":139000,"p90":273000,"max":273000},"pickup_seconds":139,`
+        + `"both":{"riders":2,"ms_saved":-6000,"better":0,"worse":2}}`,
+    ],
+  )
+}
+
+test "a further sign-off during the trip counts anew, and takes the car away at the dropoff" {
+  check_replay(
+    "",
+    [
+      position(0, "cab", "51.5"),
+      request(0, "ann", "51.5", "51.51"),
+      offline(10000, "cab"),
+      position(11000, "cab", "51.5"),
+      request(12000, "bo", "51.5", "51.51"),
+      offline(20000, "cab"),
+    ],
+    [
+      `{"window_ms":0,"served":1,"canceled":0,"unserved":1,`
+        + `"wait_ms":{"mean":2000,"p90":2000,"max":2000},"pickup_seconds":0,`
+        + `"both":{"riders":1,"ms_saved":0,"better":0,"worse":0}}`,
+      `{"window_ms":3000,"served":1,"canceled":0,"unserved":1,`
+        + `"wait_ms":{"mean":5000,"p90":5000,"max":5000},"pickup_seconds":0,`
+        + `"both":{"riders":1,"ms_saved":-3000,"better":0,"worse":1}}`,
+    ],
+  )
+}
+
+test "a position in the dropoff's own millisecond signs the car on afresh" {
+  check_replay(
+    "",
+    [
+      position(0, "cab", "51.5"),
+      request(0, "ann", "51.5", "51.51"),
+      offline(10000, "cab"),
+      request(12000, "bo", "51.5", "51.51"),
+      position(141000, "cab", "51.501"),
+    ],
+    [
+      `{"window_ms":0,"served":2,"canceled":0,"unserved":0,`
+        + `"wait_ms":{"mean":73500,"p90":145000,"max":145000},"pickup_seconds":14,`
+        + `"both":{"riders":2,"ms_saved":0,"better":0,"worse":0}}`,
+      `{"window_ms":3000,"served":2,"canceled":0,"unserved":0,`
+        + `"wait_ms":{"mean":139000,"p90":273000,"max":273000},"pickup_seconds":139,`
+        + `"both":{"riders":2,"ms_saved":-131000,"better":0,"worse":2}}`,
     ],
   )
 }
