@@ -7,7 +7,7 @@ import ./logs { EventLog, Logged, Ride }
 import ./market { Market, OpenRound, Policy }
 import ./nearby { Car, Nearby, Waiting }
 import ./notices { Pairing }
-import ./offers { OfferId }
+import ./offers { Offer, OfferId }
 import ./people { DriverId, Pair, RiderId }
 import ./places { Point, meters_of_gap }
 import ./questions { Answer }
@@ -49,6 +49,20 @@ type History {
   fates: List<Fate>,
 }
   claim every method { @fates.size == old @fates.size }
+  // A car with a rider aboard keeps its trip, so the market can't offer it. Only a step can end
+  // such a trip, and `take_step` says which. The other two take steps, or pass on any event.
+  claim every method except [take_step, play_millisecond, tell_market] {
+    every _, trip in (old @market).offers.open { @still_carries(old self, trip) }
+  }
+
+// If this trip's rider was aboard before, it's still under way.
+spec fn History.still_carries(self, before: History, trip: Offer) -> Bool {
+  if trip.is_accepted
+      and before.log.rides.position(trip.pair.rider) is some(number)
+      and before.fates.get(number) is some(:served(_)) {
+    @market.offers.open.get(trip.id) == trip and @fates.get(number) is some(:served(_))
+  }
+}
 
 // Returns what became of each request, in order. With no window, the nearest car is sent.
 pub fn play(log: EventLog, settings: Settings, window: Duration?) -> List<Fate> uses nothing {
@@ -163,6 +177,10 @@ fn History.obey(edit self, event: Logged) {
 }
 
 fn History.take_step(edit self, offer: OfferId, step: Step) {
+  claim every id, trip in (old @market).offers.open {
+    (id == offer and step is :dropoff) or @still_carries(old self, trip)
+  }
+
   match step {
     :accept => @tell_market(:accept(Reply { offer }))
     :decline => @tell_market(:decline(Reply { offer }))
@@ -265,6 +283,9 @@ fn may_pair(market: Market, log: EventLog, rider: Size, driver: DriverId) -> Boo
 fn History.send_nearest_cars(edit self) {
   while @nearby.first_come((rider, driver) => may_pair(@market, @log, rider, driver))
       is some((number, driver)) {
+    invariant @fates == old @fates
+    invariant every id, trip in (old @market).offers.open { @market.offers.open.get(id) == trip }
+
     ride = @log.rides.value_at(number)
     seconds = @settings.drive(@market.drivers[driver].place.point(), ride.at.point())
     @market.offer_at_once(Pair { rider: ride.rider, driver }, seconds, @settings.policy, @now)

@@ -1,4 +1,5 @@
 import format
+import random
 import ./events { ByDriver, ByRider, Position }
 import ./logs { Entry }
 import ./shortlists { Reach }
@@ -110,6 +111,44 @@ test "a decline that comes after a sign-off ends the pairing's next offer" {
     (1000, off("cab")),
     (1000, on("cab", 1)),
   ]) == "ann 6s"
+}
+
+// There's only the cab, so every offer is of it. An offer is accepted after the reply time, and a
+// block takes a second.
+test "whatever a log says, its one car is never offered between a boarding and its dropoff" (
+  seed: u32,
+) {
+  var rng = random.new(seed), log = EventLog.new(), ms = 0, rides_ms = List<Int>()
+  for _ in 0..60 {
+    ms += 1000 * rng.below(6)
+    (from, blocks) = (rng.below(10), rng.below(30))
+    event = match rng.below(8) {
+      0 | 1 => ask("r{rides_ms.size}", from, from + blocks)
+      2 => quit("r{rides_ms.size - rng.below(4)}")
+      3 | 4 => off("cab")
+      else => on("cab", from)
+    }
+
+    if event is :request(_) { rides_ms.push(1000 * blocks) }
+    log.add(Entry { ms, event: format.Flat(event) })
+  }
+
+  settings = if rng.chance(0.5) { usual } else { silent_after(1s * rng.between(3, 20)) }
+  window: Duration? = if rng.chance(0.5) { none } else { 3s }
+  requests = log.entries.filter(entry => entry.event.value is :request(_))
+  var trips = List<(Int, Int)>()
+  for at, fate in play(log, settings, window) {
+    :served(pickup) = fate else continue
+    boarded = requests[at].ms + pickup.wait_ms
+    offered = boarded - 1000 * pickup.seconds - settings.reply_time.ms()
+    trips.push((offered, boarded + rides_ms[at]))
+  }
+
+  trips.sort()
+  for at in 1..trips.size {
+    ((_, dropped_off), (next_offered, _)) = (trips[at - 1], trips[at])
+    expect dropped_off <= next_offered
+  }
 }
 
 // ## Rounds
