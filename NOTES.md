@@ -27,6 +27,7 @@
 14. A driver who keeps reporting in time never lapses.
 15. However often a driver leaves and comes back, one request is offered their car at most twice.
 16. A `dropoff` that names an offer never ends any other trip.
+17. In a replay, no car is offered while a rider is aboard.
 
 ## Other rules
 - A weight is a credit, so whoever has waited is cheaper to match.
@@ -78,7 +79,7 @@
   matches, the round is solved again. So it is if a planned driver has lapsed by then, and that
   driver is out of the round even if they come back, so that it's sure to close.
 - Until the dropoff, a cancel or a sign-off cancels a confirmed pickup. After a sign-off, the rider
-  waits again.
+  waits again. Only a replay knows of boarding, and README.md says what that changes.
 
 ## Other rules of a replay
 - Its clock counts whole milliseconds, so a fraction of one in an option is dropped.
@@ -88,7 +89,6 @@
 - A driver replies even if the offer has ended or they've signed off or lapsed, so a late decline
   still bars the pairing. An accept in the very millisecond of their lapse is in time.
 - If the reply time isn't below the offer time, every accept is late and nobody is served.
-- A driver who signs off with a rider aboard, and then on again, is free at once at the new position.
 - A history that outgrows its numbers ends the replay with exit 1 and no output. That takes 36,000
   years from the log's first line, or a wait in milliseconds or a weight that's over 2^59 divided by
   the number of requests and offers.

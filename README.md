@@ -141,8 +141,10 @@ first bad line is reported by its number, with exit code 1 and no output. Lost o
 - The rider boards `pickup_seconds` after the accept. The car drives to `to`, and is free there.
 - Each history moves its own cars, so a `position` only signs a driver on, or breaks their silence.
   A canceled pickup leaves the car where it started.
-- A cancel after boarding is ignored. A sign-off after boarding removes the car, and the rider stays
-  served. Events that the worker would refuse are ignored.
+- A cancel after boarding is ignored, and so are events that the worker would refuse.
+- A sign-off after boarding takes effect at that trip's dropoff, before the car can be offered again.
+  A `position` before the dropoff calls it off, and a further `offline` counts anew. A `position` in
+  the dropoff's own millisecond comes after it, and signs the driver on afresh.
 - Within one millisecond, replies, expiries, boardings and dropoffs come first, then lapses, then
   the log's lines in order, then matching. After the log's end, play goes on until nobody else can
   be served, and drivers go on lapsing.
@@ -200,6 +202,8 @@ waiting rider, so a silence so short that every position is one, and nobody is s
   A line is worked out from just the log and its own settings, with no other window and no clock.
 - A replay's offers are made by the worker's market, so the rules above on offers, declines and
   pickups hold there too. Each of its rounds is the best plan for the times and weights it's given.
+- In a replay, nothing but its own dropoff ends a trip whose rider has boarded, so that car isn't
+  offered meanwhile. That the dropoff comes at the right time is only tested.
 
 These proofs begin at an event and its time, or at a round's answers, and end at the notices or
 figures that are ready for output. In the worker, an event's time is when it's read, and not when it

@@ -1,7 +1,7 @@
 // One play of a log, on the log's own clock. The worker's market makes and ends the offers, and
 // this stands in for the drivers who would answer them and drive.
 import ./batches { Seconds }
-import ./events { Dropoff, Event, Reply, Request }
+import ./events { ByDriver, Dropoff, Event, Reply, Request }
 import ./fates { Fate, Pickup }
 import ./logs { EventLog, Logged, Ride }
 import ./market { Market, OpenRound, Policy }
@@ -44,6 +44,8 @@ type History {
   market: Market,
   offer_count: Int = 0,
   nearby: Nearby,
+  // The drivers who have signed off with a rider aboard, and will go at the dropoff.
+  leaving: Set<DriverId> = Set(),
   // These two are by rider number.
   requests: List<Requested> = [],
   fates: List<Fate>,
@@ -160,16 +162,14 @@ fn History.obey(edit self, event: Logged) {
     }
     :position(position) => if @market.drivers.has(position.driver) {
       @market.hear_from(position.driver, @now)
+      @leaving.swap_remove(position.driver)
     } else {
       @tell_market(:position(position))
       @update_car(position.driver)
     }
-    :offline(by) => {
-      // The market knows nothing of boarding, and would have the rider wait again.
-      if @market.offers.of_driver(by.driver) is some(trip) and @has_boarded(trip.pair.rider) {
-        @tell_market(:dropoff(Dropoff { driver: by.driver }))
-      }
-
+    :offline(by) => if @has_rider_aboard(by.driver) {
+      @leaving.add(by.driver)
+    } else {
       @tell_market(:offline(by))
       @update_car(by.driver)
     }
@@ -201,6 +201,7 @@ fn History.take_step(edit self, offer: OfferId, step: Step) {
       Pair { rider, driver } = copy (@market.offers.open.get(offer) else return).pair
       @market.place_car(driver, @log.rides[rider].to)
       @tell_market(:dropoff(Dropoff { driver, offer }))
+      if @leaving.swap_remove(driver) { @tell_market(:offline(ByDriver { driver })) }
       @update_car(driver)
     }
   }
@@ -216,6 +217,10 @@ fn History.number_of(self, rider: RiderId) -> Size {
 }
 
 fn History.has_boarded(self, rider: RiderId) -> Bool { @fates[@number_of(rider)] is :served(_) }
+
+fn History.has_rider_aboard(self, driver: DriverId) -> Bool {
+  @market.offers.of_driver(driver) is some(trip) and @has_boarded(trip.pair.rider)
+}
 
 // ## The market
 

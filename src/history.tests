@@ -1,6 +1,6 @@
 import format
 import random
-import ./events { ByDriver, ByRider, Position }
+import ./events { ByRider, Position }
 import ./logs { Entry }
 import ./shortlists { Reach }
 import ./stories { at_block }
@@ -92,15 +92,39 @@ test "a sign-off has the rider wait again only until boarding" {
   expect played(start + [(5000, off("cab")), (20_000, ask("bo", 10, 0))]) == "ann 5s, bo 3s"
 }
 
+// Ann would have boarded at 5 s, as Bo does. From then on she's out of the cab's reach.
 test "a trip that a sign-off cut short doesn't end the driver's next" {
   expect played([
-    (0, on("cab", 0)),
+    (0, on("cab", 3)),
     (0, ask("ann", 0, 10)),
     (3000, off("cab")),
-    (3000, on("cab", 20)),
-    (3000, ask("bo", 20, 40)),
-    (3000, ask("cy", 40, 0)),
-  ]) == "ann 2s, bo 2s, cy 24s"
+    (3000, on("cab", 60)),
+    (3000, ask("bo", 60, 80)),
+    (3000, ask("cy", 80, 60)),
+  ]) == "ann unserved, bo 2s, cy 24s"
+}
+
+// The dropoff is at 12 s, at Bo's block.
+test "a sign-off after boarding waits for the dropoff, and only an earlier position calls it off" {
+  start = [(0, on("cab", 0)), (0, ask("ann", 0, 10)), (0, ask("bo", 10, 0)), (2000, off("cab"))]
+  expect played(start) == "ann 2s, bo unserved"
+  expect played(start + [(11_999, on("cab", 15))]) == "ann 2s, bo 14s"
+  expect played(start + [(12_000, on("cab", 15))]) == "ann 2s, bo 19s"
+  expect played(start + [(3000, on("cab", 15)), (4000, off("cab"))]) == "ann 2s, bo unserved"
+}
+
+test "a driver who signs off with a rider aboard and then lapses isn't sent away after their next trip" {
+  expect played(
+    [
+      (0, on("cab", 0)),
+      (0, ask("ann", 0, 10)),
+      (2000, off("cab")),
+      (20_000, on("cab", 10)),
+      (20_000, ask("bo", 10, 11)),
+      (20_000, ask("cy", 11, 0)),
+    ],
+    silent_after(9s),
+  ) == "ann 2s, bo 2s, cy 5s"
 }
 
 test "a decline that comes after a sign-off ends the pairing's next offer" {

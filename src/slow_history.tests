@@ -22,7 +22,14 @@ type Stage = offered | fetching | carrying
 // `ends` is when this stage does.
 data Job { rider: Size, offered_at: Duration, seconds: Int, stage: Stage, ends: Duration }
 
-data ModelCar { driver: DriverId, place: Place, heard: Duration, weight: Int = 0, job: Job? = none }
+data ModelCar {
+  driver: DriverId,
+  place: Place,
+  heard: Duration,
+  weight: Int = 0,
+  job: Job? = none,
+  has_signed_off: Bool = false,
+}
 
 data ModelRider {
   ride: Ride,
@@ -89,6 +96,8 @@ fn Model.advance(edit self) {
   for car in 0..@cars.size {
     while @cars[car].job?.ends == @now { @end_stage(car) }
   }
+
+  @cars.retain(car => not car.has_signed_off or car.job is not none)
 }
 
 fn Model.end_stage(edit self, car: Size) {
@@ -114,6 +123,7 @@ fn Model.obey(edit self, event: Logged) {
     :request(ride) => @riders.push(ModelRider { ride, asked_at: @now })
     :position(new) => if @cars.find_where(car => car.driver == new.driver) is some(at) {
       @cars[at].heard = @now
+      @cars[at].has_signed_off = false
     } else {
       @cars.push(ModelCar { driver: new.driver, place: new.at, heard: @now })
     }
@@ -126,7 +136,13 @@ fn Model.obey(edit self, event: Logged) {
       }
     }
     :offline(by) => {
-      gone = @cars.remove(@cars.find_where(car => car.driver == by.driver) else return)
+      at = @cars.find_where(car => car.driver == by.driver) else return
+      if @cars[at].job?.stage == :carrying {
+        @cars[at].has_signed_off = true
+        return
+      }
+
+      gone = @cars.remove(at)
       edit rider = @riders[(gone.job else return).rider]
       rider.weight += @settings.policy.rider_weight
       rider.left_by.push(by.driver)
