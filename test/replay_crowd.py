@@ -45,3 +45,10 @@ def replay(name, events, options=""):
 replay("5,000 riders at once", cars(10_000) + riders(5_000))
 replay("10,000 riders at once", cars(20_000) + riders(10_000))
 replay("a long window", cars(10_000) + riders(10_000, over_ms=600_000), "--windows 5m")
+
+# However a crowd gathers, and whoever is scarce.
+for _ in range(10):
+    fleet = (random.choice([3_000, 10_000, 20_000]), random.choice([0, 60_000]), random.choice([0, 600_000]))
+    crowd = (random.choice([3_000, 10_000]), random.choice([0, 60_000]), random.choice([0, 600_000]))
+    options = f"--windows {random.choice(['3s', '1m', '10m'])} --radius {random.choice([5_000, 50_000])}"
+    replay(f"cars{fleet}, riders{crowd}, {options}", cars(*fleet) + riders(*crowd), options)
