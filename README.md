@@ -163,10 +163,11 @@ first bad line is reported by its number, with exit code 1 and no output. Lost o
 - The waits of riders who aren't served. Histories may serve different riders, so read `wait_ms`
   together with the counts and `both`.
 
-A day of 20,000 requests and 500 cars takes about half a second for each history, and 1 to 7 seconds
-if there are too few cars and thousands wait. If all 20,000 ask at once, it takes 10 to 30 seconds.
-With `--silence` and 1.4 million positions it takes 1 to 4 seconds. Each sign-on looks at every
-waiting rider, so a silence so short that every position is one, and nobody is served, takes 45.
+A day of 20,000 requests and 500 cars takes under half a second for each history, and 1 to 7 seconds
+if there are too few cars and thousands wait, or all 20,000 ask at once. A crowd of 10,000 riders and
+20,000 free cars takes about a second in all, and 60 MB. With `--silence` and 1.4 million positions,
+the day takes 1 to 4 seconds. Each sign-on looks at the waiting riders, so a silence so short that
+every position is one, and nobody is served, takes minutes.
 
 ## What's proved, and what's tested
 

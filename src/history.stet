@@ -101,7 +101,7 @@ fn History.next_round(self) -> Duration? {
 
 // If every accept would be late, there's no need to offer each rider every car to see that.
 fn History.can_match(self) -> Bool {
-  @settings.reply_time < @settings.policy.offer_time and @nearby.has_pair()
+  @settings.reply_time < @settings.policy.offer_time and @nearby.may_have_pair()
 }
 
 fn History.rounds_before_now(self) -> Int {
@@ -275,7 +275,7 @@ fn History.update_rider(edit self, rider: RiderId) {
 fn History.update_car(edit self, driver: DriverId) {
   @nearby.remove_car(driver)
   if @market.drivers.get(driver) is some(known) and @market.offers.of_driver(driver) is none {
-    @nearby.add_car(Car { driver, ticket: known.ticket, point: known.place.point() })
+    @nearby.add_car(Car { driver, ticket: Size(known.ticket), point: known.place.point() })
   }
 }
 
@@ -286,8 +286,8 @@ fn may_pair(market: Market, log: EventLog, rider: Size, driver: DriverId) -> Boo
 }
 
 fn History.send_nearest_cars(edit self) {
-  while @nearby.first_come((rider, driver) => may_pair(@market, @log, rider, driver))
-      is some((number, driver)) {
+  matches = @nearby.first_come((rider, driver) => may_pair(@market, @log, rider, driver))
+  for (number, driver) in matches {
     invariant @fates == old @fates
     invariant every id, trip in (old @market).offers.open { @market.offers.open.get(id) == trip }
 
@@ -321,6 +321,7 @@ fn History.play_round(edit self) {
 
   close_round(edit @market, round, answers, @settings.policy, @now)
   @hear_notices()
+  @nearby.settle((rider, driver) => may_pair(@market, @log, rider, driver))
 }
 
 fn close_round(

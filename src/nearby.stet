@@ -1,6 +1,6 @@
 // Which waiting riders are in reach of which free cars. A replay looks for matches many thousands
-// of times, so it keeps this up to date as people come and go, and doesn't measure every pair each
-// time.
+// of times, so it only measures the pairs that someone's arrival has made possible. It keeps no
+// list of pairs, since a crowd has a hundred million.
 //
 // Riders are numbered in order of request. Where a function takes `may_pair`, that's asked about a
 // rider and a driver, and once it has said no it has to go on saying so.
@@ -11,17 +11,63 @@ import ./shortlists { Positive, Reach, nearest }
 pub data Waiting { number: Size, point: Point }
 
 // A lower `ticket` signed on earlier.
-pub data Car { driver: DriverId, ticket: Int, point: Point }
+pub data Car { driver: DriverId, ticket: Size, point: Point }
 
-// `riders` has the numbers of those in reach, in order, less some who are barred from this car.
-data FreeCar { car: Car, riders: List<Size> }
+// Riders in order of number, or cars in order of ticket, and where each is.
+type Line { keys: List<Size> = [], points: List<Point> = [] }
 
-// `waiting` is in order of number, and `free` in order of ticket.
+fn Line.place_of(self, key: Size) -> Size { @keys.partition_point(other => other < key) }
+
+fn Line.has(self, key: Size) -> Bool { @keys.get(@place_of(key)) == key }
+
+fn Line.add(edit self, key: Size, point: Point) {
+  at = @place_of(key)
+  @keys.insert(at, key)
+  @points.insert(at, point)
+}
+
+fn Line.remove(edit self, key: Size) {
+  at = @place_of(key)
+  if @keys.get(at) != key { return }
+  @keys.remove(at)
+  @points.remove(at)
+}
+
+fn Line.filter(self, is_kept: fn(Size, Point) -> Bool) -> Line {
+  var kept = Line {}
+  for at, point in @points {
+    if is_kept(@keys[at], point) {
+      kept.keys.push(@keys[at])
+      kept.points.push(point)
+    }
+  }
+
+  kept
+}
+
+fn Line.is_near(self, point: Point, max_gap: F64) -> Bool {
+  @points.any(other => other.gap(point) <= max_gap)
+}
+
+// The key of the first who is near enough and allowed.
+fn Line.first_near(self, point: Point, max_gap: F64, is_allowed: fn(Size) -> Bool) -> Size? {
+  for at, other in @points {
+    if other.gap(point) <= max_gap and is_allowed(@keys[at]) { return @keys[at] }
+  }
+
+  none
+}
+
+// If a rider may be offered a car in reach, then at least one of the two is also among the fresh.
 pub type Nearby {
   candidates: Positive,
   max_gap: F64,
-  waiting: List<Waiting> = [],
-  free: List<FreeCar> = [],
+  riders: Line = Line {},
+  cars: Line = Line {},
+  fresh_riders: Line = Line {},
+  fresh_cars: Line = Line {},
+  tickets: Map<DriverId, Size> = Map(),
+  drivers: Map<Size, DriverId> = Map(),
 }
 
 pub fn Nearby.new(reach: Reach) -> Nearby {
@@ -29,74 +75,91 @@ pub fn Nearby.new(reach: Reach) -> Nearby {
 }
 
 pub fn Nearby.add_rider(edit self, rider: Waiting) {
-  @waiting.insert(@place_in_line(rider.number), rider)
-  for edit each in @free {
-    if each.car.point.gap(rider.point) <= @max_gap {
-      each.riders.insert(each.riders.partition_point(other => other < rider.number), rider.number)
-    }
-  }
+  @riders.add(rider.number, rider.point)
+  if @cars.is_near(rider.point, @max_gap) { @fresh_riders.add(rider.number, rider.point) }
 }
 
 // This does nothing if they aren't waiting, and nor does `remove_car` if the car isn't free.
 pub fn Nearby.remove_rider(edit self, number: Size) {
-  place = @place_in_line(number)
-  if @waiting.get(place)?.number != number { return }
-  @waiting.remove(place)
-  for edit each in @free {
-    at = each.riders.partition_point(other => other < number)
-    if each.riders.get(at) == number { each.riders.remove(at) }
-  }
+  @riders.remove(number)
+  @fresh_riders.remove(number)
 }
 
-fn Nearby.place_in_line(self, number: Size) -> Size {
-  @waiting.partition_point(other => other.number < number)
-}
-
-pub fn Nearby.add_car(edit self, take car: Car) {
-  riders = @waiting.filter_map(rider => if car.point.gap(rider.point) <= @max_gap {
-    rider.number
-  } else {
-    none
-  })
-
-  at = @free.partition_point(other => other.car.ticket < car.ticket)
-  @free.insert(at, FreeCar { car, riders })
+pub fn Nearby.add_car(edit self, car: Car) {
+  @tickets[car.driver] = car.ticket
+  @drivers[car.ticket] = car.driver
+  @cars.add(car.ticket, car.point)
+  if @riders.is_near(car.point, @max_gap) { @fresh_cars.add(car.ticket, car.point) }
 }
 
 pub fn Nearby.remove_car(edit self, driver: DriverId) {
-  if @free.find_where(each => each.car.driver == driver) is some(at) { @free.remove(at) }
+  ticket = @tickets.swap_remove(driver) else return
+  @drivers.swap_remove(ticket)
+  @cars.remove(ticket)
+  @fresh_cars.remove(ticket)
 }
 
 // If this is false, no offer can be made until someone is added.
-pub fn Nearby.has_pair(self) -> Bool { @free.any(each => not each.riders.is_empty()) }
+pub fn Nearby.may_have_pair(self) -> Bool {
+  not @fresh_riders.keys.is_empty() or not @fresh_cars.keys.is_empty()
+}
 
-// Afterward, each car's first rider may be offered it.
-fn Nearby.drop_barred(edit self, may_pair: fn(Size, DriverId) -> Bool) {
-  for edit each in @free {
-    barred = each.riders.find_where(rider => may_pair(rider, each.car.driver)) else each.riders.size
-    each.riders.remove_range(0, barred)
+// These two have everyone in reach who may be paired with this person, among others.
+fn Nearby.cars_for(self, rider: Size) -> read Line {
+  if @fresh_riders.has(rider) { @cars } else { @fresh_cars }
+}
+
+fn Nearby.riders_for(self, ticket: Size) -> read Line {
+  if @fresh_cars.has(ticket) { @riders } else { @fresh_riders }
+}
+
+// Afterward, `may_have_pair` is only true if an offer can be made.
+pub fn Nearby.settle(edit self, may_pair: fn(Size, DriverId) -> Bool) {
+  @fresh_riders = @fresh_riders.filter((rider, point) => @has_car(rider, point, may_pair))
+  @fresh_cars = @fresh_cars.filter((ticket, point) => {
+    @riders.first_near(point, @max_gap, rider => may_pair(rider, @drivers[ticket])) is not none
+  })
+}
+
+fn Nearby.has_car(self, rider: Size, point: Point, may_pair: fn(Size, DriverId) -> Bool) -> Bool {
+  @cars_for(rider).first_near(point, @max_gap, ticket => may_pair(rider, @drivers[ticket]))
+    is not none
+}
+
+// Gives each rider in turn the nearest car that may be offered to them, and removes both.
+pub fn Nearby.first_come(
+  edit self,
+  may_pair: fn(Size, DriverId) -> Bool,
+) -> List<(Size, DriverId)> {
+  var matches = List<(Size, DriverId)>()
+  for at in 0..@riders.keys.size {
+    if not @may_have_pair() { break }
+    (rider, point) = (@riders.keys[at], @riders.points[at])
+    if not @fresh_cars.is_near(point, @max_gap) and not @fresh_riders.has(rider) { continue }
+
+    [ticket] = @nearest_cars(@cars_for(rider), rider, point, 1, may_pair) else continue
+    driver = copy @drivers[ticket]
+    @remove_car(driver)
+    matches.push((rider, driver))
   }
+
+  for (rider, _) in matches { @riders.remove(rider) }
+  @fresh_riders = Line {}
+  @fresh_cars = Line {}
+  matches
 }
 
-// The earliest rider who may be offered any car, and the nearest of those cars.
-pub fn Nearby.first_come(edit self, may_pair: fn(Size, DriverId) -> Bool) -> (Size, DriverId)? {
-  @drop_barred(may_pair)
-  rider = try @free.filter_map(each => each.riders.first()).min()
-  [at] = @nearest_cars(rider, @free.map(each => each.car.point), 1, may_pair)
-    else panic("a car has this rider in reach")
-  (rider, @free[at].car.driver)
-}
-
-// `points` has the place of each car in `free`, and the result has positions there.
+// Returns their tickets.
 fn Nearby.nearest_cars(
   self,
+  cars: Line,
   rider: Size,
-  points: [Point],
+  pickup: Point,
   count: Positive,
   may_pair: fn(Size, DriverId) -> Bool,
 ) -> List<Size> {
-  pickup = @waiting[@place_in_line(rider)].point
-  nearest(points, pickup, @max_gap, count, at => may_pair(rider, @free[at].car.driver))
+  nearest(cars.points, pickup, @max_gap, count, at => may_pair(rider, @drivers[cars.keys[at]]))
+    .map(at => cars.keys[at])
 }
 
 // Both are in order: the riders of request, and the drivers of signing on.
@@ -113,31 +176,38 @@ pub data Contenders { riders: List<Size>, drivers: List<DriverId> }
 // So those who are left have the same shortlists as in the whole round, and their best plan is one
 // of its best. `cost` is of matching a rider with a car at that point, apart from the car's weight.
 pub fn Nearby.contenders(
-  edit self,
+  self,
   may_pair: fn(Size, DriverId) -> Bool,
   cost: fn(Size, Point) -> Int,
 ) -> Contenders {
-  @drop_barred(may_pair)
-  enough = @most_matches(may_pair) + 1
-  points = @free.map(each => each.car.point)
-  var riders = Set<Size>(), drivers = List<DriverId>(), shortlists = Map<Size, List<Size>>()
-  for at, each in @free {
-    if each.riders.is_empty() { continue }
-    drivers.push(each.car.driver)
-    if each.riders.size <= enough {
-      riders.extend(each.riders)
+  cars = @cars.filter((ticket, point) => @riders_for(ticket).is_near(point, @max_gap))
+  drivers = cars.keys.map(ticket => copy @drivers[ticket])
+  some(most_matches) = @most_matches(cars, may_pair) else {
+    everyone = @riders.filter((rider, point) => @has_car(rider, point, may_pair))
+    return Contenders { riders: everyone.keys, drivers }
+  }
+
+  enough = most_matches + 1
+  var riders = Set<Size>(), shortlists = Map<Size, List<Size>>()
+  for at, ticket in cars.keys {
+    line = @riders_for(ticket)
+    car = cars.points[at]
+    if line.keys.size <= enough {
+      riders.extend(line.filter((_, point) => point.gap(car) <= @max_gap).keys)
       continue
     }
 
     var earlier = 0, lowest_costs = List<Int>()
-    for rider in each.riders {
-      own_cost = cost(rider, each.car.point)
+    for place, point in line.points {
+      if point.gap(car) > @max_gap { continue }
+      rider = line.keys[place]
+      own_cost = cost(rider, car)
       rivals = lowest_costs.partition_point(other => other <= own_cost)
-      if rivals == enough or not may_pair(rider, each.car.driver) { continue }
+      if rivals == enough or not may_pair(rider, drivers[at]) { continue }
 
       is_listed = shortlists
-        .get_or_insert_by(rider, () => @nearest_cars(rider, points, @candidates, may_pair))
-        .has(at)
+        .get_or_insert_by(rider, () => @nearest_cars(cars, rider, point, @candidates, may_pair))
+        .has(ticket)
       if is_listed or earlier < enough { riders.add(rider) }
       earlier += 1
       if is_listed {
@@ -152,13 +222,20 @@ pub fn Nearby.contenders(
 
 // No plan has more matches than this. Each car in turn takes any rider who's left, and then every
 // pairing that's allowed has someone who was taken.
-fn Nearby.most_matches(self, may_pair: fn(Size, DriverId) -> Bool) -> Size {
+//
+// It's none if so many can be matched that few riders could be left out. Weighing up each of their
+// pairs would then take far longer than the whole round.
+fn Nearby.most_matches(self, cars: Line, may_pair: fn(Size, DriverId) -> Bool) -> Size? {
   var taken = Set<Size>()
-  for each in @free {
-    if each.riders.first_where(rider => not taken.has(rider) and may_pair(rider, each.car.driver))
-        is some(rider) {
-      taken.add(rider)
-    }
+  for at, ticket in cars.keys {
+    taken.add(
+      @riders_for(ticket).first_near(
+        cars.points[at],
+        @max_gap,
+        rider => not taken.has(rider) and may_pair(rider, @drivers[ticket]),
+      ) else continue
+    )
+    if taken.size * taken.size > @riders.keys.size { return none }
   }
 
   2 * taken.size

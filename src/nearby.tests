@@ -7,9 +7,16 @@ fn rider_at(number: Size, block: Int) -> Waiting {
   Waiting { number, point: at_block(block).point() }
 }
 
-fn car_at(name: Str, ticket: Int, block: Int) -> Car {
+fn car_at(name: Str, ticket: Size, block: Int) -> Car {
   Car { driver: DriverId(name), ticket, point: at_block(block).point() }
 }
+
+// Whom first come would match now. Nobody is removed.
+fn Nearby.sent_if(take self, may_pair: fn(Size, DriverId) -> Bool) -> List<(Size, DriverId)> {
+  @first_come(may_pair)
+}
+
+fn Nearby.sent(self) -> List<(Size, DriverId)> { @sent_if((_, _) => true) }
 
 test "the earliest rider with a car in reach gets the nearest, in whatever order they were added" {
   var nearby = within_1_km()
@@ -18,15 +25,15 @@ test "the earliest rider with a car in reach gets the nearest, in whatever order
   nearby.add_rider(rider_at(1, 9))
   nearby.add_rider(rider_at(0, -10))
   nearby.add_car(car_at("van", 2, 12))
-  expect nearby.first_come((_, _) => true) == (1, DriverId("van"))
+  expect nearby.sent() == [(1, DriverId("van")), (2, DriverId("cab"))]
 
   nearby.remove_car(DriverId("van"))
-  expect nearby.first_come((_, _) => true) == (1, DriverId("cab"))
+  expect nearby.sent() == [(1, DriverId("cab"))]
   nearby.remove_rider(1)
   nearby.remove_rider(1)
-  expect nearby.first_come((_, _) => true) == (2, DriverId("cab"))
+  expect nearby.sent() == [(2, DriverId("cab"))]
   nearby.remove_rider(2)
-  expect nearby.first_come((_, _) => true) is none
+  expect nearby.sent() == []
 }
 
 test "of equally near cars, the one that signed on earlier comes first" {
@@ -34,7 +41,7 @@ test "of equally near cars, the one that signed on earlier comes first" {
   nearby.add_rider(rider_at(0, 5))
   nearby.add_car(car_at("cab", 2, 3))
   nearby.add_car(car_at("van", 1, 7))
-  expect nearby.first_come((_, _) => true) == (0, DriverId("van"))
+  expect nearby.sent() == [(0, DriverId("van"))]
 }
 
 test "a barred pairing holds up neither its rider nor its car" {
@@ -43,10 +50,10 @@ test "a barred pairing holds up neither its rider nor its car" {
   nearby.add_rider(rider_at(1, 0))
   nearby.add_car(car_at("cab", 1, 1))
   nearby.add_car(car_at("van", 2, 2))
-  expect nearby.first_come((rider, driver) => rider == 1 or driver != DriverId("cab"))
-    == (0, DriverId("van"))
-  expect nearby.first_come((rider, _) => rider == 1) == (1, DriverId("cab"))
-  expect nearby.first_come((_, _) => false) is none
+  expect nearby.sent_if((rider, driver) => rider == 1 or driver != DriverId("cab"))
+    == [(0, DriverId("van")), (1, DriverId("cab"))]
+  expect nearby.sent_if((rider, _) => rider == 1) == [(1, DriverId("cab"))]
+  expect nearby.sent_if((_, _) => false) == []
 }
 
 // One car makes at most one match, so three riders are more than enough.
