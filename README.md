@@ -167,7 +167,7 @@ A day of 20,000 requests and 500 cars takes under half a second for each history
 if there are too few cars and thousands wait, or all 20,000 ask at once. A crowd of 10,000 riders and
 20,000 free cars takes about a second in all, and 60 MB. With `--silence` and 1.4 million positions,
 the day takes 1 to 4 seconds. Each sign-on looks at the waiting riders, so a silence so short that
-every position is one, and nobody is served, takes minutes.
+every position is one, and nobody is served, takes about 90.
 
 ## What's proved, and what's tested
 

@@ -46,6 +46,9 @@ type History {
   nearby: Nearby,
   // The drivers who have signed off with a rider aboard, and will go at the dropoff.
   leaving: Set<DriverId> = Set(),
+  // The market's bars again, by driver and rider number. A car that keeps signing on has to pass
+  // over every waiting rider whom it has let down, and this is much quicker to search.
+  barred: Map<DriverId, Set<Size>> = Map(),
   // These two are by rider number.
   requests: List<Requested> = [],
   fates: List<Fate>,
@@ -240,6 +243,10 @@ fn History.hear_notices(edit self) {
         @update_car(pairing.driver)
       }
       :offer_ended(ending) | :pickup_canceled(ending) => {
+        if @market.riders.get(ending.rider)?.barred.has(ending.driver) == true {
+          @barred.get_or_insert(ending.driver, Set()).add(@number_of(ending.rider))
+        }
+
         @update_rider(ending.rider)
         @update_car(ending.driver)
       }
@@ -281,12 +288,19 @@ fn History.update_car(edit self, driver: DriverId) {
 
 // ## Matching
 
-fn may_pair(market: Market, log: EventLog, rider: Size, driver: DriverId) -> Bool {
+fn may_pair(
+  market: Market,
+  log: EventLog,
+  barred: Map<DriverId, Set<Size>>,
+  rider: Size,
+  driver: DriverId,
+) -> Bool {
+  if barred.get(driver) is some(riders) and riders.has(rider) { return false }
   market.may_pair(Pair { rider: log.rides.key_at(rider), driver })
 }
 
 fn History.send_nearest_cars(edit self) {
-  matches = @nearby.first_come((rider, driver) => may_pair(@market, @log, rider, driver))
+  matches = @nearby.first_come((rider, driver) => may_pair(@market, @log, @barred, rider, driver))
   for (number, driver) in matches {
     invariant @fates == old @fates
     invariant every id, trip in (old @market).offers.open { @market.offers.open.get(id) == trip }
@@ -301,7 +315,7 @@ fn History.send_nearest_cars(edit self) {
 fn History.play_round(edit self) {
   rounds = @rounds_before_now()
   contenders = @nearby.contenders(
-    (rider, driver) => may_pair(@market, @log, rider, driver),
+    (rider, driver) => may_pair(@market, @log, @barred, rider, driver),
     (rider, car) => @settings.drive(car, @requests[rider].point)
       - (@requests[rider].head_start + rounds) * @settings.policy.rider_weight,
   )
@@ -321,7 +335,7 @@ fn History.play_round(edit self) {
 
   close_round(edit @market, round, answers, @settings.policy, @now)
   @hear_notices()
-  @nearby.settle((rider, driver) => may_pair(@market, @log, rider, driver))
+  @nearby.settle((rider, driver) => may_pair(@market, @log, @barred, rider, driver))
 }
 
 fn close_round(
