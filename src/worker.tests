@@ -197,6 +197,30 @@ test "a driver who keeps lapsing and coming back can't keep a round from closing
     .starts_with("lapsed cab, offer 2 ann van, round 2")
 }
 
+// The dispatcher is held up for 20 s at a time, and a car lapses in each of those, quickest first.
+// The round opens after the first hold-up, and its first plan is made after the third.
+type Spacing = Int where 12 <= it <= 20
+type Offset = Int where 0 <= it <= 11
+
+test "however steadily a fleet lapses, that costs a round only one more plan" (
+  spacing: Spacing,
+  offset: Offset,
+) {
+  asked_at = 300_500ms + 1s * offset
+  var script: List<(Duration, List<Event>)> = [(100ms, [cancel("ann"), offline("cab")])]
+  for n in 1..=12 { script.push((1s * spacing * n, [position("d{n}", n)])) }
+  script.push((asked_at, [request("ann", 0), cancel("nobody")]))
+  for n in 0..4 { script.push((asked_at + 10s + 20s * n, [cancel("nobody")])) }
+  script.push((asked_at + 85s, [cancel("ann")]))
+
+  offered_ms = output_of(script, 300s, `{"seconds":[1,2,3,4,5,6,7,8]}`).lines().filter_map(line => {
+    written = json.try_decode<OutputLine>(line) else panic("it's a notice")
+    if written.notice.value is :offer(_) { written.ms } else { none }
+  })
+
+  expect offered_ms.first() is some(ms) and ms <= (asked_at + 4 * 20s).ms()
+}
+
 test "whatever holds up the worker, a driver lapses once for each silence, and gets no offer in it" (
   seed: u32,
 ) {
