@@ -4,7 +4,8 @@
 1. No driver or rider has two live offers, or gets an offer during a trip.
 2. A declined pairing is never offered again.
 3. Each round makes as many matches as its known pickup times allow, at the lowest weighted cost
-   for that many.
+   for that many. Once a lapse has spoiled its plan, that's among the drivers who aren't about to
+   lapse, as README.md says.
 4. A pickup is confirmed only when its driver accepts an offer that is still live, and only once.
 5. Nobody who is left unmatched is forgotten, and being passed over only helps them next time.
 6. The routing service is never called faster than its limit, and its trouble never holds up an
@@ -77,7 +78,8 @@
 - An event that's read while a round is being solved takes effect just after it, so a rider who
   cancels then may get an offer that's withdrawn at once. But if a decline bars one of the planned
   matches, the round is solved again. So it is if a planned driver has lapsed by then, and that
-  driver is out of the round even if they come back, so that it's sure to close.
+  driver is out of the round even if they come back, so that it's sure to close. One who was only
+  about to lapse is back in the round's next plan, if it needs another and they've reported by then.
 - Until the dropoff, a cancel or a sign-off cancels a confirmed pickup. After a sign-off, the rider
   waits again. Only a replay knows of boarding, and README.md says what that changes.
 

@@ -70,6 +70,14 @@ The driver is dropped and loses their weight, and their next `position` signs th
 puts off a lapse, from the accept on: they lapse as it ends, if they're still silent. Without the
 option, a driver stays until `offline`.
 
+A round is solved again if a driver in its plan lapses meanwhile. So that this doesn't go on and on,
+**that round then leaves out the drivers who are about to lapse**, and its plan is the best for
+everyone else. Those are the drivers who would lapse within twice the time that its last plan took,
+but within 5 seconds at most, or half of `--silence` if that's less. They stay signed on and keep
+their weight. With 20,000 riders and cars, and a tenth of the positions lost, the first offer comes
+about a tenth later than without `--silence`. A round whose every plan takes longer than those limits
+may still be solved many times.
+
 **Leaving twice.** A driver whose sign-off or lapse ends an offer or a pickup may be offered that
 request once more. If it happens again, the pairing is barred until the request ends, as it is after
 an ignored offer.
@@ -186,8 +194,9 @@ every position is one, and nobody is served, takes about 90.
   it leaves with none though it had a time for them.
 - A round's offers, and its `offer` notices, are the best plan for its answers: no other has more
   matches, and none with as many has a lower weighted cost. Every time that it was given counts,
-  unless one of the two has left or is busy, the pairing was declined or ignored, or the driver fell
-  silent while they were in an earlier plan for that round.
+  unless one of the two has left or is busy, the pairing is barred, or the driver was left out.
+- A round leaves a driver out only once a lapse has spoiled one of its plans, and only if it was their
+  lapse, or they're within 5 seconds, and half the silence time, of lapsing.
 - A position keeps its driver from being silent for exactly the silence time, and no other event
   does. Without `--silence`, nobody is silent. The worker makes no offer to a silent driver.
 - A driver who isn't silent stays until they sign off. Each look for lapses drops every driver who
@@ -224,8 +233,7 @@ stop with no output. That none ever is, is only tested.
   offered.
 - When lapses are looked for, their order and their notices, and that a silent driver lapses as their
   trip ends. So is which positions count, of those that are read during a solve or are in a replay's
-  log, and that lapses can't keep a round from closing. They can delay a very large one by a minute
-  or more (REVIEWS.md, bug 2).
+  log, and that lapses can't keep a round from closing, or hold it up for long.
 - Which cars are asked about and in what order, reading the service's replies, the rate itself and
   the pause after a 429. So is that routing trouble never holds up an answer to an offer, even
   if nobody reads standard error, and that a service which replies in time has every call used.

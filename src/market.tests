@@ -253,6 +253,50 @@ test "only a late decline of a planned pairing bars a solved round" {
   expect not [decline(2), accept(1), cancel("ann")].any(event => market.bars(event, solved))
 }
 
+// Car n is n blocks from Ann. It's now `silence`, so the first has just lapsed. The next three will
+// in 1 s, 3 s and 5 s, and the last has just reported.
+fn spoiled_round(silence: Duration) -> (Market, OpenRound) {
+  var market = Market.new(silence)
+  for n, reported in [0s, 1s, 3s, 5s, silence] {
+    _ = market.hear_at(reported, [position("d{n}", n)])
+  }
+
+  _ = market.hear([request("ann", 0)], silence)
+  var round = market.open_round(policy.reach)
+  round.note_spoilers([DriverId("d0")])
+  (market, round)
+}
+
+test "a spoiled round does without those who'd lapse in twice its solve time, within limits" {
+  (silence, solve_time, driver) = each(
+    (12s, 0s, "d1"),
+    (12s, 499ms, "d1"),
+    (12s, 500ms, "d2"),
+    (12s, 2s, "d3"),
+    (12s, 1h, "d4"),
+    (6s, 1h, "d3"),
+  )
+  var (market, round) = spoiled_round(silence)
+  market.leave_out_lapsing(edit round, solve_time, silence)
+  market.finish_round(round, round.questions.map(answer), silence)
+  expect market.hear([], silence) == "offer 1 ann {driver}, round 1"
+}
+
+test "a driver who reports is back in the next plan, unless their lapse has spoiled one" {
+  var (market, round) = spoiled_round(12s)
+  market.leave_out_lapsing(edit round, 500ms, 12s)
+  _ = market.hear_at(12_500ms, [position("d0", 0), position("d1", 1)])
+  market.leave_out_lapsing(edit round, 500ms, 12_500ms)
+  expect round.left_out.keys() == [DriverId("d0")]
+}
+
+test "a round that no lapse has spoiled leaves nobody out" {
+  market = with_silence(10s)
+  var round = market.open_round(policy.reach)
+  market.leave_out_lapsing(edit round, 1h, 9s)
+  expect round.left_out.is_empty()
+}
+
 test "a far rider gains weight until they beat a stream of nearer ones" {
   var market = market_of([request("far", 5), position("cab", 0)])
   for n in 1..=3 {

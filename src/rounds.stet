@@ -32,6 +32,8 @@ pub type OpenRound {
   pub readonly questions: List<Question>,
   // The drivers whose lapse has spoiled a plan for this round. If they could come back into it, a
   // fleet that keeps lapsing could keep it from ever closing.
+  pub readonly spoiled_by: Set<DriverId> = Set(),
+  // Those, and the drivers who might lapse before the next plan is ready.
   pub readonly left_out: Set<DriverId> = Set(),
 }
   claim every subject in @subjects { @requests.has(subject.request) }
@@ -88,7 +90,7 @@ pub fn Market.open_round(self, reach: Reach) -> OpenRound {
     result.requests.has(key) == (@is_current(key) and not @offers.holds_rider(key.rider))
   }
 
-  claim result.left_out.is_empty()
+  claim result.spoiled_by.is_empty() and result.left_out.is_empty()
 
   // Each question has the places of the very people that its answer will be used for.
   claim result.questions.size == result.subjects.size
@@ -112,7 +114,7 @@ pub fn Market.open_round_among(
     result.requests.has(key) == (@is_current(key) and waiting.has(key.rider))
   }
 
-  claim result.left_out.is_empty()
+  claim result.spoiled_by.is_empty() and result.left_out.is_empty()
   claim result.questions.size == result.subjects.size
   claim every at, subject in result.subjects { @is_asked_by(subject, result.questions[at]) }
 
@@ -140,7 +142,28 @@ pub fn Market.open_round_among(
   }
 }
 
-pub fn OpenRound.leave_out(edit self, drivers: [DriverId]) { @left_out.extend(drivers) }
+pub fn OpenRound.note_spoilers(edit self, drivers: [DriverId]) { @spoiled_by.extend(drivers) }
+
+// In a large fleet, somebody lapses during every solve. So once a lapse has spoiled a plan, the
+// next does without the drivers who would lapse within twice the last `solve_time`.
+pub fn Market.leave_out_lapsing(self, edit round: OpenRound, solve_time: Duration, now: Duration) {
+  // Nobody else is left out unless a plan was spoiled and they're within a few seconds of lapsing.
+  // Nor are they in the first half of the silence time, or a short one could leave out everybody.
+  claim every driver in round.left_out {
+    round.spoiled_by.has(driver)
+      or (not round.spoiled_by.is_empty()
+        and @silences.is_silent(driver, now + 5s)
+        and @silences.limit is some(silence)
+        and @silences.is_silent(driver, now + silence / 2))
+  }
+
+  claim every driver in round.spoiled_by { round.left_out.has(driver) }
+
+  round.left_out = round.spoiled_by
+  if round.spoiled_by.is_empty() { return }
+  margin = min(2 * solve_time, min(5s, (@silences.limit else return) / 2))
+  round.left_out.extend(@drivers.keys().filter(id => @silences.is_silent(id, now + margin)))
+}
 
 pub fn Market.gather(
   self,

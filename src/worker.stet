@@ -136,6 +136,8 @@ type Dispatcher {
   phase: Phase,
   next_round: Duration,
   market: Market,
+  // How long the latest plan took to make.
+  solve_time: Duration = 0s,
   // Messages that have left the inbox, and come before those that are still in it.
   unhandled: List<Message> = [],
   has_input_ended: Bool = false,
@@ -154,7 +156,11 @@ fn Dispatcher.run(edit self) {
 
     answers = @handle_messages()
     @print_notices(@now())
-    if answers is some(times) { @close_round(times) }
+    if answers is some(times) {
+      @leave_out_lapsing()
+      @close_round(times)
+    }
+
     if @phase is :gathering and (@has_input_ended or @now() >= @next_round) { @open_round() }
   }
 
@@ -207,6 +213,13 @@ fn Dispatcher.open_round(edit self) {
   if queue.put(to_route, round.questions) { @phase = :routing(round, @has_input_ended) }
 }
 
+fn Dispatcher.leave_out_lapsing(edit self) {
+  @unhandled.append(queue.drain(inbox))
+  @hear_waiting_positions()
+  now = @now()
+  if edit @phase is :routing(round, _) { @market.leave_out_lapsing(edit round, @solve_time, now) }
+}
+
 fn Dispatcher.close_round(edit self, answers: [Answer]) {
   // A round is only closed with the best plan for these answers, and for the market as it is now.
   claim before Market.close_round(_, solved, policy, _) {
@@ -215,13 +228,14 @@ fn Dispatcher.close_round(edit self, answers: [Answer]) {
       and (old @market).is_best_plan(round, answers, policy, solved.plan())
   }
 
-  // A driver is only left out of a round for having fallen silent.
-  claim before OpenRound.leave_out(_, drivers) {
+  // A driver only spoils a plan by having fallen silent.
+  claim before OpenRound.note_spoilers(_, drivers) {
     last Market.silent_drivers returned found and found == drivers
   }
 
   :routing(round, is_last) = @phase else panic("answers are for a round")
-  gathered = @market.gather(round, answers, @config.policy, @now())
+  began = @now()
+  gathered = @market.gather(round, answers, @config.policy, began)
   solved = cores.compute(() => gathered.solve()) else return
 
   // If a decline that was read meanwhile bars a planned match, or a planned driver has fallen
@@ -230,10 +244,11 @@ fn Dispatcher.close_round(edit self, answers: [Answer]) {
   @unhandled.append(queue.drain(inbox))
   @hear_waiting_positions()
   now = @now()
+  @solve_time = now - began
   silent = @market.silent_drivers(solved, now)
   if not silent.is_empty()
       or @unhandled.any(message => message is :event(event, _, _) and @market.bars(event, solved)) {
-    if edit @phase is :routing(open, _) { open.leave_out(silent) }
+    if edit @phase is :routing(open, _) { open.note_spoilers(silent) }
     @unhandled.push(:answers(answers))
     return
   }
