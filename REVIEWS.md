@@ -1,5 +1,8 @@
 # Reviews
 
+Each is of the program as it was then. Of the bugs, only 5 is still open. A `dropoff` can now name its
+trip, and a replay's car now finishes its trip before it signs off.
+
 ## 2027-01-09, of 55c1b88
 
 Two bugs, both with `--silence`. None was found without it.
