@@ -175,7 +175,7 @@ A day of 20,000 requests and 500 cars takes under half a second for each history
 if there are too few cars and thousands wait, or all 20,000 ask at once. A crowd of 10,000 riders and
 20,000 free cars takes about a second in all, and 60 MB. With `--silence` and 1.4 million positions,
 the day takes 1 to 4 seconds. Each sign-on looks at the waiting riders, so a silence so short that
-every position is one, and nobody is served, takes about 90.
+every position is one, and nobody is served, takes about 90 seconds.
 
 ## What's proved, and what's tested
 
@@ -212,8 +212,8 @@ every position is one, and nobody is served, takes about 90.
   A line is worked out from just the log and its own settings, with no other window and no clock.
 - A replay's offers are made by the worker's market, so the rules above on offers, declines and
   pickups hold there too. Each of its rounds is the best plan for the times and weights it's given.
-- In a replay, nothing but its own dropoff ends a trip whose rider has boarded, so that car isn't
-  offered meanwhile. That the dropoff comes at the right time is only tested.
+- In a replay, no line of the log, reply, expiry, lapse or matching ends a trip whose rider has
+  boarded, and its car isn't offered while it lasts. That its dropoff comes on time is only tested.
 
 These proofs begin at an event and its time, or at a round's answers, and end at the notices or
 figures that are ready for output. In the worker, an event's time is when it's read, and not when it
