@@ -1,8 +1,12 @@
 # Notes
 
 ## Rules that must always hold
-1. No driver or rider has two live offers, or gets an offer during a trip.
-2. A declined pairing is never offered again.
+Rules 1 to 4 hold in a replay as well as in the worker.
+
+1. No driver or rider has two live offers, or gets an offer during a trip. So in a replay, no car is
+   offered while a rider is aboard.
+2. A declined pairing is never offered again. However often a driver leaves and comes back, one
+   request is offered their car at most twice.
 3. Each round makes as many matches as its known pickup times allow, at the lowest weighted cost
    for that many. Once a lapse has spoiled its plan, that's among the drivers who aren't about to
    lapse, as README.md says.
@@ -18,73 +22,77 @@
      car, so the next call has that car too.
    - With `--rider-weight 0`, newcomers win the rider's nearest cars in every round, and those come
      free again in time for the next.
-8. Riders whom the service can't route never keep it from being asked about the others.
-9. Each history of a replay counts every request exactly once: served, canceled or unserved.
-10. A history's line depends only on the log and its own settings, never on the other windows or the
-    machine's speed.
-11. Rules 1 to 4, on offers, declines and best rounds, hold in a replay too.
-12. Without `--silence`, nobody lapses and no answer depends on how long a driver has been quiet.
-13. No offer is made to a driver whose latest `position` is the silence time old, or older.
-14. A driver who keeps reporting in time never lapses.
-15. However often a driver leaves and comes back, one request is offered their car at most twice.
-16. A `dropoff` that names an offer never ends any other trip.
-17. In a replay, no car is offered while a rider is aboard.
+8. Riders whom the service can't route never keep it from being asked about the others. This has a
+   limit. A crowd that shares one car with a route, beside many cars with none, gets a time from each
+   call and so keeps its place. It can use all of each round's calls, so that a rider elsewhere waits
+   for minutes.
+9. With `--silence`, a driver who keeps reporting in time never lapses, and no offer is made to one
+   whose latest `position` is the silence time old, or older.
+10. A `dropoff` that names an offer never ends any other trip.
+11. Each history of a replay counts every request exactly once: served, canceled or unserved. Its
+    line depends only on the log and its own settings, never on the other windows or the machine's
+    speed.
 
 ## Other rules
-- A weight is a credit, so whoever has waited is cheaper to match.
-- An ignored pairing is barred until that request ends. A declined one is barred for the whole run,
-  even for the rider's later requests.
+
+### Rounds and weights
 - Rounds begin a window apart, or as soon as the last one closes if it overran. There's no round
   while nobody is waiting. A rider who arrives during a round waits for the next.
-- Each rider ranks the cars in reach, nearest first. A round asks about their first `--candidates`,
-  and they reserve the first that no earlier rider has, which is asked about too. Riders who could
-  reserve a car are asked about first, and then the longest waiting.
-- Of cars that are equally near, to the millimeter, the one that signed on earlier comes first. A
-  driver who signs off and on again counts from the later time.
-- A car that gets null ranks behind every other car in reach, for that request alone. Among such
-  cars, the one whose latest null is oldest comes first, and then the nearer. An answer with a time
-  puts it back in its usual place. A new position doesn't, nor does signing off and on, and a failed
-  call says nothing about any car. Each such car takes about 100 bytes until the request ends.
-- Each request is forgiven its first call that gives nothing usable. Each later one sends the rider
-  to the back of the queue for calls, and they keep their weight. A call that's `not_asked` counts
-  as neither.
-- A call is never retried within a round, even if its connection drops.
-- A call counts against the limit when it begins, for 1.1 seconds, to allow for delay on the way.
-- If standard error is full, the line about failed calls waits for room, and is lost if the run
-  ends first.
-- A 429 pauses routing for its Retry-After, up to a day, or else for a second. It counts as
-  `not_asked`.
-- If two cars are equally quick, first come takes the one that's nearer in a straight line.
-- A pickup time is from where the car was when the round began, and is used in that round only.
+- An event that's read while a round is being solved takes effect just after it, so a rider who
+  cancels then may get an offer that's withdrawn at once. But the round is solved again if a planned
+  match has been declined by then, or a planned driver has lapsed. That driver is out of the round
+  even if they come back, so that it's sure to close. One who was left out only for being about to
+  lapse is back in the round's next plan, if it needs another and they've reported by then.
 - A rider is carried forward by each round that leaves them out, and by each offer or pickup that a
   driver lets fall. Riders wait until they cancel.
 - A driver is carried forward only by a round that knew a time for them, so a quiet hour earns no
   weight. A dropoff, a decline, an ignored offer, signing off or a lapse resets it.
-- A driver stays signed on until `offline` or a lapse. A position doesn't end a trip.
-- A lapse waits for a trip to end, so a rider whose driver goes silent after accepting stays with
-  that driver until they cancel.
+- If two cars are equally quick, first come takes the one that's nearer in a straight line.
+
+### Routing calls
+- Each rider ranks the cars in reach, nearest first. Of cars that are equally near, to the
+  millimeter, the one whose latest sign-on is earlier comes first. A round asks about a rider's first
+  `--candidates`, and they reserve the first that no earlier rider has, which is asked about too.
+- A car that gets null ranks behind every other car in reach, for that request alone. Among such
+  cars, the one whose latest null is oldest comes first, and then the nearer. Only an answer with a
+  time puts it back in its usual place: a new position, a sign-off, a lapse or a failed call doesn't.
+  Each such car takes about 100 bytes until the request ends.
+- Riders who could reserve a car are asked about first, and then the longest waiting. This has a
+  limit: when calls are short, a later rider can get the call of one who has waited longer. With
+  `--routing-rate 10 --routing-calls 50 --routing-time 10s`, a round's 100 calls went to the first 91
+  of 200 riders, and to nine from much farther back.
+- Each request is forgiven its first call that gives nothing usable. Each later one sends the rider
+  to the back of the queue for calls, and they keep their weight. A call that's `not_asked` counts
+  as neither.
+- A pickup time is from where the car was when the round began, and is used in that round only.
+- A call is never retried within a round, even if its connection drops. It counts against the limit
+  when it begins, for 1.1 seconds, to allow for delay on the way.
+- A 429 pauses routing for its Retry-After, up to a day, or else for a second. It counts as
+  `not_asked`.
+- If standard error is full, the line about failed calls waits for room, and is lost if the run
+  ends first.
+
+### Offers, trips and lapses
+- A pairing is barred in three ways, and stays barred after a sign-off or a lapse:
+  - A decline bars it for the whole run, even for the rider's later requests. So does the decline of
+    an offer that has expired or been withdrawn, which also ends any newer live offer of that
+    pairing. Declines and unanswered offers therefore take memory until the run ends.
+  - An ignored offer bars it until that request ends.
+  - So does the second time that the driver's sign-off or lapse, in any mix, ends that request's offer
+    or pickup. After the first, the two may be paired again. Each request counts each driver
+    separately.
+- A position doesn't end a trip. Until the dropoff, a cancel or a sign-off cancels a confirmed
+  pickup, and after a sign-off the rider waits again. Only a replay knows of boarding.
+- Lapses and expiries come in the order that they fall due. At the same moment, an expiry comes
+  first, and drivers lapse in the order of their latest positions. A lapse waits for a trip to end,
+  so a rider whose driver goes silent after accepting stays with that driver until they cancel.
 - A reply or a position is timed when it's read. An accept exactly at the deadline, or at its
   driver's lapse, is too late. Reading stops while a million events (about 150 MB) wait to be
   handled, as they may if nobody reads the output. A reply behind those is timed late, and may be
   refused, and a position may come after its driver's lapse.
-- Lapses and expiries come in the order that they fall due. At the same moment, an expiry comes
-  first, and drivers lapse in the order of their latest positions.
-- The first time that a driver's sign-off or lapse ends a request's offer or pickup, the two may be
-  paired again. The second time, of either kind, bars that pairing until the request ends. Each
-  request counts each driver separately.
-- Whatever is barred stays barred after a sign-off or a lapse, and a null stays too.
-- A decline of an offer that has expired or been withdrawn still bars the pairing, and ends any
-  newer live offer of it. So declines and unanswered offers take memory until the run ends.
-- An event that's read while a round is being solved takes effect just after it, so a rider who
-  cancels then may get an offer that's withdrawn at once. But if a decline bars one of the planned
-  matches, the round is solved again. So it is if a planned driver has lapsed by then, and that
-  driver is out of the round even if they come back, so that it's sure to close. One who was only
-  about to lapse is back in the round's next plan, if it needs another and they've reported by then.
-- Until the dropoff, a cancel or a sign-off cancels a confirmed pickup. After a sign-off, the rider
-  waits again. Only a replay knows of boarding, and README.md says what that changes.
 
-## Other rules of a replay
-- Its clock counts whole milliseconds, so a fraction of one in an option is dropped.
+### Replays
+- A replay's clock counts whole milliseconds, so a fraction of one in an option is dropped.
 - The worker's `--window` and `--routing-…` options are refused, since they'd have no effect.
 - An `accept`, `decline` or `dropoff` in the log is malformed. An unknown field is skipped.
 - A drive's meters are along the ground, as the radius is.
