@@ -40,7 +40,7 @@ claim before client.new_pool(quiet: is_quiet) { is_quiet }
 
 // Nothing closes a round except the functions that are proved to close it with the best plan.
 claim never uses market.Market.close_round except [
-  worker.Dispatcher.close_round,
+  worker.Dispatcher.try_to_close_round,
   history.close_round,
 ]
 

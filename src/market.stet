@@ -1,6 +1,6 @@
 // The riders, the drivers and their offers, and what each event does to them. Nothing here uses a
 // port: the time is passed in, measured from the start of the run, and notices are queued.
-part rounds, round_rules
+part rounds, round_rules, spoiled_plans
 
 import ./assignment { Assignment }
 import ./batches { Batch, BatchRider, PickupTime, Seconds }

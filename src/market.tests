@@ -243,19 +243,21 @@ test "a late decline during a round keeps that pairing out of it" {
 }
 
 // Offer 1 was for Ann and the cab. Wherever she asks from next, she and Bo each get the nearer car.
-test "only a late decline of a planned pairing bars a solved round" {
+test "only a late decline of a planned pairing spoils a plan" {
   (ann, bo, is_planned) = each((0, 9, true), (9, 0, false))
   var market = with_one_offer()
   _ = market.hear([cancel("ann"), request("bo", bo), request("ann", ann), position("van", 8)])
   round = market.open_round(policy.reach)
   solved = market.gather(round, round.questions.map(answer), policy, 0s).solve()
-  expect market.bars(decline(1), solved) == is_planned
-  expect not [decline(2), accept(1), cancel("ann")].any(event => market.bars(event, solved))
+  expect market.declines_planned_match(decline(1), solved) == is_planned
+  expect not [decline(2), accept(1), cancel("ann")].any(
+    event => market.declines_planned_match(event, solved)
+  )
 }
 
 // Car n is n blocks from Ann. It's now `silence`, so the first has just lapsed. The next three will
 // in 1 s, 3 s and 5 s, and the last has just reported.
-fn spoiled_round(silence: Duration) -> (Market, OpenRound) {
+fn spoiled_round(silence: Duration, solve_time: Duration) -> (Market, OpenRound) {
   var market = Market.new(silence)
   for n, reported in [0s, 1s, 3s, 5s, silence] {
     _ = market.hear_at(reported, [position("d{n}", n)])
@@ -263,7 +265,7 @@ fn spoiled_round(silence: Duration) -> (Market, OpenRound) {
 
   _ = market.hear([request("ann", 0)], silence)
   var round = market.open_round(policy.reach)
-  round.note_spoilers([DriverId("d0")])
+  market.leave_out_lapsing(edit round, [DriverId("d0")], solve_time, silence)
   (market, round)
 }
 
@@ -276,24 +278,22 @@ test "a spoiled round does without those who'd lapse in twice its solve time, wi
     (12s, 1h, "d4"),
     (6s, 1h, "d3"),
   )
-  var (market, round) = spoiled_round(silence)
-  market.leave_out_lapsing(edit round, solve_time, silence)
+  var (market, round) = spoiled_round(silence, solve_time)
   market.finish_round(round, round.questions.map(answer), silence)
   expect market.hear([], silence) == "offer 1 ann {driver}, round 1"
 }
 
 test "a driver who reports is back in the next plan, unless their lapse has spoiled one" {
-  var (market, round) = spoiled_round(12s)
-  market.leave_out_lapsing(edit round, 500ms, 12s)
+  var (market, round) = spoiled_round(12s, 500ms)
   _ = market.hear_at(12_500ms, [position("d0", 0), position("d1", 1)])
-  market.leave_out_lapsing(edit round, 500ms, 12_500ms)
+  market.leave_out_lapsing(edit round, [], 500ms, 12_500ms)
   expect round.left_out.keys() == [DriverId("d0")]
 }
 
 test "a round that no lapse has spoiled leaves nobody out" {
   market = with_silence(10s)
   var round = market.open_round(policy.reach)
-  market.leave_out_lapsing(edit round, 1h, 9s)
+  market.leave_out_lapsing(edit round, [], 1h, 9s)
   expect round.left_out.is_empty()
 }
 

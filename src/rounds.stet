@@ -30,11 +30,8 @@ pub type OpenRound {
   requests: List<RequestKey>,
   subjects: List<Subject>,
   pub readonly questions: List<Question>,
-  // The drivers whose lapse has spoiled a plan for this round. If they could come back into it, a
-  // fleet that keeps lapsing could keep it from ever closing.
-  pub readonly spoiled_by: Set<DriverId> = Set(),
-  // Those, and the drivers who might lapse before the next plan is ready.
-  pub readonly left_out: Set<DriverId> = Set(),
+  // The drivers whom the next plan does without. Only `leave_out_lapsing` changes this.
+  pub readonly left_out: Map<DriverId, WhyLeftOut> = Map(),
 }
   claim every subject in @subjects { @requests.has(subject.request) }
   // The requests are in order of arrival, which is the order that first come serves them in.
@@ -90,7 +87,7 @@ pub fn Market.open_round(self, reach: Reach) -> OpenRound {
     result.requests.has(key) == (@is_current(key) and not @offers.holds_rider(key.rider))
   }
 
-  claim result.spoiled_by.is_empty() and result.left_out.is_empty()
+  claim result.left_out.is_empty()
 
   // Each question has the places of the very people that its answer will be used for.
   claim result.questions.size == result.subjects.size
@@ -114,7 +111,7 @@ pub fn Market.open_round_among(
     result.requests.has(key) == (@is_current(key) and waiting.has(key.rider))
   }
 
-  claim result.spoiled_by.is_empty() and result.left_out.is_empty()
+  claim result.left_out.is_empty()
   claim result.questions.size == result.subjects.size
   claim every at, subject in result.subjects { @is_asked_by(subject, result.questions[at]) }
 
@@ -140,29 +137,6 @@ pub fn Market.open_round_among(
       to: pickups[list.rider],
     }),
   }
-}
-
-pub fn OpenRound.note_spoilers(edit self, drivers: [DriverId]) { @spoiled_by.extend(drivers) }
-
-// In a large fleet, somebody lapses during every solve. So once a lapse has spoiled a plan, the
-// next does without the drivers who would lapse within twice the last `solve_time`.
-pub fn Market.leave_out_lapsing(self, edit round: OpenRound, solve_time: Duration, now: Duration) {
-  // Nobody else is left out unless a plan was spoiled and they're within a few seconds of lapsing.
-  // Nor are they in the first half of the silence time, or a short one could leave out everybody.
-  claim every driver in round.left_out {
-    round.spoiled_by.has(driver)
-      or (not round.spoiled_by.is_empty()
-        and @silences.is_silent(driver, now + 5s)
-        and @silences.limit is some(silence)
-        and @silences.is_silent(driver, now + silence / 2))
-  }
-
-  claim every driver in round.spoiled_by { round.left_out.has(driver) }
-
-  round.left_out = round.spoiled_by
-  if round.spoiled_by.is_empty() { return }
-  margin = min(2 * solve_time, min(5s, (@silences.limit else return) / 2))
-  round.left_out.extend(@drivers.keys().filter(id => @silences.is_silent(id, now + margin)))
 }
 
 pub fn Market.gather(
@@ -260,7 +234,7 @@ fn Market.usable_times(
   self,
   subject: Subject,
   answer: Answer,
-  left_out: Set<DriverId>,
+  left_out: Map<DriverId, WhyLeftOut>,
 ) -> List<Match> {
   claim every known: Match {
     result.has(known)
@@ -289,32 +263,6 @@ fn count_calls(answers: [Answer]) -> Calls {
     not_asked: answers.count(answer => answer is :not_asked),
     first_failure: first_failure(answers),
   }
-}
-
-// Whether this event declines a pairing that the round is about to offer. Those people are free, so
-// only the decline of an offer that has ended can do that.
-pub fn Market.bars(self, event: Event, solved: Solved) -> Bool {
-  :decline(reply) = event else return false
-  pair = @offers.unanswered.get(reply.offer) else return false
-  Solved { round, best } = solved
-  best.matching.map(at => round.batch.times[at]).any(time => {
-    round.riders.key_at(time.rider) == pair.rider
-      and round.drivers.key_at(time.driver) == pair.driver
-  })
-}
-
-// The drivers whom the round is about to offer a ride, though they've fallen silent.
-pub fn Market.silent_drivers(self, solved: Solved, now: Duration) -> List<DriverId> {
-  claim every driver: DriverId {
-    result.has(driver)
-      == (@silences.is_silent(driver, now)
-        and any planned in solved.plan() { planned.pair.driver == driver })
-  }
-
-  Solved { round, best } = solved
-  best.matching
-    .map(at => copy round.drivers.key_at(round.batch.times[at].driver))
-    .filter(driver => @silences.is_silent(driver, now))
 }
 
 pub fn Market.close_round(edit self, solved: Solved, policy: Policy, now: Duration) {

@@ -11,8 +11,9 @@ import queue
 import tasks
 import web
 import ./events { Event }
-import ./market { Gathered, Market, OpenRound, Policy }
+import ./market { Gathered, Market, OpenRound, Policy, Solved }
 import ./notices { Notice }
+import ./people { DriverId }
 import ./questions { Answer, Question, first_failure }
 import ./routing
 
@@ -136,8 +137,6 @@ type Dispatcher {
   phase: Phase,
   next_round: Duration,
   market: Market,
-  // How long the latest plan took to make.
-  solve_time: Duration = 0s,
   // Messages that have left the inbox, and come before those that are still in it.
   unhandled: List<Message> = [],
   has_input_ended: Bool = false,
@@ -156,11 +155,7 @@ fn Dispatcher.run(edit self) {
 
     answers = @handle_messages()
     @print_notices(@now())
-    if answers is some(times) {
-      @leave_out_lapsing()
-      @close_round(times)
-    }
-
+    if answers is some(times) { @finish_round(times) }
     if @phase is :gathering and (@has_input_ended or @now() >= @next_round) { @open_round() }
   }
 
@@ -213,68 +208,6 @@ fn Dispatcher.open_round(edit self) {
   if queue.put(to_route, round.questions) { @phase = :routing(round, @has_input_ended) }
 }
 
-fn Dispatcher.leave_out_lapsing(edit self) {
-  @unhandled.append(queue.drain(inbox))
-  @hear_waiting_positions()
-  now = @now()
-  if edit @phase is :routing(round, _) { @market.leave_out_lapsing(edit round, @solve_time, now) }
-}
-
-fn Dispatcher.close_round(edit self, answers: [Answer]) {
-  // A round is only closed with the best plan for these answers, and for the market as it is now.
-  claim before Market.close_round(_, solved, policy, _) {
-    policy == (old @config).policy
-      and (old @phase) is :routing(round, _)
-      and (old @market).is_best_plan(round, answers, policy, solved.plan())
-  }
-
-  // A driver only spoils a plan by having fallen silent.
-  claim before OpenRound.note_spoilers(_, drivers) {
-    last Market.silent_drivers returned found and found == drivers
-  }
-
-  :routing(round, is_last) = @phase else panic("answers are for a round")
-  began = @now()
-  gathered = @market.gather(round, answers, @config.policy, began)
-  solved = cores.compute(() => gathered.solve()) else return
-
-  // If a decline that was read meanwhile bars a planned match, or a planned driver has fallen
-  // silent, that's handled first, and the round is solved again. Other events wait, or a busy
-  // market could keep a round from ever closing.
-  @unhandled.append(queue.drain(inbox))
-  @hear_waiting_positions()
-  now = @now()
-  @solve_time = now - began
-  silent = @market.silent_drivers(solved, now)
-  if not silent.is_empty()
-      or @unhandled.any(message => message is :event(event, _, _) and @market.bars(event, solved)) {
-    if edit @phase is :routing(open, _) { open.note_spoilers(silent) }
-    @unhandled.push(:answers(answers))
-    return
-  }
-
-  @phase = if is_last { :finished } else { :gathering }
-  @market.close_round(solved, @config.policy, now)
-  @print_notices(now)
-}
-
-// A position that was read in time breaks its driver's silence, though it hasn't been handled yet.
-// One that came too late has to wait, since it follows their lapse.
-fn Dispatcher.hear_waiting_positions(edit self) {
-  claim every round: Gathered {
-    if (old @market).is_ready_for(round) { @market.is_ready_for(round) }
-  }
-
-  claim identical(@config, old @config)
-
-  for message in @unhandled {
-    if message is :event(:position(position), _, read_at)
-        and not @market.silences.is_silent(position.driver, read_at) {
-      @market.hear_from(position.driver, read_at)
-    }
-  }
-}
-
 fn Dispatcher.print_notices(edit self, now: Duration) {
   ms = now.ms()
   var lines = ""
@@ -284,4 +217,90 @@ fn Dispatcher.print_notices(edit self, now: Duration) {
 
   // The notices have left the market, so a signal mustn't stop them from being written.
   if not lines.is_empty() { tasks.uncanceled(forever, () => io.write_stdout(lines)) }
+}
+
+// ## Finishing a round
+
+// If a plan was spoiled only by a decline, there are no `silent_drivers`.
+type Attempt = closed | spoiled(silent_drivers: List<DriverId>, solve_time: Duration) | canceled
+
+// Solves the round until a plan can be offered. spoiled_plans.stet says what can spoil one, and why
+// that doesn't go on for good.
+fn Dispatcher.finish_round(edit self, answers: [Answer]) {
+  // Only the drivers who spoiled the last plan are left out for having done so.
+  claim before Market.leave_out_lapsing(_, _, drivers, _, _) {
+    last Dispatcher.try_to_close_round returned :spoiled(found, _) and found == drivers
+  }
+
+  while @try_to_close_round(answers) is :spoiled(silent_drivers, solve_time) {
+    if tasks.is_canceled() { return }
+
+    // What spoiled the plan takes effect before the next is made.
+    _ = @handle_messages()
+    @print_notices(@now())
+
+    now = @read_ahead()
+    :routing(round, _) = edit @phase else panic("the round is still open")
+    @market.leave_out_lapsing(edit round, silent_drivers, solve_time, now)
+  }
+}
+
+// Makes one plan, and closes the round with it unless it was spoiled meanwhile.
+fn Dispatcher.try_to_close_round(edit self, answers: [Answer]) -> Attempt {
+  // A round is only closed with the best plan for these answers, and for the market as it is now.
+  claim before Market.close_round(_, solved, policy, _) {
+    policy == (old @config).policy
+      and (old @phase) is :routing(round, _)
+      and (old @market).is_best_plan(round, answers, policy, solved.plan())
+  }
+
+  // A driver only spoils a plan by having fallen silent.
+  claim if succeeds and result is :spoiled(drivers, _) {
+    last Market.silent_drivers returned found and found == drivers
+  }
+
+  :routing(round, is_last) = @phase else panic("answers are for a round")
+  began = @now()
+  gathered = @market.gather(round, answers, @config.policy, began)
+  solved = cores.compute(() => gathered.solve()) else return :canceled
+
+  now = @read_ahead()
+  silent_drivers = @market.silent_drivers(solved, now)
+  if not silent_drivers.is_empty() or @has_unhandled_decline(solved) {
+    return :spoiled(silent_drivers, now - began)
+  }
+
+  @phase = if is_last { :finished } else { :gathering }
+  @market.close_round(solved, @config.policy, now)
+  @print_notices(now)
+  :closed
+}
+
+fn Dispatcher.has_unhandled_decline(self, solved: Solved) -> Bool {
+  @unhandled.any(
+    message => message is :event(event, _, _) and @market.declines_planned_match(event, solved)
+  )
+}
+
+// Moves the inbox to `unhandled`, so that a plan can be checked against events that haven't been
+// handled. Returns the time, at which the market now knows who is silent.
+//
+// For that, a position that was read in time breaks its driver's silence at once. One that came too
+// late has to wait, since it follows their lapse.
+fn Dispatcher.read_ahead(edit self) -> Duration {
+  claim every round: Gathered {
+    if (old @market).is_ready_for(round) { @market.is_ready_for(round) }
+  }
+
+  claim identical(@config, old @config)
+
+  @unhandled.append(queue.drain(inbox))
+  for message in @unhandled {
+    if message is :event(:position(position), _, read_at)
+        and not @market.silences.is_silent(position.driver, read_at) {
+      @market.hear_from(position.driver, read_at)
+    }
+  }
+
+  @now()
 }
