@@ -202,7 +202,7 @@ fn History.take_step(edit self, offer: OfferId, step: Step) {
     }
     :dropoff => {
       Pair { rider, driver } = copy (@market.offers.open.get(offer) else return).pair
-      @market.place_car(driver, @log.rides[rider].to)
+      @market.move_car(driver, @log.rides[rider].to)
       @tell_market(:dropoff(Dropoff { driver, offer }))
       if @leaving.swap_remove(driver) { @tell_market(:offline(ByDriver { driver })) }
       @update_car(driver)

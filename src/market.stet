@@ -1,10 +1,10 @@
 // The riders, the drivers and their offers, and what each event does to them. Nothing here uses a
 // port: the time is passed in, measured from the start of the run, and notices are queued.
-part rounds, round_rules, spoiled_plans
+part drivers, rounds, round_rules, spoiled_plans, replay_only
 
 import ./assignment { Assignment }
 import ./batches { Batch, BatchRider, PickupTime, Seconds }
-import ./events { Dropoff, Event }
+import ./events { Dropoff, Event, Position }
 import ./notices { Calls, EndReason, Lapsed, Notice, Refusal, Refused, RoundReport, Summary }
 import ./offers { Offer, OfferId, Offers }
 import ./people { DriverId, Pair, RiderId }
@@ -211,12 +211,12 @@ pub fn Market.apply(edit self, event: Event, line: Int, now: Duration) {
   @expire_offers(now)
   match event {
     :request(request) => @request(request.rider, request.at, now)
-    :cancel(by) => @cancel(by.rider)
-    :position(position) => {
-      @hear_from(position.driver, now)
-      @move_driver(position.driver, position.at)
+    :cancel(by) => @cancel(by.rider, now)
+    :position(Position { driver, at }) => {
+      @hear_from(driver, now)
+      if @drivers.has(driver) { @move_car(driver, at) } else { @sign_on(driver, at) }
     }
-    :dropoff(by) => @drop_off(by.driver, by.offer)
+    :dropoff(by) => @drop_off(by.driver, by.offer, now)
     :offline(by) => @sign_off(by.driver, now)
     :accept(reply) => @accept(reply.offer, now)
     :decline(reply) => @decline(reply.offer, now)
@@ -259,75 +259,6 @@ pub fn Market.expire_offers(edit self, now: Duration) {
   }
 }
 
-// No driver lapses before this, unless their trip ends.
-pub fn Market.next_lapse(self) -> Duration? { @silences.next_due() }
-
-// Drops the drivers who have fallen silent by now, each after the offers that expired first. One
-// who's on a trip lapses when it ends, or they could come back as a free car with a rider aboard.
-pub fn Market.lapse_drivers(edit self, now: Duration) {
-  // A driver who reports in time never lapses, and keeps the rest of their time.
-  claim every driver: DriverId {
-    (old @silences).is_silent(driver, now)
-      or (@drivers.has(driver) == (old @drivers).has(driver)
-        and @silences.latest.get(driver) == (old @silences).latest.get(driver))
-  }
-
-  // Whoever has fallen silent stays silent, and is dropped unless they're on a trip.
-  claim every driver: DriverId {
-    if (old @silences).is_silent(driver, now) { @silences.has_run_out(driver) }
-  }
-
-  claim every driver, _ in (old @silences).latest {
-    if (old @silences).is_silent(driver, now) and @drivers.has(driver) { @is_on_trip(driver) }
-  }
-
-  // Nobody is freed for another offer in the middle of a trip.
-  claim @has_only_ended_offers(old self)
-
-  while @silences.take_due(now) is some(alarm) {
-    invariant @silences.limit == old @silences.limit
-    invariant every driver: DriverId {
-      (@drivers.has(driver) == (old @drivers).has(driver)
-          and @silences.latest.get(driver) == (old @silences).latest.get(driver))
-        or ((old @silences).is_silent(driver, now)
-          and @silences.has_run_out(driver)
-          and (not @drivers.has(driver) or (old self).is_on_trip(driver)))
-    }
-
-    invariant @has_only_ended_offers(old self) and @gives_back_no_offer(old self)
-    invariant every rider, _ in old @riders { @keeps(old self, rider) }
-    invariant @offers.follows(old @offers) and identical(@offers.declined, old @offers.declined)
-    invariant pickups_in(@outbox) == pickups_in(old @outbox)
-
-    @lapse(alarm.driver, alarm.due)
-  }
-}
-
-fn Market.lapse(edit self, driver: DriverId, now: Duration) {
-  claim @drivers.has(driver) == (old self).is_on_trip(driver)
-  claim @has_other_drivers_of(old self, driver) and @has_only_ended_offers(old self)
-
-  if not @drivers.has(driver) or @offers.of_driver(driver)?.is_accepted == true { return }
-  @expire_offers(now)
-  @remove_driver(driver, :driver_lapsed, now)
-  @outbox.push(:lapsed(Lapsed { driver }))
-}
-
-// Breaks the driver's silence, and doesn't move them.
-pub fn Market.hear_from(edit self, driver: DriverId, now: Duration) {
-  claim @silences.has_heard(old @silences, driver, now)
-  claim identical(self, Market { ..old self, silences: @silences })
-
-  @silences.hear(driver, now)
-}
-
-// Moves the car, and doesn't break its driver's silence.
-pub fn Market.place_car(edit self, driver: DriverId, place: Place) {
-  require @drivers.has(driver)
-
-  @drivers[driver].place = place
-}
-
 // Withdraws the live offers, since nobody will hear their replies, and sums up the run.
 pub fn Market.stop(edit self) {
   for offer in @offers.open.values().sorted_by(offer => offer.id) {
@@ -349,29 +280,19 @@ fn Market.next_ticket(edit self) -> Ticket {
   @last_ticket
 }
 
-fn Market.cancel(edit self, rider: RiderId) {
+fn Market.cancel(edit self, rider: RiderId, now: Duration) {
   claim every driver, _ in old @drivers { @drivers.has(driver) or @silences.has_run_out(driver) }
 
   if not @riders.has(rider) { fail Refusal.unknown_rider }
   if @offers.of_rider(rider) is some(offer) {
     @withdraw(offer, :rider_canceled)
-    @lapse_after_trip(offer.pair.driver)
+    if @must_lapse(offer.pair.driver) { @lapse(offer.pair.driver, now) }
   }
 
   @riders.swap_remove(rider)
 }
 
-// A position doesn't end a trip, since a car keeps reporting while it carries someone.
-fn Market.move_driver(edit self, driver: DriverId, place: Place) {
-  if edit @drivers.get(driver) is some(known) {
-    known.place = place
-  } else {
-    ticket = @next_ticket()
-    @drivers[driver] = Driver { place, ticket }
-  }
-}
-
-fn Market.drop_off(edit self, driver: DriverId, offer: OfferId?) {
+fn Market.drop_off(edit self, driver: DriverId, offer: OfferId?, now: Duration) {
   claim every id, _ in old @drivers { @drivers.has(id) or @silences.has_run_out(id) }
 
   some(trip) = @offers.of_driver(driver) else fail Refusal.not_on_trip
@@ -379,42 +300,7 @@ fn Market.drop_off(edit self, driver: DriverId, offer: OfferId?) {
   @offers.close(trip.id)
   @riders.swap_remove(trip.pair.rider)
   @drivers[driver].times_carried = 0
-  @lapse_after_trip(driver)
-}
-
-fn Market.lapse_after_trip(edit self, driver: DriverId) {
-  proved require not @offers.holds_driver(driver)
-  claim identical(@offers, old @offers) and identical(@riders, old @riders)
-
-  if not @silences.has_run_out(driver) { return }
-  @drivers.swap_remove(driver)
-  @outbox.push(:lapsed(Lapsed { driver }))
-}
-
-fn Market.sign_off(edit self, driver: DriverId, now: Duration) {
-  if not @drivers.has(driver) { fail Refusal.unknown_driver }
-  @remove_driver(driver, :driver_offline, now)
-}
-
-fn Market.remove_driver(edit self, driver: DriverId, reason: EndReason, now: Duration) {
-  claim not @drivers.has(driver) and @has_other_drivers_of(old self, driver)
-  claim every id: OfferId {
-    @offers.open.get(id)
-      == if (old @offers).open.get(id)?.pair.driver == driver {
-        none
-      } else {
-        (old @offers).open.get(id)
-      }
-  }
-
-  if @offers.of_driver(driver) is some(offer) {
-    @withdraw(offer, reason)
-    edit rider = @riders[offer.pair.rider]
-    rider.carry_forward(now)
-    if not rider.left_by.add(driver) { rider.barred.add(driver) }
-  }
-
-  @drivers.swap_remove(driver)
+  if @must_lapse(driver) { @lapse(driver, now) }
 }
 
 fn Market.accept(edit self, id: OfferId, now: Duration) {
@@ -454,20 +340,6 @@ pub fn Market.may_pair(self, pair: Pair) -> Bool {
   claim if @drivers.has(pair.driver) { result == @can_pair(pair) }
 
   @offers.allows(pair) and not @riders[pair.rider].barred.has(pair.driver)
-}
-
-// Makes an offer outside any round, as a replay does when it sends the nearest car.
-pub fn Market.offer_at_once(
-  edit self,
-  pair: Pair,
-  pickup_seconds: Int,
-  policy: Policy,
-  now: Duration,
-) {
-  require @drivers.has(pair.driver) and @may_pair(pair)
-  require not @silences.is_silent(pair.driver, now)
-
-  @make_offer(pair, pickup_seconds, now + policy.offer_time)
 }
 
 fn Market.make_offer(edit self, pair: Pair, pickup_seconds: Int, deadline: Duration) {

@@ -354,13 +354,6 @@ fn Market.carry_forward(edit self, round: Gathered, now: Duration) {
   }
 }
 
-// Makes up for the rounds that a replay left this rider out of.
-pub fn Market.carry_until(edit self, rider: RiderId, times_carried: Int) {
-  require @riders.get(rider) is some(known) and known.times_carried <= times_carried
-
-  @riders[rider].times_carried = times_carried
-}
-
 fn Market.learn_from(edit self, outcomes: [Outcome], round: Int) {
   claim @has_only_learned(old self)
 
