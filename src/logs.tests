@@ -1,23 +1,21 @@
-const route = `"at":{"lat":1,"lon":2},"to":{"lat":3,"lon":4}`
+import ./log_entries { cancel, lines_of, request }
 
-fn request_line(ms: Int, rider: Str, more: Str = "") -> Text {
-  "\{\"ms\":{ms},\"type\":\"request\",\"rider\":\"{rider}\",{route}{more}\}"
-}
-
-fn log_of(lines: [Text]) -> EventLog {
+fn read_log(text: Str) -> EventLog {
   var log = EventLog.new()
-  for line in lines { log.add_line(line) }
+  for line in text.lines() { log.add_line(line) }
   log
 }
 
 test "each kind of event is read with its time, and blank lines are skipped" {
-  log = log_of([
+  lines: List<Text> = [
     `{"ms":0,"type":"position","driver":"cab","at":{"lat":1,"lon":2}}`,
     " \t",
-    request_line(0, "ann", `,"declined_by":["cab"],"ignored_by":["van","bus"]`),
+    `{"ms":0,"type":"request","rider":"ann","at":{"lat":1,"lon":2},"to":{"lat":3,"lon":4},`
+      + `"declined_by":["cab"],"ignored_by":["van","bus"]}`,
     `{"type":"cancel","rider":"ann","ms":1800000000000}`,
     `{"ms":1800000000000,"type":"offline","driver":"cab"}`,
-  ])
+  ]
+  log = read_log(lines.join("\n"))
   at = Place { lat: 1.0, lon: 2.0 }
   ride = Ride {
     rider: RiderId("ann"),
@@ -38,16 +36,15 @@ test "each kind of event is read with its time, and blank lines are skipped" {
 }
 
 test "time never falls, and no rider asks twice, even after a cancel" {
-  expect log_of([request_line(2, "ann"), request_line(1, "bo")]) fails BadEntry.earlier
-  expect log_of([
-    request_line(1, "ann"),
-    `{"ms":2,"type":"cancel","rider":"ann"}`,
-    request_line(3, "ann"),
-  ]) fails BadEntry.repeated_rider
+  falling = lines_of([request(2, "ann", 0, 1), request(1, "bo", 0, 1)])
+  expect read_log(falling) fails BadEntry.earlier
+
+  repeated = lines_of([request(1, "ann", 0, 1), cancel(2, "ann"), request(3, "ann", 0, 1)])
+  expect read_log(repeated) fails BadEntry.repeated_rider
 }
 
 test "a line needs a whole time, one of the four types and that type's fields" {
-  line: Text = each(
+  line = each(
     `{"type":"cancel","rider":"ann"}`,
     `{"ms":-1,"type":"cancel","rider":"ann"}`,
     `{"ms":1.5,"type":"cancel","rider":"ann"}`,
@@ -57,8 +54,8 @@ test "a line needs a whole time, one of the four types and that type's fields" {
     `{"ms":1,"type":"request","rider":"ann","at":{"lat":1,"lon":2}}`,
     `{"ms":1,"type":"position","driver":"cab","at":{"lat":91,"lon":2}}`,
     `{"ms":1,"type":"cancel","rider":"ann"} {}`,
-    request_line(1, "ann", `,"declined_by":"cab"`),
-    request_line(1, "ann", `,"ignored_by":[""]`),
+    `{"ms":1,"type":"request","rider":"ann","at":{"lat":1,"lon":2},"to":{"lat":3,"lon":4},"declined_by":"cab"}`,
+    `{"ms":1,"type":"request","rider":"ann","at":{"lat":1,"lon":2},"to":{"lat":3,"lon":4},"ignored_by":[""]}`,
   )
-  expect log_of([line]) fails json.Error { .. }
+  expect read_log(line) fails json.Error { .. }
 }

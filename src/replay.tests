@@ -1,29 +1,16 @@
 // These tests run the real main's replay, with no routing service.
 import server/scenarios { CommandResult, run_command, start_command }
+import ./log_entries { cancel, lines_of, offline, position, request }
+import ./logs { Entry }
 import ./main
 
 with scenarios
 
 fn lines(each_line: [Text]) -> Text { each_line.map(line => "{line}\n").join("") }
 
-fn placed(lat: Str) -> Text { "\{\"lat\":{lat},\"lon\":0\}" }
-
-fn position(ms: Int, driver: Str, lat: Str) -> Text {
-  "\{\"ms\":{ms},\"type\":\"position\",\"driver\":\"{driver}\",\"at\":{placed(lat)}\}"
-}
-
-fn offline(ms: Int, driver: Str) -> Text {
-  "\{\"ms\":{ms},\"type\":\"offline\",\"driver\":\"{driver}\"\}"
-}
-
-fn request(ms: Int, rider: Str, lat: Str, to: Str, more: Str = "") -> Text {
-  "\{\"ms\":{ms},\"type\":\"request\",\"rider\":\"{rider}\","
-    + "\"at\":{placed(lat)},\"to\":{placed(to)}{more}\}"
-}
-
-fn check_replay(options: Str, log: [Text], expected: [Text]) {
+fn check_replay(options: Str, log: [Entry], expected: [Text]) {
   scenarios.run(main.main, autostart: false, () => {
-    expect run_command("replay {options}", input: lines(log))
+    expect run_command("replay {options}", input: lines_of(log))
       == CommandResult { exit_code: 0, stdout: lines(expected) }
   })
 }
@@ -32,10 +19,10 @@ test "a long enough window swaps two riders' cars, and a short one only holds th
   check_replay(
     "--windows 3s,600ms",
     [
-      position(0, "cab", "51.512"),
-      position(0, "van", "51.507"),
-      request(500, "ann", "51.51", "51.52"),
-      request(1000, "bo", "51.514", "51.52"),
+      position(0, "cab", 12),
+      position(0, "van", 7),
+      request(500, "ann", 10, 20),
+      request(1000, "bo", 14, 20),
     ],
     [
       `{"window_ms":0,"served":2,"canceled":0,"unserved":0,`
@@ -55,11 +42,11 @@ test "a round prefers a near newcomer to a far rider with little weight" {
   check_replay(
     "--rider-weight 5",
     [
-      position(0, "cab", "51.5"),
-      request(0, "ann", "51.501", "51.51"),
-      request(10000, "bo", "51.53", "51.54"),
-      position(20000, "cab", "51.53"),
-      request(140000, "cy", "51.511", "51.52"),
+      position(0, "cab", 0),
+      request(0, "ann", 1, 10),
+      request(10_000, "bo", 30, 40),
+      position(20_000, "cab", 30),
+      request(140_000, "cy", 11, 20),
     ],
     [
       `{"window_ms":0,"served":3,"canceled":0,"unserved":0,`
@@ -76,11 +63,11 @@ test "drivers decline and ignore offers, and a rider whom all turn down is unser
   check_replay(
     "--windows 5s --reply-time 1s --offer-time 10s",
     [
-      position(0, "cab", "51.501"),
-      position(0, "van", "51.502"),
-      position(0, "bus", "51.503"),
-      request(1000, "ann", "51.5", "51.51", `,"declined_by":["cab"],"ignored_by":["cab","van"]`),
-      request(400000, "bo", "51.5", "51.51", `,"declined_by":["cab","bus"],"ignored_by":["van"]`),
+      position(0, "cab", 1),
+      position(0, "van", 2),
+      position(0, "bus", 3),
+      request(1000, "ann", 0, 10, declined_by: ["cab"], ignored_by: ["cab", "van"]),
+      request(400_000, "bo", 0, 10, declined_by: ["cab", "bus"], ignored_by: ["van"]),
     ],
     [
       `{"window_ms":0,"served":1,"canceled":0,"unserved":1,`
@@ -97,11 +84,11 @@ test "the same cancel is after boarding in one history, and before it in another
   check_replay(
     "",
     [
-      position(0, "cab", "51.501"),
-      request(1000, "ann", "51.5", "51.51"),
-      `{"ms":17000,"type":"cancel","rider":"ann"}`,
-      `{"ms":17000,"type":"cancel","rider":"nobody"}`,
-      request(300000, "bo", "51.503", "51.51"),
+      position(0, "cab", 1),
+      request(1000, "ann", 0, 10),
+      cancel(17_000, "ann"),
+      cancel(17_000, "nobody"),
+      request(300_000, "bo", 3, 10),
     ],
     [
       `{"window_ms":0,"served":2,"canceled":0,"unserved":0,`
@@ -118,14 +105,14 @@ test "drivers sign off before and after boarding, and on again" {
   check_replay(
     "--windows 4s --speed 10",
     [
-      position(0, "cab", "51.501"),
-      position(0, "van", "51.505"),
-      request(0, "ann", "51.5", "51.52"),
-      `{"ms":8000,"type":"offline","driver":"cab"}`,
-      `{"ms":100000,"type":"offline","driver":"van"}`,
-      position(120000, "van", "51.49"),
-      request(130000, "bo", "51.491", "51.5"),
-      request(270000, "cy", "51.502", "51.5"),
+      position(0, "cab", 1),
+      position(0, "van", 5),
+      request(0, "ann", 0, 20),
+      offline(8000, "cab"),
+      offline(100_000, "van"),
+      position(120_000, "van", -10),
+      request(130_000, "bo", -9, 0),
+      request(270_000, "cy", 2, 0),
     ],
     [
       `{"window_ms":0,"served":3,"canceled":0,"unserved":0,`
@@ -138,33 +125,15 @@ test "drivers sign off before and after boarding, and on again" {
   )
 }
 
+// Rider n is n blocks from a car that nobody else can reach.
 test "a log in Unix time is played, with a rider who waits out of reach for a day" {
+  (start, day) = (1_800_000_000_000, 86_400_000)
+  numbers = List.filled_by(10, at => at + 1)
+  cars = numbers.map(n => position(start, "d{n}", 1000 * n + n))
+  riders = numbers.map(n => request(start + 1000 * n, "r{n}", 1000 * n, 1000 * n + 10))
   check_replay(
     "--windows 10s",
-    [
-      position(1_800_000_000_000, "d1", "11.001"),
-      position(1_800_000_000_000, "d2", "12.002"),
-      position(1_800_000_000_000, "d3", "13.003"),
-      position(1_800_000_000_000, "d4", "14.004"),
-      position(1_800_000_000_000, "d5", "15.005"),
-      position(1_800_000_000_000, "d6", "16.006"),
-      position(1_800_000_000_000, "d7", "17.007"),
-      position(1_800_000_000_000, "d8", "18.008"),
-      position(1_800_000_000_000, "d9", "19.009"),
-      position(1_800_000_000_000, "d10", "20.01"),
-      request(1_800_000_000_100, "far", "40", "40.01"),
-      request(1_800_000_001_000, "r1", "11", "11.01"),
-      request(1_800_000_002_000, "r2", "12", "12.01"),
-      request(1_800_000_003_000, "r3", "13", "13.01"),
-      request(1_800_000_004_000, "r4", "14", "14.01"),
-      request(1_800_000_005_000, "r5", "15", "15.01"),
-      request(1_800_000_006_000, "r6", "16", "16.01"),
-      request(1_800_000_007_000, "r7", "17", "17.01"),
-      request(1_800_000_008_000, "r8", "18", "18.01"),
-      request(1_800_000_009_000, "r9", "19", "19.01"),
-      request(1_800_000_010_000, "r10", "20", "20.01"),
-      `{"ms":1800086400000,"type":"cancel","rider":"far"}`,
-    ],
+    cars + [request(start + 100, "far", 30_000, 30_010)] + riders + [cancel(start + day, "far")],
     [
       `{"window_ms":0,"served":10,"canceled":1,"unserved":0,`
         + `"wait_ms":{"mean":78400,"p90":127000,"max":141000},"pickup_seconds":764,`
@@ -179,7 +148,7 @@ test "a log in Unix time is played, with a rider who waits out of reach for a da
 test "with nobody served, there are no waits" {
   check_replay(
     "",
-    [request(0, "ann", "51.5", "51.51"), position(5000, "cab", "51.55")],
+    [request(0, "ann", 0, 10), position(5000, "cab", 50)],
     [
       `{"window_ms":0,"served":0,"canceled":0,"unserved":1,`
         + `"wait_ms":null,"pickup_seconds":0,`
@@ -197,10 +166,10 @@ test "a silent car isn't sent" {
   check_replay(
     "--silence 2m",
     [
-      position(0, "cab", "51.501"),
-      position(0, "van", "51.503"),
-      position(100000, "van", "51.503"),
-      request(130000, "ann", "51.5", "51.501"),
+      position(0, "cab", 1),
+      position(0, "van", 3),
+      position(100_000, "van", 3),
+      request(130_000, "ann", 0, 1),
     ],
     [
       `{"window_ms":0,"served":1,"canceled":0,"unserved":0,`
@@ -217,10 +186,10 @@ test "without --silence, a silent car is still sent" {
   check_replay(
     "",
     [
-      position(0, "cab", "51.501"),
-      position(0, "van", "51.503"),
-      position(100000, "van", "51.503"),
-      request(130000, "ann", "51.5", "51.501"),
+      position(0, "cab", 1),
+      position(0, "van", 3),
+      position(100_000, "van", 3),
+      request(130_000, "ann", 0, 1),
     ],
     [
       `{"window_ms":0,"served":1,"canceled":0,"unserved":0,`
@@ -236,11 +205,7 @@ test "without --silence, a silent car is still sent" {
 test "a position just in time breaks a silence, and doesn't move the car" {
   check_replay(
     "--silence 1m",
-    [
-      position(0, "cab", "51.501"),
-      position(59999, "cab", "51.502"),
-      request(61000, "ann", "51.5", "51.501"),
-    ],
+    [position(0, "cab", 1), position(59_999, "cab", 2), request(61_000, "ann", 0, 1)],
     [
       `{"window_ms":0,"served":1,"canceled":0,"unserved":0,`
         + `"wait_ms":{"mean":16000,"p90":16000,"max":16000},"pickup_seconds":14,`
@@ -255,11 +220,7 @@ test "a position just in time breaks a silence, and doesn't move the car" {
 test "a position at the very moment of a lapse signs the car on afresh" {
   check_replay(
     "--silence 1m",
-    [
-      position(0, "cab", "51.501"),
-      position(60000, "cab", "51.502"),
-      request(61000, "ann", "51.5", "51.501"),
-    ],
+    [position(0, "cab", 1), position(60_000, "cab", 2), request(61_000, "ann", 0, 1)],
     [
       `{"window_ms":0,"served":1,"canceled":0,"unserved":0,`
         + `"wait_ms":{"mean":30000,"p90":30000,"max":30000},"pickup_seconds":28,`
@@ -275,9 +236,9 @@ test "a lapse frees the rider whose offer its driver was ignoring" {
   check_replay(
     "--silence 1m",
     [
-      position(0, "cab", "51.501"),
-      position(50000, "van", "51.502"),
-      request(56000, "ann", "51.5", "51.501", `,"ignored_by":["cab"]`),
+      position(0, "cab", 1),
+      position(50_000, "van", 2),
+      request(56_000, "ann", 0, 1, ignored_by: ["cab"]),
     ],
     [
       `{"window_ms":0,"served":1,"canceled":0,"unserved":0,`
@@ -293,7 +254,7 @@ test "a lapse frees the rider whose offer its driver was ignoring" {
 test "drivers go on lapsing after the log's end" {
   check_replay(
     "--silence 1m --windows 10s,1m",
-    [position(0, "cab", "51.501"), request(1000, "ann", "51.5", "51.501")],
+    [position(0, "cab", 1), request(1000, "ann", 0, 1)],
     [
       `{"window_ms":0,"served":1,"canceled":0,"unserved":0,`
         + `"wait_ms":{"mean":16000,"p90":16000,"max":16000},"pickup_seconds":14,`
@@ -312,10 +273,10 @@ test "a driver who has lapsed can't sign off, and comes back at their next posit
   check_replay(
     "--silence 1m",
     [
-      position(0, "cab", "51.501"),
-      request(70000, "ann", "51.5", "51.501"),
-      `{"ms":80000,"type":"offline","driver":"cab"}`,
-      position(100000, "cab", "51.502"),
+      position(0, "cab", 1),
+      request(70_000, "ann", 0, 1),
+      offline(80_000, "cab"),
+      position(100_000, "cab", 2),
     ],
     [
       `{"window_ms":0,"served":1,"canceled":0,"unserved":0,`
@@ -334,17 +295,17 @@ test "a driver who keeps signing off and on gets two offers, and then the rider 
   check_replay(
     "",
     [
-      request(0, "ann", "51.5", "51.51", `,"ignored_by":["cab"]`),
-      position(0, "van", "51.502"),
-      position(0, "cab", "51.501"),
-      offline(10000, "cab"),
-      position(10000, "cab", "51.501"),
-      offline(20000, "cab"),
-      position(20000, "cab", "51.501"),
-      offline(30000, "cab"),
-      position(30000, "cab", "51.501"),
-      offline(40000, "cab"),
-      position(40000, "cab", "51.501"),
+      request(0, "ann", 0, 10, ignored_by: ["cab"]),
+      position(0, "van", 2),
+      position(0, "cab", 1),
+      offline(10_000, "cab"),
+      position(10_000, "cab", 1),
+      offline(20_000, "cab"),
+      position(20_000, "cab", 1),
+      offline(30_000, "cab"),
+      position(30_000, "cab", 1),
+      offline(40_000, "cab"),
+      position(40_000, "cab", 1),
     ],
     [
       `{"window_ms":0,"served":1,"canceled":0,"unserved":0,`
@@ -361,22 +322,22 @@ test "a driver who keeps lapsing gets two offers, and then the rider gets anothe
   check_replay(
     "--silence 10s",
     [
-      request(0, "ann", "51.5", "51.51", `,"ignored_by":["cab"]`),
-      position(0, "cab", "51.501"),
-      position(0, "van", "51.502"),
-      position(5000, "van", "51.502"),
-      position(10000, "cab", "51.501"),
-      position(10000, "van", "51.502"),
-      position(15000, "van", "51.502"),
-      position(20000, "cab", "51.501"),
-      position(20000, "van", "51.502"),
-      position(25000, "van", "51.502"),
-      position(30000, "cab", "51.501"),
-      position(30000, "van", "51.502"),
-      position(35000, "van", "51.502"),
-      position(40000, "cab", "51.501"),
-      position(40000, "van", "51.502"),
-      position(45000, "van", "51.502"),
+      request(0, "ann", 0, 10, ignored_by: ["cab"]),
+      position(0, "cab", 1),
+      position(0, "van", 2),
+      position(5000, "van", 2),
+      position(10_000, "cab", 1),
+      position(10_000, "van", 2),
+      position(15_000, "van", 2),
+      position(20_000, "cab", 1),
+      position(20_000, "van", 2),
+      position(25_000, "van", 2),
+      position(30_000, "cab", 1),
+      position(30_000, "van", 2),
+      position(35_000, "van", 2),
+      position(40_000, "cab", 1),
+      position(40_000, "van", 2),
+      position(45_000, "van", 2),
     ],
     [
       `{"window_ms":0,"served":1,"canceled":0,"unserved":0,`
@@ -393,12 +354,12 @@ test "each driver who leaves a request is counted separately" {
   check_replay(
     "",
     [
-      position(0, "cab", "51.501"),
-      request(0, "ann", "51.5", "51.51"),
+      position(0, "cab", 1),
+      request(0, "ann", 0, 10),
       offline(7000, "cab"),
-      position(8000, "van", "51.502"),
-      offline(13000, "van"),
-      position(20000, "van", "51.502"),
+      position(8000, "van", 2),
+      offline(13_000, "van"),
+      position(20_000, "van", 2),
     ],
     [
       `{"window_ms":0,"served":1,"canceled":0,"unserved":0,`
@@ -415,14 +376,14 @@ test "a lapse and a sign-off count together, and only for that request" {
   check_replay(
     "--silence 20s",
     [
-      position(0, "cab", "51.501"),
-      request(19000, "ann", "51.5", "51.51"),
-      position(25000, "cab", "51.501"),
-      offline(32000, "cab"),
-      position(33000, "cab", "51.501"),
-      request(40000, "bo", "51.503", "51.51"),
-      offline(46000, "cab"),
-      position(47000, "cab", "51.501"),
+      position(0, "cab", 1),
+      request(19_000, "ann", 0, 10),
+      position(25_000, "cab", 1),
+      offline(32_000, "cab"),
+      position(33_000, "cab", 1),
+      request(40_000, "bo", 3, 10),
+      offline(46_000, "cab"),
+      position(47_000, "cab", 1),
     ],
     [
       `{"window_ms":0,"served":1,"canceled":0,"unserved":1,`
@@ -441,11 +402,11 @@ test "a car that signs off and on with a rider aboard finishes that trip first" 
   check_replay(
     "",
     [
-      position(0, "cab", "51.5"),
-      request(0, "ann", "51.5", "51.51"),
-      offline(10000, "cab"),
-      position(11000, "cab", "51.5"),
-      request(12000, "bo", "51.5", "51.51"),
+      position(0, "cab", 0),
+      request(0, "ann", 0, 10),
+      offline(10_000, "cab"),
+      position(11_000, "cab", 0),
+      request(12_000, "bo", 0, 10),
     ],
     [
       `{"window_ms":0,"served":2,"canceled":0,"unserved":0,`
@@ -462,12 +423,12 @@ test "a further sign-off during the trip counts anew, and takes the car away at 
   check_replay(
     "",
     [
-      position(0, "cab", "51.5"),
-      request(0, "ann", "51.5", "51.51"),
-      offline(10000, "cab"),
-      position(11000, "cab", "51.5"),
-      request(12000, "bo", "51.5", "51.51"),
-      offline(20000, "cab"),
+      position(0, "cab", 0),
+      request(0, "ann", 0, 10),
+      offline(10_000, "cab"),
+      position(11_000, "cab", 0),
+      request(12_000, "bo", 0, 10),
+      offline(20_000, "cab"),
     ],
     [
       `{"window_ms":0,"served":1,"canceled":0,"unserved":1,`
@@ -484,11 +445,11 @@ test "a position in the dropoff's own millisecond signs the car on afresh" {
   check_replay(
     "",
     [
-      position(0, "cab", "51.5"),
-      request(0, "ann", "51.5", "51.51"),
-      offline(10000, "cab"),
-      request(12000, "bo", "51.5", "51.51"),
-      position(141000, "cab", "51.501"),
+      position(0, "cab", 0),
+      request(0, "ann", 0, 10),
+      offline(10_000, "cab"),
+      request(12_000, "bo", 0, 10),
+      position(141_000, "cab", 1),
     ],
     [
       `{"window_ms":0,"served":2,"canceled":0,"unserved":0,`
@@ -505,19 +466,17 @@ test "a position in the dropoff's own millisecond signs the car on afresh" {
 
 test "the first bad line is reported by its number, with no output" {
   bad: Text = each(
-    request(1999, "bo", "51.502", "51.51"),
-    request(2000, "ann", "51.502", "51.51"),
-    `{"ms":2000,"type":"accept","offer":1}`,
-    "nonsense",
+    lines_of([request(1999, "bo", 2, 10)]),
+    lines_of([request(2000, "ann", 2, 10)]),
+    `{"ms":2000,"type":"accept","offer":1}` + "\n",
+    "nonsense\n",
   )
-  first = each("", position(0, "cab", "51.5"))
+  first: Text = each("\n", lines_of([position(0, "cab", 0)]))
   scenarios.run(main.main, autostart: false, () => {
-    run = run_command("replay", input: lines([
-      first,
-      request(2000, "ann", "51.501", "51.51"),
-      bad,
-      "x",
-    ]))
+    run = run_command(
+      "replay",
+      input: first + lines_of([request(2000, "ann", 1, 10)]) + bad + "x\n",
+    )
     expect run.exit_code == 1 and run.stdout == ""
     expect run.stderr.lines() is [report] and report.starts_with("ride-rounds: line 3: ")
   })
@@ -564,7 +523,7 @@ test "the worker's options apply, and a fraction of a millisecond is dropped" {
     ("--silence 5s", `"max":19000`),
     ("--silence 4999500us", `"unserved":1`),
   )
-  log = lines([position(0, "cab", "51.501"), request(0, "ann", "51.5", "51.51")])
+  log = lines_of([position(0, "cab", 1), request(0, "ann", 0, 10)])
   scenarios.run(main.main, autostart: false, () => {
     expect run_command("replay {options}", input: log).stdout.lines()[1].contains(told)
   })
@@ -580,7 +539,7 @@ test "if nobody reads a replay's output, it ends with 3" {
 }
 
 test "a log that spans more time than the clock holds ends it with 1" {
-  log = lines([position(0, "cab", "51.5"), request(Int.max_value(), "ann", "51.5", "51.51")])
+  log = lines_of([position(0, "cab", 0), request(Int.max_value(), "ann", 0, 10)])
   scenarios.run(main.main, autostart: false, () => {
     run = run_command("replay", input: log)
     expect run.exit_code == 1 and run.stdout == "" and run.stderr.contains("too many years")
