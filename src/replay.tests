@@ -6,36 +6,74 @@ import ./main
 
 with scenarios
 
-fn lines(each_line: [Text]) -> Text { each_line.map(line => "{line}\n").join("") }
+fn in_seconds(ms: Int) -> Text { "{F64(ms) / 1000.0}s" }
+
+// A history's line in short, such as "3s: wait 46s, 1 served, drove 42s, lost 2s, 1 worse". It
+// loses nothing, since it leaves out only a figure that is 0, or the same as another that it gives.
+fn in_short(line: Str) -> Text {
+  report = json.try_decode<fates.Report>(line) else panic("it's a history's line")
+  both = report.both
+  var parts = List<Text>()
+  if report.wait_ms is some(fates.Waits { mean, p90, max: longest }) {
+    parts.push(
+      if mean == longest and p90 == longest {
+        "wait {in_seconds(longest)}"
+      } else {
+        "mean {in_seconds(mean)}, p90 {in_seconds(p90)}, max {in_seconds(longest)}"
+      }
+    )
+  }
+
+  parts.push("{report.served} served")
+  if report.canceled != 0 { parts.push("{report.canceled} canceled") }
+  if report.unserved != 0 { parts.push("{report.unserved} unserved") }
+  if report.pickup_seconds != 0 { parts.push("drove {report.pickup_seconds}s") }
+  if both.riders != report.served { parts.push("{both.riders} in both") }
+  if both.ms_saved > 0 { parts.push("saved {in_seconds(both.ms_saved)}") }
+  if both.ms_saved < 0 { parts.push("lost {in_seconds(-both.ms_saved)}") }
+  if both.better != 0 { parts.push("{both.better} better") }
+  if both.worse != 0 { parts.push("{both.worse} worse") }
+
+  name: Text = if report.window_ms == 0 { "nearest" } else { in_seconds(report.window_ms) }
+  "{name}: {parts.join(", ")}"
+}
 
 fn check_replay(options: Str, log: [Entry], expected: [Text]) {
   scenarios.run(main.main, autostart: false, () => {
-    expect run_command("replay {options}", input: lines_of(log))
-      == CommandResult { exit_code: 0, stdout: lines(expected) }
+    run = run_command("replay {options}", input: lines_of(log))
+    expect run.exit_code == 0 and run.stderr == ""
+    expect run.stdout.lines().map(line => in_short(line)) == expected
   })
 }
 
-test "a long enough window swaps two riders' cars, and a short one only holds them" {
-  check_replay(
-    "--windows 3s,600ms",
-    [
-      position(0, "cab", 12),
-      position(0, "van", 7),
-      request(500, "ann", 10, 20),
-      request(1000, "bo", 14, 20),
-    ],
-    [
-      `{"window_ms":0,"served":2,"canceled":0,"unserved":0,`
-        + `"wait_ms":{"mean":64500,"p90":99000,"max":99000},"pickup_seconds":125,`
-        + `"both":{"riders":2,"ms_saved":0,"better":0,"worse":0}}`,
-      `{"window_ms":3000,"served":2,"canceled":0,"unserved":0,`
-        + `"wait_ms":{"mean":39250,"p90":46500,"max":46500},"pickup_seconds":70,`
-        + `"both":{"riders":2,"ms_saved":50500,"better":1,"worse":1}}`,
-      `{"window_ms":600,"served":2,"canceled":0,"unserved":0,`
-        + `"wait_ms":{"mean":64650,"p90":99200,"max":99200},"pickup_seconds":125,`
-        + `"both":{"riders":2,"ms_saved":-300,"better":0,"worse":2}}`,
-    ],
-  )
+// The other tests write and read through the program's own types, so they'd miss a renamed field.
+// In the log, a long enough window swaps two riders' cars, and a short one only holds them.
+test "the example in README.md, and an empty log, give exactly this text" {
+  log: List<Text> = [
+    `{"ms":0,"type":"position","driver":"cab","at":{"lat":51.512,"lon":0}}`,
+    `{"ms":0,"type":"position","driver":"van","at":{"lat":51.507,"lon":0}}`,
+    `{"ms":500,"type":"request","rider":"ann","at":{"lat":51.51,"lon":0},"to":{"lat":51.52,"lon":0}}`,
+    `{"ms":1000,"type":"request","rider":"bo","at":{"lat":51.514,"lon":0},"to":{"lat":51.52,"lon":0}}`,
+  ]
+  histories: List<Text> = [
+    `{"window_ms":0,"served":2,"canceled":0,"unserved":0,`
+      + `"wait_ms":{"mean":64500,"p90":99000,"max":99000},"pickup_seconds":125,`
+      + `"both":{"riders":2,"ms_saved":0,"better":0,"worse":0}}`,
+    `{"window_ms":3000,"served":2,"canceled":0,"unserved":0,`
+      + `"wait_ms":{"mean":39250,"p90":46500,"max":46500},"pickup_seconds":70,`
+      + `"both":{"riders":2,"ms_saved":50500,"better":1,"worse":1}}`,
+    `{"window_ms":600,"served":2,"canceled":0,"unserved":0,`
+      + `"wait_ms":{"mean":64650,"p90":99200,"max":99200},"pickup_seconds":125,`
+      + `"both":{"riders":2,"ms_saved":-300,"better":0,"worse":2}}`,
+  ]
+  nothing = `"served":0,"canceled":0,"unserved":0,"wait_ms":null,"pickup_seconds":0,`
+    + `"both":{"riders":0,"ms_saved":0,"better":0,"worse":0}}`
+  scenarios.run(main.main, autostart: false, () => {
+    expect run_command("replay --windows 3s,600ms", input: log.join("\n") + "\n")
+      == CommandResult { exit_code: 0, stdout: histories.join("\n") + "\n" }
+    expect run_command("replay").stdout
+      == "\{\"window_ms\":0,{nothing}\n\{\"window_ms\":3000,{nothing}\n"
+  })
 }
 
 test "a round prefers a near newcomer to a far rider with little weight" {
@@ -49,12 +87,8 @@ test "a round prefers a near newcomer to a far rider with little weight" {
       request(140_000, "cy", 11, 20),
     ],
     [
-      `{"window_ms":0,"served":3,"canceled":0,"unserved":0,`
-        + `"wait_ms":{"mean":417333,"p90":825000,"max":825000},"pickup_seconds":695,`
-        + `"both":{"riders":3,"ms_saved":0,"better":0,"worse":0}}`,
-      `{"window_ms":3000,"served":3,"canceled":0,"unserved":0,`
-        + `"wait_ms":{"mean":151666,"p90":416000,"max":416000},"pickup_seconds":167,`
-        + `"both":{"riders":3,"ms_saved":797000,"better":1,"worse":2}}`,
+      "nearest: mean 417.333s, p90 825s, max 825s, 3 served, drove 695s",
+      "3s: mean 151.666s, p90 416s, max 416s, 3 served, drove 167s, saved 797s, 1 better, 2 worse",
     ],
   )
 }
@@ -70,12 +104,8 @@ test "drivers decline and ignore offers, and a rider whom all turn down is unser
       request(400_000, "bo", 0, 10, declined_by: ["cab", "bus"], ignored_by: ["van"]),
     ],
     [
-      `{"window_ms":0,"served":1,"canceled":0,"unserved":1,`
-        + `"wait_ms":{"mean":54000,"p90":54000,"max":54000},"pickup_seconds":42,`
-        + `"both":{"riders":1,"ms_saved":0,"better":0,"worse":0}}`,
-      `{"window_ms":5000,"served":1,"canceled":0,"unserved":1,`
-        + `"wait_ms":{"mean":62000,"p90":62000,"max":62000},"pickup_seconds":42,`
-        + `"both":{"riders":1,"ms_saved":-8000,"better":0,"worse":1}}`,
+      "nearest: wait 54s, 1 served, 1 unserved, drove 42s",
+      "5s: wait 62s, 1 served, 1 unserved, drove 42s, lost 8s, 1 worse",
     ],
   )
 }
@@ -91,12 +121,8 @@ test "the same cancel is after boarding in one history, and before it in another
       request(300_000, "bo", 3, 10),
     ],
     [
-      `{"window_ms":0,"served":2,"canceled":0,"unserved":0,`
-        + `"wait_ms":{"mean":57500,"p90":99000,"max":99000},"pickup_seconds":111,`
-        + `"both":{"riders":2,"ms_saved":0,"better":0,"worse":0}}`,
-      `{"window_ms":3000,"served":1,"canceled":1,"unserved":0,`
-        + `"wait_ms":{"mean":30000,"p90":30000,"max":30000},"pickup_seconds":28,`
-        + `"both":{"riders":1,"ms_saved":69000,"better":1,"worse":0}}`,
+      "nearest: mean 57.5s, p90 99s, max 99s, 2 served, drove 111s",
+      "3s: wait 30s, 1 served, 1 canceled, drove 28s, saved 69s, 1 better",
     ],
   )
 }
@@ -115,12 +141,8 @@ test "drivers sign off before and after boarding, and on again" {
       request(270_000, "cy", 2, 0),
     ],
     [
-      `{"window_ms":0,"served":3,"canceled":0,"unserved":0,`
-        + `"wait_ms":{"mean":338000,"p90":482000,"max":482000},"pickup_seconds":400,`
-        + `"both":{"riders":3,"ms_saved":0,"better":0,"worse":0}}`,
-      `{"window_ms":4000,"served":3,"canceled":0,"unserved":0,`
-        + `"wait_ms":{"mean":338000,"p90":482000,"max":482000},"pickup_seconds":400,`
-        + `"both":{"riders":3,"ms_saved":0,"better":0,"worse":0}}`,
+      "nearest: mean 338s, p90 482s, max 482s, 3 served, drove 400s",
+      "4s: mean 338s, p90 482s, max 482s, 3 served, drove 400s",
     ],
   )
 }
@@ -135,12 +157,8 @@ test "a log in Unix time is played, with a rider who waits out of reach for a da
     "--windows 10s",
     cars + [request(start + 100, "far", 30_000, 30_010)] + riders + [cancel(start + day, "far")],
     [
-      `{"window_ms":0,"served":10,"canceled":1,"unserved":0,`
-        + `"wait_ms":{"mean":78400,"p90":127000,"max":141000},"pickup_seconds":764,`
-        + `"both":{"riders":10,"ms_saved":0,"better":0,"worse":0}}`,
-      `{"window_ms":10000,"served":10,"canceled":1,"unserved":0,`
-        + `"wait_ms":{"mean":82900,"p90":128000,"max":141000},"pickup_seconds":764,`
-        + `"both":{"riders":10,"ms_saved":-45000,"better":0,"worse":9}}`,
+      "nearest: mean 78.4s, p90 127s, max 141s, 10 served, 1 canceled, drove 764s",
+      "10s: mean 82.9s, p90 128s, max 141s, 10 served, 1 canceled, drove 764s, lost 45s, 9 worse",
     ],
   )
 }
@@ -149,14 +167,7 @@ test "with nobody served, there are no waits" {
   check_replay(
     "",
     [request(0, "ann", 0, 10), position(5000, "cab", 50)],
-    [
-      `{"window_ms":0,"served":0,"canceled":0,"unserved":1,`
-        + `"wait_ms":null,"pickup_seconds":0,`
-        + `"both":{"riders":0,"ms_saved":0,"better":0,"worse":0}}`,
-      `{"window_ms":3000,"served":0,"canceled":0,"unserved":1,`
-        + `"wait_ms":null,"pickup_seconds":0,`
-        + `"both":{"riders":0,"ms_saved":0,"better":0,"worse":0}}`,
-    ],
+    ["nearest: 0 served, 1 unserved", "3s: 0 served, 1 unserved"],
   )
 }
 
@@ -172,12 +183,8 @@ test "a silent car isn't sent" {
       request(130_000, "ann", 0, 1),
     ],
     [
-      `{"window_ms":0,"served":1,"canceled":0,"unserved":0,`
-        + `"wait_ms":{"mean":44000,"p90":44000,"max":44000},"pickup_seconds":42,`
-        + `"both":{"riders":1,"ms_saved":0,"better":0,"worse":0}}`,
-      `{"window_ms":3000,"served":1,"canceled":0,"unserved":0,`
-        + `"wait_ms":{"mean":46000,"p90":46000,"max":46000},"pickup_seconds":42,`
-        + `"both":{"riders":1,"ms_saved":-2000,"better":0,"worse":1}}`,
+      "nearest: wait 44s, 1 served, drove 42s",
+      "3s: wait 46s, 1 served, drove 42s, lost 2s, 1 worse",
     ],
   )
 }
@@ -192,12 +199,8 @@ test "without --silence, a silent car is still sent" {
       request(130_000, "ann", 0, 1),
     ],
     [
-      `{"window_ms":0,"served":1,"canceled":0,"unserved":0,`
-        + `"wait_ms":{"mean":16000,"p90":16000,"max":16000},"pickup_seconds":14,`
-        + `"both":{"riders":1,"ms_saved":0,"better":0,"worse":0}}`,
-      `{"window_ms":3000,"served":1,"canceled":0,"unserved":0,`
-        + `"wait_ms":{"mean":18000,"p90":18000,"max":18000},"pickup_seconds":14,`
-        + `"both":{"riders":1,"ms_saved":-2000,"better":0,"worse":1}}`,
+      "nearest: wait 16s, 1 served, drove 14s",
+      "3s: wait 18s, 1 served, drove 14s, lost 2s, 1 worse",
     ],
   )
 }
@@ -207,12 +210,8 @@ test "a position just in time breaks a silence, and doesn't move the car" {
     "--silence 1m",
     [position(0, "cab", 1), position(59_999, "cab", 2), request(61_000, "ann", 0, 1)],
     [
-      `{"window_ms":0,"served":1,"canceled":0,"unserved":0,`
-        + `"wait_ms":{"mean":16000,"p90":16000,"max":16000},"pickup_seconds":14,`
-        + `"both":{"riders":1,"ms_saved":0,"better":0,"worse":0}}`,
-      `{"window_ms":3000,"served":1,"canceled":0,"unserved":0,`
-        + `"wait_ms":{"mean":18000,"p90":18000,"max":18000},"pickup_seconds":14,`
-        + `"both":{"riders":1,"ms_saved":-2000,"better":0,"worse":1}}`,
+      "nearest: wait 16s, 1 served, drove 14s",
+      "3s: wait 18s, 1 served, drove 14s, lost 2s, 1 worse",
     ],
   )
 }
@@ -222,12 +221,8 @@ test "a position at the very moment of a lapse signs the car on afresh" {
     "--silence 1m",
     [position(0, "cab", 1), position(60_000, "cab", 2), request(61_000, "ann", 0, 1)],
     [
-      `{"window_ms":0,"served":1,"canceled":0,"unserved":0,`
-        + `"wait_ms":{"mean":30000,"p90":30000,"max":30000},"pickup_seconds":28,`
-        + `"both":{"riders":1,"ms_saved":0,"better":0,"worse":0}}`,
-      `{"window_ms":3000,"served":1,"canceled":0,"unserved":0,`
-        + `"wait_ms":{"mean":32000,"p90":32000,"max":32000},"pickup_seconds":28,`
-        + `"both":{"riders":1,"ms_saved":-2000,"better":0,"worse":1}}`,
+      "nearest: wait 30s, 1 served, drove 28s",
+      "3s: wait 32s, 1 served, drove 28s, lost 2s, 1 worse",
     ],
   )
 }
@@ -240,14 +235,7 @@ test "a lapse frees the rider whose offer its driver was ignoring" {
       position(50_000, "van", 2),
       request(56_000, "ann", 0, 1, ignored_by: ["cab"]),
     ],
-    [
-      `{"window_ms":0,"served":1,"canceled":0,"unserved":0,`
-        + `"wait_ms":{"mean":34000,"p90":34000,"max":34000},"pickup_seconds":28,`
-        + `"both":{"riders":1,"ms_saved":0,"better":0,"worse":0}}`,
-      `{"window_ms":3000,"served":1,"canceled":0,"unserved":0,`
-        + `"wait_ms":{"mean":34000,"p90":34000,"max":34000},"pickup_seconds":28,`
-        + `"both":{"riders":1,"ms_saved":0,"better":0,"worse":0}}`,
-    ],
+    ["nearest: wait 34s, 1 served, drove 28s", "3s: wait 34s, 1 served, drove 28s"],
   )
 }
 
@@ -256,15 +244,9 @@ test "drivers go on lapsing after the log's end" {
     "--silence 1m --windows 10s,1m",
     [position(0, "cab", 1), request(1000, "ann", 0, 1)],
     [
-      `{"window_ms":0,"served":1,"canceled":0,"unserved":0,`
-        + `"wait_ms":{"mean":16000,"p90":16000,"max":16000},"pickup_seconds":14,`
-        + `"both":{"riders":1,"ms_saved":0,"better":0,"worse":0}}`,
-      `{"window_ms":10000,"served":1,"canceled":0,"unserved":0,`
-        + `"wait_ms":{"mean":25000,"p90":25000,"max":25000},"pickup_seconds":14,`
-        + `"both":{"riders":1,"ms_saved":-9000,"better":0,"worse":1}}`,
-      `{"window_ms":60000,"served":0,"canceled":0,"unserved":1,`
-        + `"wait_ms":null,"pickup_seconds":0,`
-        + `"both":{"riders":0,"ms_saved":0,"better":0,"worse":0}}`,
+      "nearest: wait 16s, 1 served, drove 14s",
+      "10s: wait 25s, 1 served, drove 14s, lost 9s, 1 worse",
+      "60s: 0 served, 1 unserved",
     ],
   )
 }
@@ -279,12 +261,8 @@ test "a driver who has lapsed can't sign off, and comes back at their next posit
       position(100_000, "cab", 2),
     ],
     [
-      `{"window_ms":0,"served":1,"canceled":0,"unserved":0,`
-        + `"wait_ms":{"mean":60000,"p90":60000,"max":60000},"pickup_seconds":28,`
-        + `"both":{"riders":1,"ms_saved":0,"better":0,"worse":0}}`,
-      `{"window_ms":3000,"served":1,"canceled":0,"unserved":0,`
-        + `"wait_ms":{"mean":62000,"p90":62000,"max":62000},"pickup_seconds":28,`
-        + `"both":{"riders":1,"ms_saved":-2000,"better":0,"worse":1}}`,
+      "nearest: wait 60s, 1 served, drove 28s",
+      "3s: wait 62s, 1 served, drove 28s, lost 2s, 1 worse",
     ],
   )
 }
@@ -308,12 +286,8 @@ test "a driver who keeps signing off and on gets two offers, and then the rider 
       position(40_000, "cab", 1),
     ],
     [
-      `{"window_ms":0,"served":1,"canceled":0,"unserved":0,`
-        + `"wait_ms":{"mean":50000,"p90":50000,"max":50000},"pickup_seconds":28,`
-        + `"both":{"riders":1,"ms_saved":0,"better":0,"worse":0}}`,
-      `{"window_ms":3000,"served":1,"canceled":0,"unserved":0,`
-        + `"wait_ms":{"mean":51000,"p90":51000,"max":51000},"pickup_seconds":28,`
-        + `"both":{"riders":1,"ms_saved":-1000,"better":0,"worse":1}}`,
+      "nearest: wait 50s, 1 served, drove 28s",
+      "3s: wait 51s, 1 served, drove 28s, lost 1s, 1 worse",
     ],
   )
 }
@@ -340,12 +314,8 @@ test "a driver who keeps lapsing gets two offers, and then the rider gets anothe
       position(45_000, "van", 2),
     ],
     [
-      `{"window_ms":0,"served":1,"canceled":0,"unserved":0,`
-        + `"wait_ms":{"mean":50000,"p90":50000,"max":50000},"pickup_seconds":28,`
-        + `"both":{"riders":1,"ms_saved":0,"better":0,"worse":0}}`,
-      `{"window_ms":3000,"served":1,"canceled":0,"unserved":0,`
-        + `"wait_ms":{"mean":51000,"p90":51000,"max":51000},"pickup_seconds":28,`
-        + `"both":{"riders":1,"ms_saved":-1000,"better":0,"worse":1}}`,
+      "nearest: wait 50s, 1 served, drove 28s",
+      "3s: wait 51s, 1 served, drove 28s, lost 1s, 1 worse",
     ],
   )
 }
@@ -362,12 +332,8 @@ test "each driver who leaves a request is counted separately" {
       position(20_000, "van", 2),
     ],
     [
-      `{"window_ms":0,"served":1,"canceled":0,"unserved":0,`
-        + `"wait_ms":{"mean":50000,"p90":50000,"max":50000},"pickup_seconds":28,`
-        + `"both":{"riders":1,"ms_saved":0,"better":0,"worse":0}}`,
-      `{"window_ms":3000,"served":1,"canceled":0,"unserved":0,`
-        + `"wait_ms":{"mean":51000,"p90":51000,"max":51000},"pickup_seconds":28,`
-        + `"both":{"riders":1,"ms_saved":-1000,"better":0,"worse":1}}`,
+      "nearest: wait 50s, 1 served, drove 28s",
+      "3s: wait 51s, 1 served, drove 28s, lost 1s, 1 worse",
     ],
   )
 }
@@ -386,12 +352,8 @@ test "a lapse and a sign-off count together, and only for that request" {
       position(47_000, "cab", 1),
     ],
     [
-      `{"window_ms":0,"served":1,"canceled":0,"unserved":1,`
-        + `"wait_ms":{"mean":37000,"p90":37000,"max":37000},"pickup_seconds":28,`
-        + `"both":{"riders":1,"ms_saved":0,"better":0,"worse":0}}`,
-      `{"window_ms":3000,"served":1,"canceled":0,"unserved":1,`
-        + `"wait_ms":{"mean":38000,"p90":38000,"max":38000},"pickup_seconds":28,`
-        + `"both":{"riders":1,"ms_saved":-1000,"better":0,"worse":1}}`,
+      "nearest: wait 37s, 1 served, 1 unserved, drove 28s",
+      "3s: wait 38s, 1 served, 1 unserved, drove 28s, lost 1s, 1 worse",
     ],
   )
 }
@@ -409,12 +371,8 @@ test "a car that signs off and on with a rider aboard finishes that trip first" 
       request(12_000, "bo", 0, 10),
     ],
     [
-      `{"window_ms":0,"served":2,"canceled":0,"unserved":0,`
-        + `"wait_ms":{"mean":136000,"p90":270000,"max":270000},"pickup_seconds":139,`
-        + `"both":{"riders":2,"ms_saved":0,"better":0,"worse":0}}`,
-      `{"window_ms":3000,"served":2,"canceled":0,"unserved":0,`
-        + `"wait_ms":{"mean":139000,"p90":273000,"max":273000},"pickup_seconds":139,`
-        + `"both":{"riders":2,"ms_saved":-6000,"better":0,"worse":2}}`,
+      "nearest: mean 136s, p90 270s, max 270s, 2 served, drove 139s",
+      "3s: mean 139s, p90 273s, max 273s, 2 served, drove 139s, lost 6s, 2 worse",
     ],
   )
 }
@@ -431,12 +389,8 @@ test "a further sign-off during the trip counts anew, and takes the car away at 
       offline(20_000, "cab"),
     ],
     [
-      `{"window_ms":0,"served":1,"canceled":0,"unserved":1,`
-        + `"wait_ms":{"mean":2000,"p90":2000,"max":2000},"pickup_seconds":0,`
-        + `"both":{"riders":1,"ms_saved":0,"better":0,"worse":0}}`,
-      `{"window_ms":3000,"served":1,"canceled":0,"unserved":1,`
-        + `"wait_ms":{"mean":5000,"p90":5000,"max":5000},"pickup_seconds":0,`
-        + `"both":{"riders":1,"ms_saved":-3000,"better":0,"worse":1}}`,
+      "nearest: wait 2s, 1 served, 1 unserved",
+      "3s: wait 5s, 1 served, 1 unserved, lost 3s, 1 worse",
     ],
   )
 }
@@ -452,12 +406,8 @@ test "a position in the dropoff's own millisecond signs the car on afresh" {
       position(141_000, "cab", 1),
     ],
     [
-      `{"window_ms":0,"served":2,"canceled":0,"unserved":0,`
-        + `"wait_ms":{"mean":73500,"p90":145000,"max":145000},"pickup_seconds":14,`
-        + `"both":{"riders":2,"ms_saved":0,"better":0,"worse":0}}`,
-      `{"window_ms":3000,"served":2,"canceled":0,"unserved":0,`
-        + `"wait_ms":{"mean":139000,"p90":273000,"max":273000},"pickup_seconds":139,`
-        + `"both":{"riders":2,"ms_saved":-131000,"better":0,"worse":2}}`,
+      "nearest: mean 73.5s, p90 145s, max 145s, 2 served, drove 14s",
+      "3s: mean 139s, p90 273s, max 273s, 2 served, drove 139s, lost 131s, 2 worse",
     ],
   )
 }
@@ -505,11 +455,8 @@ test "a bad option is named, and ends it with 2" {
 }
 
 test "an empty log has a line for each window, in the order given" {
-  check_replay("--windows 1m,1ms,1m,2500us", [], [0, 60_000, 1, 60_000, 2].map(ms => {
-    "\{\"window_ms\":{ms},"
-      + `"served":0,"canceled":0,"unserved":0,"wait_ms":null,"pickup_seconds":0,`
-      + `"both":{"riders":0,"ms_saved":0,"better":0,"worse":0}}`
-  }))
+  names = ["nearest", "60s", "0.001s", "60s", "0.002s"]
+  check_replay("--windows 1m,1ms,1m,2500us", [], names.map(name => "{name}: 0 served"))
 }
 
 // The cab is 111 m away, and the first round is at 3 s.
