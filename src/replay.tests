@@ -1,8 +1,10 @@
 // These tests run the real main's replay, with no routing service.
 import server/scenarios { CommandResult, run_command, start_command }
-import ./log_entries { cancel, lines_of, offline, position, request }
-import ./logs { Entry }
+import ./log_entries { cancel, entry, lines_of, offline, position, request }
+import ./logs { Entry, Ride }
 import ./main
+import ./people { RiderId }
+import ./places { Place }
 
 with scenarios
 
@@ -74,23 +76,6 @@ test "the example in README.md, and an empty log, give exactly this text" {
     expect run_command("replay").stdout
       == "\{\"window_ms\":0,{nothing}\n\{\"window_ms\":3000,{nothing}\n"
   })
-}
-
-test "a round prefers a near newcomer to a far rider with little weight" {
-  check_replay(
-    "--rider-weight 5",
-    [
-      position(0, "cab", 0),
-      request(0, "ann", 1, 10),
-      request(10_000, "bo", 30, 40),
-      position(20_000, "cab", 30),
-      request(140_000, "cy", 11, 20),
-    ],
-    [
-      "nearest: mean 417.333s, p90 825s, max 825s, 3 served, drove 695s",
-      "3s: mean 151.666s, p90 416s, max 416s, 3 served, drove 167s, saved 797s, 1 better, 2 worse",
-    ],
-  )
 }
 
 test "drivers decline and ignore offers, and a rider whom all turn down is unserved" {
@@ -169,6 +154,93 @@ test "with nobody served, there are no waits" {
     [request(0, "ann", 0, 10), position(5000, "cab", 50)],
     ["nearest: 0 served, 1 unserved", "3s: 0 served, 1 unserved"],
   )
+}
+
+test "of two equally near cars, one that has signed off and on again comes second" {
+  check_replay(
+    "--candidates 1",
+    [
+      position(0, "van", 1),
+      position(0, "cab", -1),
+      offline(500, "van"),
+      position(500, "van", 1),
+      request(1000, "ann", 0, 100),
+      request(30_000, "bo", 3, 10),
+    ],
+    [
+      "nearest: mean 23s, p90 30s, max 30s, 2 served, drove 42s",
+      "3s: mean 24s, p90 30s, max 30s, 2 served, drove 42s, lost 2s, 1 worse",
+    ],
+  )
+}
+
+// The cab is 556 m from Bo, and 478 m from Cy. Ann's cancel frees it where it started.
+test "--radius keeps a car from a rider who is just beyond it" {
+  cy = Ride {
+    rider: RiderId("cy"),
+    at: Place { lat: 51.5083, lon: 0.0 },
+    to: Place { lat: 51.6, lon: 0.0 },
+  }
+
+  check_replay(
+    "--radius 500",
+    [
+      position(0, "cab", 4),
+      request(0, "ann", 0, 10),
+      request(1000, "bo", -1, 10),
+      entry(2000, :request(cy)),
+      cancel(40_000, "ann"),
+    ],
+    [
+      "nearest: wait 100s, 1 served, 1 canceled, 1 unserved, drove 60s",
+      "3s: wait 102s, 1 served, 1 canceled, 1 unserved, drove 60s, lost 2s, 1 worse",
+    ],
+  )
+}
+
+// ## Weights
+
+test "a round prefers a near newcomer to a far rider with little weight" {
+  check_replay(
+    "--rider-weight 5",
+    [
+      position(0, "cab", 0),
+      request(0, "ann", 1, 10),
+      request(10_000, "bo", 30, 40),
+      position(20_000, "cab", 30),
+      request(140_000, "cy", 11, 20),
+    ],
+    [
+      "nearest: mean 417.333s, p90 825s, max 825s, 3 served, drove 695s",
+      "3s: mean 151.666s, p90 416s, max 416s, 3 served, drove 167s, saved 797s, 1 better, 2 worse",
+    ],
+  )
+}
+
+test "a round prefers a farther car that was passed over, and the nearest car ignores its weight" {
+  check_replay(
+    "--driver-weight 20",
+    [
+      position(0, "cab", 1),
+      position(0, "van", 2),
+      request(0, "ann", 0, 1),
+      request(60_000, "bo", 0, 10),
+    ],
+    [
+      "nearest: wait 16s, 2 served, drove 28s",
+      "3s: mean 24.5s, p90 30s, max 30s, 2 served, drove 42s, lost 17s, 2 worse",
+    ],
+  )
+}
+
+test "a shorter window ages riders faster, so it serves them more nearly in order" {
+  blocks = [19, 7, 23, 3, 17, 11, 1, 13, 29, 5, 2, 31]
+  riders = List.filled_by(blocks.size, n => request(4000 * n + 1, "r{n}", blocks[n], 0))
+  check_replay("--windows 1s,10s --rider-weight 10", riders + [position(50_000, "cab", 0)], [
+    "nearest: mean 2198.999s, p90 3617.999s, max 4074.999s, 12 served, drove 2238s",
+    "1s: mean 1710.165s, p90 3250.999s, max 4074.999s, 12 served, drove 2238s, saved 5866s, 7 better, 4 worse",
+    "10s: mean 1356.499s, p90 3282.999s, max 4108.999s, 12 served, drove 2238s, saved 10110s, 8 better, 4 worse",
+  ])
 }
 
 // ## Silence
@@ -267,6 +339,22 @@ test "a driver who has lapsed can't sign off, and comes back at their next posit
   )
 }
 
+test "a position just before a silent car's dropoff keeps it from lapsing, and doesn't move it" {
+  check_replay(
+    "--silence 10s",
+    [
+      position(0, "cab", 1),
+      request(0, "ann", 0, 10),
+      request(20_000, "bo", 11, 20),
+      position(154_999, "cab", 30),
+    ],
+    [
+      "nearest: mean 83.5s, p90 151s, max 151s, 2 served, drove 28s",
+      "3s: mean 87s, p90 155s, max 155s, 2 served, drove 28s, lost 7s, 2 worse",
+    ],
+  )
+}
+
 // ## Drivers who leave and come back
 
 test "a driver who keeps signing off and on gets two offers, and then the rider gets another car" {
@@ -358,6 +446,23 @@ test "a lapse and a sign-off count together, and only for that request" {
   )
 }
 
+test "a decline that comes after its driver has signed off and on still bars the pairing" {
+  check_replay(
+    "--reply-time 5s",
+    [
+      position(0, "cab", 1),
+      position(0, "van", 2),
+      request(0, "ann", 0, 10, declined_by: ["cab"]),
+      offline(4000, "cab"),
+      position(4000, "cab", 1),
+    ],
+    [
+      "nearest: wait 38s, 1 served, drove 28s",
+      "3s: wait 42s, 1 served, drove 28s, lost 4s, 1 worse",
+    ],
+  )
+}
+
 // ## Signing off with a rider aboard
 
 test "a car that signs off and on with a rider aboard finishes that trip first" {
@@ -444,6 +549,7 @@ test "a bad option is named, and ends it with 2" {
     ("replay --silence 0s", "--silence"),
     ("replay --candidates 0", "--candidates"),
     ("replay --window 3s", "--window"),
+    ("replay --window 10s", "--windows"),
     ("--window=3s replay", "--window"),
     ("replay --routing-rate 5", "routing"),
     ("--windows 3s", "--windows"),
@@ -455,8 +561,11 @@ test "a bad option is named, and ends it with 2" {
 }
 
 test "an empty log has a line for each window, in the order given" {
-  names = ["nearest", "60s", "0.001s", "60s", "0.002s"]
-  check_replay("--windows 1m,1ms,1m,2500us", [], names.map(name => "{name}: 0 served"))
+  (windows, names) = each(
+    ("1m,1ms,1m,2500us", "nearest 60s 0.001s 60s 0.002s"),
+    ("1m,2500us,1m", "nearest 60s 0.002s 60s"),
+  )
+  check_replay("--windows {windows}", [], names.words().map(name => "{name}: 0 served"))
 }
 
 // The cab is 111 m away, and the first round is at 3 s.
