@@ -23,7 +23,7 @@ pub data TooLong {}
 const end_of_time = Duration.from_ms(Int.max_value())
 
 // What happens next to an offer or its trip, unless that has ended by then.
-type Step = accept | decline | expiry | boarding | dropoff
+type Step = accept | decline(Pair) | expiry | boarding | dropoff
 
 data Timer { due: Duration, offer: OfferId, step: Step }
 
@@ -46,9 +46,6 @@ type History {
   nearby: Nearby,
   // The drivers who have signed off with a rider aboard, and will go at the dropoff.
   leaving: Set<DriverId> = Set(),
-  // The market's bars again, by driver and rider number. A car that keeps signing on has to pass
-  // over every waiting rider whom it has let down, and this is much quicker to search.
-  barred: Map<DriverId, Set<Size>> = Map(),
   // These two are by rider number.
   requests: List<Requested> = [],
   fates: List<Fate>,
@@ -139,7 +136,7 @@ fn History.play_millisecond(edit self, time: Duration) {
 
 fn is_sooner(a: Timer, b: Timer) -> Bool { (a.due, a.offer) < (b.due, b.offer) }
 
-fn History.schedule(edit self, offer: OfferId, step: Step, after: Duration) {
+fn History.schedule(edit self, offer: OfferId, take step: Step, after: Duration) {
   @timers.push(Timer { due: @now + after, offer, step }, is_sooner)
 }
 
@@ -186,7 +183,11 @@ fn History.take_step(edit self, offer: OfferId, step: Step) {
 
   match step {
     :accept => @tell_market(:accept(Reply { offer }))
-    :decline => @tell_market(:decline(Reply { offer }))
+    :decline(pair) => {
+      // If the offer has ended, this brings no notice, though it still bars the pairing.
+      @tell_market(:decline(Reply { offer }))
+      @update_pairing(pair)
+    }
     :expiry => {
       @market.expire_offers(@now)
       @hear_notices()
@@ -243,12 +244,9 @@ fn History.hear_notices(edit self) {
         @update_car(pairing.driver)
       }
       :offer_ended(ending) | :pickup_canceled(ending) => {
-        if @market.riders.get(ending.rider)?.barred.has(ending.driver) == true {
-          @barred.get_or_insert(ending.driver, Set()).add(@number_of(ending.rider))
-        }
-
         @update_rider(ending.rider)
         @update_car(ending.driver)
+        @update_pairing(Pair { rider: ending.rider, driver: ending.driver })
       }
       :lapsed(lapsed) => @update_car(lapsed.driver)
       :pickup(pairing) => @schedule(pairing.offer, :boarding, 1s * pairing.pickup_seconds)
@@ -260,7 +258,8 @@ fn History.hear_notices(edit self) {
 fn History.schedule_reply(edit self, pairing: Pairing) {
   ride = @log.rides[pairing.rider]
   if ride.declined_by.has(pairing.driver) {
-    @schedule(pairing.offer, :decline, @settings.reply_time)
+    pair = Pair { rider: pairing.rider, driver: pairing.driver }
+    @schedule(pairing.offer, :decline(pair), @settings.reply_time)
   } else if ride.ignored_by.has(pairing.driver) {
     @schedule(pairing.offer, :expiry, @settings.policy.offer_time)
   } else {
@@ -268,8 +267,8 @@ fn History.schedule_reply(edit self, pairing: Pairing) {
   }
 }
 
-// These two make `nearby` agree with the market, about someone who has just come, gone, been
-// taken or been freed.
+// These three make `nearby` agree with the market, about someone who has just come, gone, been
+// taken or been freed, or a pairing that has just fallen through.
 fn History.update_rider(edit self, rider: RiderId) {
   number = @number_of(rider)
   @nearby.remove_rider(number)
@@ -286,21 +285,14 @@ fn History.update_car(edit self, driver: DriverId) {
   }
 }
 
-// ## Matching
-
-fn may_pair(
-  market: Market,
-  log: EventLog,
-  barred: Map<DriverId, Set<Size>>,
-  rider: Size,
-  driver: DriverId,
-) -> Bool {
-  if barred.get(driver) is some(riders) and riders.has(rider) { return false }
-  market.may_pair(Pair { rider: log.rides.key_at(rider), driver })
+fn History.update_pairing(edit self, pair: Pair) {
+  if @market.is_barred(pair) { @nearby.bar(@number_of(pair.rider), pair.driver) }
 }
 
+// ## Matching
+
 fn History.send_nearest_cars(edit self) {
-  matches = @nearby.first_come((rider, driver) => may_pair(@market, @log, @barred, rider, driver))
+  matches = @nearby.first_come()
   for (number, driver) in matches {
     invariant @fates == old @fates
     invariant every id, trip in (old @market).offers.open { @market.offers.open.get(id) == trip }
@@ -315,9 +307,8 @@ fn History.send_nearest_cars(edit self) {
 fn History.play_round(edit self) {
   rounds = @rounds_before_now()
   contenders = @nearby.contenders(
-    (rider, driver) => may_pair(@market, @log, @barred, rider, driver),
     (rider, car) => @settings.drive(car, @requests[rider].point)
-      - (@requests[rider].head_start + rounds) * @settings.policy.rider_weight,
+      - (@requests[rider].head_start + rounds) * @settings.policy.rider_weight
   )
   riders = contenders.riders.map(number => copy @log.rides.key_at(number))
   for at, number in contenders.riders {
@@ -335,7 +326,7 @@ fn History.play_round(edit self) {
 
   close_round(edit @market, round, answers, @settings.policy, @now)
   @hear_notices()
-  @nearby.settle((rider, driver) => may_pair(@market, @log, @barred, rider, driver))
+  @nearby.settle()
 }
 
 fn close_round(

@@ -31,7 +31,7 @@ pub type Rider {
   // The drivers whose sign-off or lapse has ended an offer or a pickup of this request.
   left_by: Set<DriverId> = Set(),
   // Those who have done that twice, or have ignored an offer.
-  pub readonly barred: Set<DriverId> = Set(),
+  barred: Set<DriverId> = Set(),
   // The cars whose latest answer was that they have no route here, and the round that heard it.
   null_rounds: Map<DriverId, Int> = Map(),
 }

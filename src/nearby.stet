@@ -2,8 +2,7 @@
 // of times, so it only measures the pairs that someone's arrival has made possible. It keeps no
 // list of pairs, since a crowd has a hundred million.
 //
-// Riders are numbered in order of request. Where a function takes `may_pair`, that's asked about a
-// rider and a driver, and once it has said no it has to go on saying so.
+// Riders are numbered in order of request.
 import ./people { DriverId }
 import ./places { Point, gap_of_meters }
 import ./shortlists { Positive, Reach, nearest }
@@ -68,6 +67,10 @@ pub type Nearby {
   fresh_cars: Line = Line {},
   tickets: Map<DriverId, Size> = Map(),
   drivers: Map<Size, DriverId> = Map(),
+  // The riders whom each driver may no longer be offered. A car that keeps signing on has to pass
+  // over every waiting rider whom it has let down, and asking the market about each is six times
+  // slower.
+  barred: Map<DriverId, Set<Size>> = Map(),
 }
 
 pub fn Nearby.new(reach: Reach) -> Nearby {
@@ -99,6 +102,15 @@ pub fn Nearby.remove_car(edit self, driver: DriverId) {
   @fresh_cars.remove(ticket)
 }
 
+// A bar lasts for good, since a replay's rider asks only once.
+pub fn Nearby.bar(edit self, rider: Size, driver: DriverId) {
+  @barred.get_or_insert(driver, Set()).add(rider)
+}
+
+fn Nearby.may_pair(self, rider: Size, ticket: Size) -> Bool {
+  @barred.get(@drivers[ticket])?.has(rider) != true
+}
+
 // If this is false, no offer can be made until someone is added.
 pub fn Nearby.may_have_pair(self) -> Bool {
   not @fresh_riders.keys.is_empty() or not @fresh_cars.keys.is_empty()
@@ -114,30 +126,26 @@ fn Nearby.riders_for(self, ticket: Size) -> read Line {
 }
 
 // Afterward, `may_have_pair` is only true if an offer can be made.
-pub fn Nearby.settle(edit self, may_pair: fn(Size, DriverId) -> Bool) {
-  @fresh_riders = @fresh_riders.filter((rider, point) => @has_car(rider, point, may_pair))
+pub fn Nearby.settle(edit self) {
+  @fresh_riders = @fresh_riders.filter((rider, point) => @has_car(rider, point))
   @fresh_cars = @fresh_cars.filter((ticket, point) => {
-    @riders.first_near(point, @max_gap, rider => may_pair(rider, @drivers[ticket])) is not none
+    @riders.first_near(point, @max_gap, rider => @may_pair(rider, ticket)) is not none
   })
 }
 
-fn Nearby.has_car(self, rider: Size, point: Point, may_pair: fn(Size, DriverId) -> Bool) -> Bool {
-  @cars_for(rider).first_near(point, @max_gap, ticket => may_pair(rider, @drivers[ticket]))
-    is not none
+fn Nearby.has_car(self, rider: Size, point: Point) -> Bool {
+  @cars_for(rider).first_near(point, @max_gap, ticket => @may_pair(rider, ticket)) is not none
 }
 
 // Gives each rider in turn the nearest car that may be offered to them, and removes both.
-pub fn Nearby.first_come(
-  edit self,
-  may_pair: fn(Size, DriverId) -> Bool,
-) -> List<(Size, DriverId)> {
+pub fn Nearby.first_come(edit self) -> List<(Size, DriverId)> {
   var matches = List<(Size, DriverId)>()
   for at in 0..@riders.keys.size {
     if not @may_have_pair() { break }
     (rider, point) = (@riders.keys[at], @riders.points[at])
     if not @fresh_cars.is_near(point, @max_gap) and not @fresh_riders.has(rider) { continue }
 
-    [ticket] = @nearest_cars(@cars_for(rider), rider, point, 1, may_pair) else continue
+    [ticket] = @nearest_cars(@cars_for(rider), rider, point, 1) else continue
     driver = copy @drivers[ticket]
     @remove_car(driver)
     matches.push((rider, driver))
@@ -156,9 +164,8 @@ fn Nearby.nearest_cars(
   rider: Size,
   pickup: Point,
   count: Positive,
-  may_pair: fn(Size, DriverId) -> Bool,
 ) -> List<Size> {
-  nearest(cars.points, pickup, @max_gap, count, at => may_pair(rider, @drivers[cars.keys[at]]))
+  nearest(cars.points, pickup, @max_gap, count, at => @may_pair(rider, cars.keys[at]))
     .map(at => cars.keys[at])
 }
 
@@ -175,15 +182,11 @@ pub data Contenders { riders: List<Size>, drivers: List<DriverId> }
 //
 // So those who are left have the same shortlists as in the whole round, and their best plan is one
 // of its best. `cost` is of matching a rider with a car at that point, apart from the car's weight.
-pub fn Nearby.contenders(
-  self,
-  may_pair: fn(Size, DriverId) -> Bool,
-  cost: fn(Size, Point) -> Int,
-) -> Contenders {
+pub fn Nearby.contenders(self, cost: fn(Size, Point) -> Int) -> Contenders {
   cars = @cars.filter((ticket, point) => @riders_for(ticket).is_near(point, @max_gap))
   drivers = cars.keys.map(ticket => copy @drivers[ticket])
-  some(most_matches) = @most_matches(cars, may_pair) else {
-    everyone = @riders.filter((rider, point) => @has_car(rider, point, may_pair))
+  some(most_matches) = @most_matches(cars) else {
+    everyone = @riders.filter((rider, point) => @has_car(rider, point))
     return Contenders { riders: everyone.keys, drivers }
   }
 
@@ -203,10 +206,10 @@ pub fn Nearby.contenders(
       rider = line.keys[place]
       own_cost = cost(rider, car)
       rivals = lowest_costs.partition_point(other => other <= own_cost)
-      if rivals == enough or not may_pair(rider, drivers[at]) { continue }
+      if rivals == enough or not @may_pair(rider, ticket) { continue }
 
       is_listed = shortlists
-        .get_or_insert_by(rider, () => @nearest_cars(cars, rider, point, @candidates, may_pair))
+        .get_or_insert_by(rider, () => @nearest_cars(cars, rider, point, @candidates))
         .has(ticket)
       if is_listed or earlier < enough { riders.add(rider) }
       earlier += 1
@@ -225,14 +228,14 @@ pub fn Nearby.contenders(
 //
 // It's none if so many can be matched that few riders could be left out. Weighing up each of their
 // pairs would then take far longer than the whole round.
-fn Nearby.most_matches(self, cars: Line, may_pair: fn(Size, DriverId) -> Bool) -> Size? {
+fn Nearby.most_matches(self, cars: Line) -> Size? {
   var taken = Set<Size>()
   for at, ticket in cars.keys {
     taken.add(
       @riders_for(ticket).first_near(
         cars.points[at],
         @max_gap,
-        rider => not taken.has(rider) and may_pair(rider, @drivers[ticket]),
+        rider => not taken.has(rider) and @may_pair(rider, ticket),
       ) else continue
     )
     if taken.size * taken.size > @riders.keys.size { return none }

@@ -11,12 +11,8 @@ fn car_at(name: Str, ticket: Size, block: Int) -> Car {
   Car { driver: DriverId(name), ticket, point: at_block(block).point() }
 }
 
-// Whom first come would match now. Nobody is removed.
-fn Nearby.sent_if(take self, may_pair: fn(Size, DriverId) -> Bool) -> List<(Size, DriverId)> {
-  @first_come(may_pair)
-}
-
-fn Nearby.sent(self) -> List<(Size, DriverId)> { @sent_if((_, _) => true) }
+// Who would be sent the nearest car now. Nobody is removed.
+fn Nearby.sent(take self) -> List<(Size, DriverId)> { @first_come() }
 
 test "the earliest rider with a car in reach gets the nearest, in whatever order they were added" {
   var nearby = within_1_km()
@@ -50,10 +46,13 @@ test "a barred pairing holds up neither its rider nor its car" {
   nearby.add_rider(rider_at(1, 0))
   nearby.add_car(car_at("cab", 1, 1))
   nearby.add_car(car_at("van", 2, 2))
-  expect nearby.sent_if((rider, driver) => rider == 1 or driver != DriverId("cab"))
-    == [(0, DriverId("van")), (1, DriverId("cab"))]
-  expect nearby.sent_if((rider, _) => rider == 1) == [(1, DriverId("cab"))]
-  expect nearby.sent_if((_, _) => false) == []
+  nearby.bar(0, DriverId("cab"))
+  expect nearby.sent() == [(0, DriverId("van")), (1, DriverId("cab"))]
+  nearby.bar(0, DriverId("van"))
+  expect nearby.sent() == [(1, DriverId("cab"))]
+  nearby.bar(1, DriverId("cab"))
+  nearby.bar(1, DriverId("van"))
+  expect nearby.sent() == []
 }
 
 // One car makes at most one match, so three riders are more than enough.
@@ -63,7 +62,8 @@ test "a round leaves out a rider only if enough earlier ones cost no more" {
   for number in 0..costs.size { nearby.add_rider(rider_at(number, 0)) }
   nearby.add_car(car_at("cab", 1, 1))
   nearby.add_car(car_at("far", 2, 99))
-  expect nearby.contenders((rider, _) => rider != 10, (rider, _) => costs[rider])
+  nearby.bar(10, DriverId("cab"))
+  expect nearby.contenders((rider, _) => costs[rider])
     == Contenders { riders: [0, 1, 2, 5, 7, 8], drivers: [DriverId("cab")] }
 }
 
@@ -77,8 +77,7 @@ test "a round keeps a car's cheapest riders of those who list it" {
 
   nearby.add_car(car_at("cab", 1, 1))
   nearby.add_car(car_at("van", 2, 8))
-  expect nearby.contenders((_, _) => true, (rider, _) => rider).riders
-    == [0, 1, 2, 3, 4, 10, 11, 12, 13, 14]
+  expect nearby.contenders((rider, _) => rider).riders == [0, 1, 2, 3, 4, 10, 11, 12, 13, 14]
 }
 
 // Everyone lists just the cab, but riders 10 and 11 are the first who can reserve the other two.
@@ -91,6 +90,6 @@ test "a round keeps the riders who might reserve a car that nobody lists" {
   nearby.add_car(car_at("cab", 1, 0))
   nearby.add_car(car_at("van", 2, 10))
   nearby.add_car(car_at("bus", 3, 11))
-  expect nearby.contenders((_, _) => true, (rider, _) => rider).riders
+  expect nearby.contenders((rider, _) => rider).riders
     == [0, 1, 2, 3, 4, 5, 6, 10, 11, 12, 13, 14, 15, 16]
 }

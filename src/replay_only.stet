@@ -21,3 +21,13 @@ pub fn Market.carry_until(edit self, rider: RiderId, times_carried: Int) {
 
   @riders[rider].times_carried = times_carried
 }
+
+// Whether the two may not be paired for the rider's present request, even once both are free.
+pub fn Market.is_barred(self, pair: Pair) -> Bool {
+  claim if @riders.has(pair.rider) and @drivers.has(pair.driver) {
+    @can_pair(pair)
+      == not (result or @offers.holds_rider(pair.rider) or @offers.holds_driver(pair.driver))
+  }
+
+  @offers.declined.has(pair) or @riders.get(pair.rider)?.barred.has(pair.driver) == true
+}
