@@ -292,7 +292,7 @@ fn History.update_pairing(edit self, pair: Pair) {
 // ## Matching
 
 fn History.send_nearest_cars(edit self) {
-  matches = @nearby.first_come()
+  matches = @nearby.match_nearest_cars()
   for (number, driver) in matches {
     invariant @fates == old @fates
     invariant every id, trip in (old @market).offers.open { @market.offers.open.get(id) == trip }

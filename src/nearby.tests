@@ -12,7 +12,7 @@ fn car_at(name: Str, ticket: Size, block: Int) -> Car {
 }
 
 // Who would be sent the nearest car now. Nobody is removed.
-fn Nearby.sent(take self) -> List<(Size, DriverId)> { @first_come() }
+fn Nearby.sent(take self) -> List<(Size, DriverId)> { @match_nearest_cars() }
 
 test "the earliest rider with a car in reach gets the nearest, in whatever order they were added" {
   var nearby = within_1_km()
