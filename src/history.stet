@@ -3,6 +3,8 @@
 import ./batches { Seconds }
 import ./events { ByDriver, Dropoff, Event, Reply, Request }
 import ./fates { Fate, Pickup }
+import ./late_weights { LateWeights }
+import ./log_clock { LogClock, TooLong }
 import ./logs { EventLog, Logged, Ride }
 import ./market { Market, OpenRound, Policy }
 import ./nearby { Car, Nearby, Waiting }
@@ -16,34 +18,23 @@ import ./shortlists { Positive }
 // `speed` is in meters a second. The times are whole milliseconds.
 pub data Settings { policy: Policy, speed: Positive, reply_time: Duration }
 
-// A time, a wait or a weight has outgrown the numbers that hold it, which takes many years.
-pub data TooLong {}
-
-// A Duration stops here, after about 36,000 years.
-const end_of_time = Duration.from_ms(Int.max_value())
-
 // What happens next to an offer or its trip, unless that has ended by then.
 type Step = accept | decline(Pair) | expiry | boarding | dropoff
 
 data Timer { due: Duration, offer: OfferId, step: Step }
 
-// A waiting rider is carried forward by every round, but most rounds can do nothing for them, and
-// there may be billions. So the market is only told when it matters. By then they've been carried
-// `head_start` times more than there have been multiples of the window.
-data Requested { at: Duration, point: Point, head_start: Int = 0 }
+data Requested { at: Duration, point: Point }
 
 type History {
   log: read EventLog,
   settings: Settings,
-  window: Duration?,
-  // The log's `ms` at which the history's clock reads 0.
-  origin_ms: Int,
-  now: Duration = 0s,
+  clock: LogClock,
   next_entry: Size = 0,
   timers: Heap<Timer> = Heap(),
   market: Market,
   offer_count: Int = 0,
   nearby: Nearby,
+  weights: LateWeights,
   // The drivers who have signed off with a rider aboard, and will go at the dropoff.
   leaving: Set<DriverId> = Set(),
   // These two are by rider number.
@@ -70,16 +61,13 @@ spec fn History.still_carries(self, before: History, trip: Offer) -> Bool {
 pub fn play(log: EventLog, settings: Settings, window: Duration?) -> List<Fate> uses nothing {
   claim if succeeds { result.size == log.rides.size }
 
-  // The clock starts at a multiple of the window, and before any round that has work to do.
-  step = (window else 1ms).ms()
-  origin_ms = max((log.entries.first()?.ms else 0) / step - 1, 0) * step
   var history = History {
     log,
     settings,
-    window,
-    origin_ms,
+    clock: LogClock.new(log.entries.first()?.ms else 0, window),
     market: Market.new(settings.policy.silence),
     nearby: Nearby.new(settings.policy.reach),
+    weights: LateWeights.new(log.rides.size),
     fates: List.filled(log.rides.size, :unserved),
   }
 
@@ -95,8 +83,7 @@ fn History.next_time(self) -> Duration? {
 }
 
 fn History.next_round(self) -> Duration? {
-  window = try @window
-  if @can_match() { @now.round_down(window) + window } else { none }
+  if @can_match() { @clock.next_round() } else { none }
 }
 
 // If every accept would be late, there's no need to offer each rider every car to see that.
@@ -104,40 +91,33 @@ fn History.can_match(self) -> Bool {
   @settings.reply_time < @settings.policy.offer_time and @nearby.may_have_pair()
 }
 
-fn History.rounds_before_now(self) -> Int {
-  window = @window else return 0
-  max(@now - 1ms, 0s) / window
-}
-
 fn History.next_entry_time(self) -> Duration? {
-  Duration.from_ms((try @log.entries.get(@next_entry)).ms - @origin_ms)
+  @clock.time_of((try @log.entries.get(@next_entry)).ms)
 }
 
 fn History.play_millisecond(edit self, time: Duration) {
-  if time == end_of_time { fail TooLong {} }
-  @now = time
-  while @timers.peek() is some(timer) and timer.due <= @now {
+  @clock.advance_to(time)
+  while @timers.peek() is some(timer) and timer.due <= @clock.now {
     (offer, step) = (timer.offer, timer.step)
     @timers.pop(is_sooner)
     @take_step(offer, step)
   }
 
-  @market.lapse_drivers(@now)
+  @market.lapse_drivers(@clock.now)
   @hear_notices()
-  while @next_entry_time() == @now {
+  while @next_entry_time() == @clock.now {
     @obey(@log.entries[@next_entry].event.value)
     @next_entry += 1
   }
 
   if not @can_match() { return }
-  window = @window else return @send_nearest_cars()
-  if @now > 0s and @now % window == 0s { @play_round() }
+  if @clock.window is none { @send_nearest_cars() } else if @clock.is_round_due() { @play_round() }
 }
 
 fn is_sooner(a: Timer, b: Timer) -> Bool { (a.due, a.offer) < (b.due, b.offer) }
 
 fn History.schedule(edit self, offer: OfferId, take step: Step, after: Duration) {
-  @timers.push(Timer { due: @now + after, offer, step }, is_sooner)
+  @timers.push(Timer { due: @clock.now + after, offer, step }, is_sooner)
 }
 
 // Waits and weights are added up over riders and over offers, and the solver's prices reach several
@@ -151,7 +131,7 @@ fn History.check_size(self, amount: Int) {
 fn History.obey(edit self, event: Logged) {
   match event {
     :request(ride) => {
-      @requests.push(Requested { at: @now, point: ride.at.point() })
+      @requests.push(Requested { at: @clock.now, point: ride.at.point() })
       @tell_market(:request(Request { rider: ride.rider, at: ride.at }))
       @update_rider(ride.rider)
     }
@@ -161,7 +141,7 @@ fn History.obey(edit self, event: Logged) {
       @update_rider(by.rider)
     }
     :position(position) => if @market.drivers.has(position.driver) {
-      @market.hear_from(position.driver, @now)
+      @market.hear_from(position.driver, @clock.now)
       @leaving.swap_remove(position.driver)
     } else {
       @tell_market(:position(position))
@@ -189,13 +169,13 @@ fn History.take_step(edit self, offer: OfferId, step: Step) {
       @update_pairing(pair)
     }
     :expiry => {
-      @market.expire_offers(@now)
+      @market.expire_offers(@clock.now)
       @hear_notices()
     }
     :boarding => {
       trip = @market.offers.open.get(offer) else return
       number = @number_of(trip.pair.rider)
-      wait_ms = (@now - @requests[number].at).ms()
+      wait_ms = (@clock.now - @requests[number].at).ms()
       @check_size(wait_ms)
       @fates[number] = :served(Pickup { wait_ms, seconds: trip.pickup_seconds })
       ride = @log.rides.value_at(number)
@@ -230,7 +210,7 @@ fn History.has_rider_aboard(self, driver: DriverId) -> Bool {
 
 // A refusal is ignored, so it needs no line number.
 fn History.tell_market(edit self, event: Event) {
-  @market.apply(event, 0, @now)
+  @market.apply(event, 0, @clock.now)
   @hear_notices()
 }
 
@@ -273,7 +253,7 @@ fn History.update_rider(edit self, rider: RiderId) {
   number = @number_of(rider)
   @nearby.remove_rider(number)
   if @market.riders.get(rider) is some(known) and @market.offers.of_rider(rider) is none {
-    @requests[number].head_start = known.times_carried - @rounds_before_now()
+    @weights.begin_waiting(number, known.times_carried, @clock.rounds_before_now())
     @nearby.add_rider(Waiting { number, point: @requests[number].point })
   }
 }
@@ -299,22 +279,22 @@ fn History.send_nearest_cars(edit self) {
 
     ride = @log.rides.value_at(number)
     seconds = @settings.drive(@market.drivers[driver].place.point(), ride.at.point())
-    @market.offer_at_once(Pair { rider: ride.rider, driver }, seconds, @settings.policy, @now)
+    @market.offer_at_once(Pair { rider: ride.rider, driver }, seconds, @settings.policy, @clock.now)
     @hear_notices()
   }
 }
 
 fn History.play_round(edit self) {
-  rounds = @rounds_before_now()
+  rounds = @clock.rounds_before_now()
   contenders = @nearby.contenders(
     (rider, car) => @settings.drive(car, @requests[rider].point)
-      - (@requests[rider].head_start + rounds) * @settings.policy.rider_weight
+      - @weights.times_carried(rider, rounds) * @settings.policy.rider_weight
   )
   riders = contenders.riders.map(number => copy @log.rides.key_at(number))
   for at, number in contenders.riders {
-    times_carried = @requests[number].head_start + rounds
+    times_carried = @weights.times_carried(number, rounds)
     @check_size(times_carried * @settings.policy.rider_weight)
-    @check_size((@now - @requests[number].at).ms())
+    @check_size((@clock.now - @requests[number].at).ms())
     @market.carry_until(riders[at], times_carried)
   }
 
@@ -324,7 +304,7 @@ fn History.play_round(edit self) {
     Answer.times(question.from.map(from => @settings.drive(from.point(), to)))
   })
 
-  close_round(edit @market, round, answers, @settings.policy, @now)
+  close_round(edit @market, round, answers, @settings.policy, @clock.now)
   @hear_notices()
   @nearby.settle()
 }

@@ -1,4 +1,5 @@
 import random
+import ./log_clock { end_of_time }
 import ./log_entries { cancel, log_of, offline, position, request }
 import ./logs { Entry }
 import ./shortlists { Reach }

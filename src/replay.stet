@@ -4,6 +4,7 @@ import io
 import json
 import ./fates
 import ./history { Settings }
+import ./log_clock { TooLong }
 import ./logs { BadEntry, EventLog }
 
 // Returns the exit code.
@@ -20,7 +21,7 @@ pub fn run(settings: Settings, windows: [Duration]) -> u8 {
     }
   }
 
-  reports = compare(log, settings, windows) catch history.TooLong {} {
+  reports = compare(log, settings, windows) catch TooLong {} {
     return io.report(
       1,
       "ride-rounds: a history lasts too many years for its waits and weights to be counted",
