@@ -13,7 +13,7 @@ import ./places { Place }
 import ./problems { Score, best_score }
 import ./questions { Answer, Question }
 import ./shortlists { Reach }
-import ./stories { accept, cancel, decline, dropoff, offline, position, request }
+import ./stories { accept, cancel, decline, default_policy, dropoff, offline, position, request }
 
 type State = live | on_trip | unanswered | over
 data ModelOffer { pairing: Pairing, made: Duration, state: State }
@@ -506,7 +506,7 @@ fn play_story(seed: u32, policy: Policy, trouble: F64) {
 
 test "every notice of a random story keeps the rules, with every car asked about" (seed: u32) {
   reach = Reach { candidates: 4, radius_meters: 50_000 }
-  play_story(seed, Policy { reach, offer_time: 15s, rider_weight: 15, driver_weight: 2 }, 0.0)
+  play_story(seed, Policy { ..default_policy, reach }, 0.0)
 }
 
 test "every notice keeps them when cars are out of reach and routing calls fail" (seed: u32) {
@@ -524,10 +524,9 @@ test "every notice keeps them when cars are out of reach and routing calls fail"
 test "every notice keeps them when drivers fall silent" (seed: u32) {
   var rng = random.new(~seed)
   policy = Policy {
+    ..default_policy,
     reach: Reach { candidates: 4, radius_meters: 50_000 },
     offer_time: 1s * rng.between(1, 10),
-    rider_weight: 15,
-    driver_weight: 2,
     silence: 1s * rng.between(1, 25),
   }
 

@@ -2,19 +2,10 @@ import random
 import ./log_clock { end_of_time }
 import ./log_entries { cancel, log_of, offline, position, request }
 import ./logs { Entry }
-import ./shortlists { Reach }
+import ./stories { default_policy }
 
 // A block takes a second, and reach is 44 blocks.
-const usual = Settings {
-  policy: Policy {
-    reach: Reach { candidates: 8, radius_meters: 5000 },
-    offer_time: 15s,
-    rider_weight: 15,
-    driver_weight: 2,
-  },
-  speed: 111,
-  reply_time: 2s,
-}
+const usual = Settings { policy: default_policy, speed: 111, reply_time: 2s }
 
 // For example, "ann 5s, bo canceled", where Ann waited for 5 s.
 fn played(events: [Entry], settings: Settings = usual, window: Duration? = none) -> Text {

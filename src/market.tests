@@ -1,5 +1,7 @@
 import random
-import ./stories { accept, at_block, cancel, decline, dropoff, offline, position, request, told }
+import ./stories {
+  accept, at_block, cancel, decline, default_policy, dropoff, offline, position, request, told,
+}
 
 const ann_and_cab = Pair { rider: RiderId("ann"), driver: DriverId("cab") }
 
@@ -8,9 +10,9 @@ fn Market.hear(edit self, events: [Event], now: Duration = 0s) -> Text {
   told(@take_notices())
 }
 
-// Offer 1 is for Ann and the cab, and expires at 15 s.
-fn with_one_offer() -> Market {
-  var market = Market.new()
+// Offer 1 is for Ann and the cab, and expires at 15 s. The cab last reported at 0 s.
+fn with_one_offer(silence: Duration? = none) -> Market {
+  var market = Market.new(silence)
   expect market.hear([request("ann", 0), position("cab", 1)]) == ""
   market.make_offer(ann_and_cab, 60, 15s)
   expect market.hear([]) == "offer 1 ann cab"
@@ -112,22 +114,13 @@ test "a dropoff that names an offer ends that driver's trip of that number, or n
 
 // ## Silence
 
-// The same as `with_one_offer`, and the cab last reported at 0 s.
-fn with_silence(silence: Duration) -> Market {
-  var market = Market.new(silence)
-  expect market.hear([request("ann", 0), position("cab", 1)]) == ""
-  market.make_offer(ann_and_cab, 60, 15s)
-  expect market.hear([]) == "offer 1 ann cab"
-  market
-}
-
 fn Market.hear_at(edit self, now: Duration, events: [Event] = []) -> Text {
   @lapse_drivers(now)
   @hear(events, now)
 }
 
 test "a lapse ends a live offer first, and a position at that moment signs the driver on afresh" {
-  var market = with_silence(10s)
+  var market = with_one_offer(silence: 10s)
   expect market.hear_at(10s - 1us) == ""
   expect market.hear_at(10s, [accept(1), offline("cab"), position("cab", 7)])
     == "driver_lapsed 1, lapsed cab, refused offer_not_live, refused unknown_driver"
@@ -138,12 +131,12 @@ test "a lapse ends a live offer first, and a position at that moment signs the d
 
 test "a lapse and an expiry come in the order that they fell due, however late they're seen" {
   (silence, story) = each((14s, "driver_lapsed 1"), (15s, "expired 1"), (16s, "expired 1"))
-  var market = with_silence(silence)
+  var market = with_one_offer(silence)
   expect market.hear_at(1h) == "{story}, lapsed cab"
 }
 
 test "only a position breaks a silence, and a driver who has signed off doesn't lapse" {
-  var market = with_silence(10s)
+  var market = with_one_offer(silence: 10s)
   _ = market.hear_at(1s, [position("van", 0), position("bus", 0), offline("bus")])
   expect market.hear_at(9s, [accept(1), dropoff("cab"), position("van", 0)]) == "pickup 1 ann cab"
   expect market.hear_at(10s) == "lapsed cab" and market.hear_at(18s) == ""
@@ -156,13 +149,13 @@ test "a driver who falls silent on a trip keeps it, and lapses as it ends" {
     (cancel("ann"), "rider_canceled pickup 1, lapsed cab"),
     (offline("cab"), "driver_offline pickup 1"),
   )
-  var market = with_silence(10s)
+  var market = with_one_offer(silence: 10s)
   expect market.hear_at(1s, [accept(1)]) == "pickup 1 ann cab" and market.hear_at(1m) == ""
   expect market.hear_at(1h, [event]) == story and market.drivers.is_empty()
 }
 
 test "a position on a silent trip doesn't free the car, and saves it from lapsing" {
-  var market = with_silence(10s)
+  var market = with_one_offer(silence: 10s)
   _ = market.hear_at(1s, [accept(1)])
   expect market.hear_at(60s, [position("cab", 3), request("bo", 3)]) == ""
   expect not market.may_pair(Pair { rider: RiderId("bo"), driver: DriverId("cab") })
@@ -171,12 +164,7 @@ test "a position on a silent trip doesn't free the car, and saves it from lapsin
 
 // ## Rounds
 
-const policy = Policy {
-  reach: Reach { candidates: 8, radius_meters: 5000 },
-  offer_time: 15s,
-  rider_weight: 15,
-  driver_weight: 2,
-}
+const policy = default_policy
 
 // A car takes 10 s for each block.
 fn answer(question: Question) -> Answer {
@@ -291,7 +279,7 @@ test "a driver who reports is back in the next plan, unless their lapse has spoi
 }
 
 test "a round that no lapse has spoiled leaves nobody out" {
-  market = with_silence(10s)
+  market = with_one_offer(silence: 10s)
   var round = market.open_round(policy.reach)
   market.leave_out_lapsing(edit round, [], 1h, 9s)
   expect round.left_out.is_empty()

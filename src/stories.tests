@@ -1,9 +1,19 @@
 // Short ways for tests to write events and to read notices.
 import json
 import ./events { ByDriver, ByRider, Dropoff, Event, Position, Reply, Request }
+import ./market { Policy }
 import ./notices { Notice }
 import ./people { DriverId, RiderId }
 import ./places { Place }
+import ./shortlists { Reach }
+
+// What the program uses when it's given no options.
+pub const default_policy = Policy {
+  reach: Reach { candidates: 8, radius_meters: 5000 },
+  offer_time: 15s,
+  rider_weight: 15,
+  driver_weight: 2,
+}
 
 // Places are along the equator, where a block is about 111 m.
 pub fn at_block(block: Int) -> Place { Place { lat: 0.0, lon: F64(block) / 1000.0 } }

@@ -7,7 +7,7 @@ import ./market { Market, Policy }
 import ./people { DriverId, Pair, RiderId }
 import ./questions { Answer, Question }
 import ./shortlists { Reach }
-import ./stories { accept, decline, offline, position, request }
+import ./stories { accept, decline, default_policy, offline, position, request }
 
 const most_riders = 5
 const most_cars = 10
@@ -94,7 +94,7 @@ test "nobody is left beside an idle car with a route, however few cars and calls
   riders = rng.between(1, most_riders)
   var town = Town {
     rng: random.new(~seed),
-    policy: Policy { reach, offer_time: 15s, rider_weight: 15, driver_weight: 2 },
+    policy: Policy { ..default_policy, reach },
     calls_in_a_round: rng.between(1, 3),
     cars: rng.between(1, most_cars),
   }

@@ -2,8 +2,9 @@
 import random
 import sim
 import system { FakeStdin }
-import ./shortlists { Reach }
-import ./stories { accept, cancel, decline, lines_of, notices_in, offline, position, request, told }
+import ./stories {
+  accept, cancel, decline, default_policy, lines_of, notices_in, offline, position, request, told,
+}
 
 // It takes 20 s to take in a refusal.
 shared type SlowReader { heard: List<u8> = [] }
@@ -24,12 +25,7 @@ with Stdout = SlowReader {}
 fn test_config() -> Config {
   Config {
     window: 3s,
-    policy: Policy {
-      reach: Reach { candidates: 8, radius_meters: 5000 },
-      offer_time: 15s,
-      rider_weight: 15,
-      driver_weight: 2,
-    },
+    policy: default_policy,
     routing_site: web.site("http://routing.example"),
     limits: routing.Limits { calls_per_second: 50, calls_at_once: 8, time_limit: 1s },
   }
