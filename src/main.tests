@@ -3,7 +3,8 @@ import json
 import tasks
 import unix
 import ./events { Event }
-import ./questions { Question }
+import ./fake_routing { Call, RoutingService }
+import ./places { Place }
 import ./stories {
   accept, cancel, decline, dropoff, lines_of, notices_in, offline, position, position_at, request,
   request_at,
@@ -16,23 +17,6 @@ import ./notices
 import ./people
 
 with scenarios
-
-// A car takes 10 s for each block.
-shared type RoutingService { calls: List<Moment> = [], delay_ms: Int = 0, status: Int = 200 }
-
-RoutingService is Peers {
-  fn respond(edit self, call: PeerRequest) -> FakeResponse {
-    expect call.route == ["POST", "pickup-times"]
-    @calls.push(call.at)
-    question = json.try_decode<Question>(call.body) else panic("the worker sends questions")
-    seconds = question.from.map(car => ((car.lon - question.to.lon).abs() * 10_000.0).round())
-    FakeResponse {
-      status: @status,
-      body: "\{\"seconds\":{json.encode(seconds)}\}",
-      delay_ms: @delay_ms,
-    }
-  }
-}
 
 with Peers = RoutingService {}
 
@@ -486,7 +470,7 @@ test "a crowd is served over several rounds, and the rate limit always holds" {
     expect reports_of(process).sum(report => report.comparison.batch.matches) == 20
     calls = Peers.calls
     expect calls.size == 20
-    for at in 5..calls.size { expect calls[at] - calls[at - 5] >= 1s }
+    for at in 5..calls.size { expect calls[at].at - calls[at - 5].at >= 1s }
   })
 }
 
@@ -541,7 +525,7 @@ test "under any limits, a service that's in time has every call used, oldest rid
 
     calls = Peers.calls
     expect calls.size == 12
-    for at in load.rate..calls.size { expect calls[at] - calls[at - load.rate] >= 1s }
+    for at in load.rate..calls.size { expect calls[at].at - calls[at - load.rate].at >= 1s }
   })
 }
 
@@ -689,18 +673,9 @@ test "drivers reply at once while routing fails, and everyone is picked up when 
 
 // ## Cars with no route
 
-// It knows cars by their latitudes, to four places. Those in `routed` take 42 s, and the rest get
-// null. `asked` has the cars of each call.
-shared type Streets { routed: List<Text> = [], asked: List<List<Text>> = [] }
-
-Streets is Peers {
-  fn respond(edit self, call: PeerRequest) -> FakeResponse {
-    question = json.try_decode<Question>(call.body) else panic("the worker sends questions")
-    cars = question.from.map(car => car.lat.to_fixed(4))
-    @asked.push(cars)
-    seconds = cars.map(car => if @routed.has(car) { "42" } else { "null" })
-    FakeResponse { body: "\{\"seconds\":[{seconds.join(",")}]\}" }
-  }
+// The latitudes of each call's cars, to four places.
+fn cars_in(calls: [Call]) -> List<List<Text>> {
+  calls.map(call => call.question.from.map(car => car.lat.to_fixed(4)))
 }
 
 const lot: List<Text> = List.filled_by(8, n => "51.501{n}")
@@ -719,28 +694,29 @@ fn start_beside_closed_lot() -> HostProcess {
 }
 
 test "a rider whose nearest cars have no route is offered the next"
-    with Peers = Streets { routed: ["51.4970"] } {
+    with Peers = RoutingService { streets: :open_only_at(["51.4970"]) } {
   with_routing(() => {
     process = start_beside_closed_lot()
     wait(3s)
-    expect Peers.asked == [lot, lot[..7] + ["51.4970"]]
+    expect cars_in(Peers.calls) == [lot, lot[..7] + ["51.4970"]]
     expect story_of(process) == "round 1, offer 1 ann cab, round 2"
     expect notices_in(process.stdout())[1] is :offer(offer) and offer.pickup_seconds == 42
   })
 }
 
 test "a new request knows nothing of the last one's missing routes"
-    with Peers = Streets { routed: ["51.4970"] } {
+    with Peers = RoutingService { streets: :open_only_at(["51.4970"]) } {
   with_routing(() => {
     process = start_beside_closed_lot()
     process.type_text(lines_of([cancel("ann"), request_at("ann", 51.5)]))
     wait(6s)
-    expect Peers.asked == [lot, lot, lot[..7] + ["51.4970"]]
+    expect cars_in(Peers.calls) == [lot, lot, lot[..7] + ["51.4970"]]
     expect story_of(process) == "round 1, round 2, offer 1 ann cab, round 3"
   })
 }
 
-test "cars with no route are asked about in turn, even if they move" with Peers = Streets {} {
+test "cars with no route are asked about in turn, even if they move"
+    with Peers = RoutingService { streets: :open_only_at([]) } {
   (a, b, c) = (Text("51.5010"), Text("51.5020"), Text("51.5030"))
   does_route_open = each(false, true)
   with_routing(() => {
@@ -755,37 +731,26 @@ test "cars with no route are asked about in turn, even if they move" with Peers 
     for round in 1..=5 {
       wait(3s)
       process.type_text(lines_of([position_at("a", 51.501 + F64(round) / 1_000_000.0)]))
-      if does_route_open { Peers.routed = [a] }
+      if does_route_open { Peers.streets = :open_only_at([a]) }
     }
 
     if does_route_open {
-      expect Peers.asked == [[a], [b], [c], [a]]
+      expect cars_in(Peers.calls) == [[a], [b], [c], [a]]
       expect story_of(process) == "round 1, round 2, round 3, offer 1 ann a, round 4"
     } else {
-      expect Peers.asked == [[a], [b], [c], [a], [b]]
+      expect cars_in(Peers.calls) == [[a], [b], [c], [a], [b]]
     }
   })
 }
 
 // ## Passing errors
 
-// Rider n is n steps north of 51.5. The first `errors` calls for r0 get a 500. `asked` has the
-// rider of each call.
-shared type Hiccups { errors: Int, asked: List<Int> = [] }
-
+// Rider n is n steps north of the first, r0.
+const first_pickup = Place { lat: 51.5, lon: 0.0 }
 const step = 0.0001
 
-Hiccups is Peers {
-  fn respond(edit self, call: PeerRequest) -> FakeResponse {
-    question = json.try_decode<Question>(call.body) else panic("the worker sends questions")
-    rider = ((question.to.lat - 51.5) / step).round().to_int() else panic("it's finite")
-    @asked.push(rider)
-    if rider == 0 and @asked.count(each => each == 0) <= @errors {
-      return FakeResponse { status: 500 }
-    }
-
-    FakeResponse { body: "\{\"seconds\":{json.encode(question.from.map(_ => 42))}\}" }
-  }
+fn failing_first_rider(times: Size) -> RoutingService {
+  RoutingService { streets: :all_42_seconds, errors_at: List.filled(times, first_pickup) }
 }
 
 // 300 riders ask at once, with 400 cars in reach. Every offer is accepted.
@@ -809,7 +774,7 @@ fn play_rush(rounds: Int) -> Text {
   story_of(process)
 }
 
-test "one failed call costs a rider one round" with Peers = Hiccups { errors: 1 } {
+test "one failed call costs a rider one round" with Peers = failing_first_rider(1) {
   with_routing(() => {
     story = play_rush(2)
     expect story.cut_text("round 1") is (first, some(second))
@@ -818,11 +783,12 @@ test "one failed call costs a rider one round" with Peers = Hiccups { errors: 1 
   })
 }
 
-test "a second failed call sends them to the back" with Peers = Hiccups { errors: 2 } {
+test "a second failed call sends them to the back" with Peers = failing_first_rider(2) {
   with_routing(() => {
     _ = play_rush(7)
-    expect Peers.asked.size == 302 and Peers.asked.last() == 0
-    expect Peers.asked[..100].count(rider => rider == 0) == 2
+    pickups = Peers.calls.map(call => call.question.to)
+    expect pickups.size == 302 and pickups.last() == first_pickup
+    expect pickups[..100].count(pickup => pickup == first_pickup) == 2
   })
 }
 
