@@ -1,29 +1,18 @@
-#!/usr/bin/env python3
+#!/usr/bin/env -S python3 -B
 # While nobody reads its output, the worker still reads all that 20,000 cars would send in an
 # offer's 15 seconds, at a position a second. So an accept behind those is timed when it's sent.
 import json
-import os
-import pathlib
-import subprocess
 import sys
 import threading
 
-sys.dont_write_bytecode = True
-sys.path.insert(0, str(pathlib.Path(__file__).resolve().parent.parent / "demo"))
-import routing_service
+from support import line_of, start_worker
 
 HERE = {"lat": 0, "lon": 0}
-worker = subprocess.Popen(
-    [os.environ["PROGRAM"], "--window", "100ms", "--offer-time", "1h"],
-    stdin=subprocess.PIPE,
-    stdout=subprocess.PIPE,
-    env=dict(os.environ, ROUTING_URL=routing_service.start()),
-    text=True,
-)
+worker = start_worker("--window 100ms --offer-time 1h")
 
 
 def send(events):
-    worker.stdin.write("".join(json.dumps(event) + "\n" for event in events))
+    worker.stdin.write("".join(map(line_of, events)))
     worker.stdin.flush()
 
 

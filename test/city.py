@@ -1,15 +1,9 @@
-#!/usr/bin/env python3
+#!/usr/bin/env -S python3 -B
 # Plays the demo's city against the built program, over real pipes and sockets, and audits its output.
-import os
-import pathlib
-import sys
-
-sys.dont_write_bytecode = True
-sys.path.insert(0, str(pathlib.Path(__file__).resolve().parent.parent / "demo"))
-import city
+from support import PROGRAM, demo_city
 
 live, declined, pickups = {}, set(), 0
-for notice in city.play(os.environ["PROGRAM"], 8, ["--window", "500ms", "--offer-time", "1500ms"]):
+for notice in demo_city.play(PROGRAM, 8, ["--window", "500ms", "--offer-time", "1500ms"]):
     pair = notice.get("rider"), notice.get("driver")
     if notice["type"] == "offer":
         assert all(pair[0] != rider and pair[1] != driver for rider, driver in live.values()), notice

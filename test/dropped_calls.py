@@ -1,15 +1,9 @@
-#!/usr/bin/env python3
+#!/usr/bin/env -S python3 -B
 # A routing service that hangs up on a reused connection still gets no more calls than its limit.
 # The simulated network doesn't show this: it takes a real connection for a call to be resent.
 import json
-import os
-import pathlib
-import subprocess
-import sys
 
-sys.dont_write_bytecode = True
-sys.path.insert(0, str(pathlib.Path(__file__).resolve().parent.parent / "demo"))
-import routing_service
+from support import line_of, routing_service, run_worker
 
 RIDERS = 10
 pickups_asked_about = []
@@ -33,12 +27,7 @@ def answer_once_then_hang_up(handler):
 routing_service.Handler.do_POST = answer_once_then_hang_up
 events = [{"type": "position", "driver": "cab", "at": {"lat": 0, "lon": 0}}]
 events += [{"type": "request", "rider": f"r{n}", "at": {"lat": 0, "lon": n / 1000}} for n in range(RIDERS)]
-output = subprocess.check_output(
-    [os.environ["PROGRAM"], *f"--window 1h --routing-rate {RIDERS} --routing-calls 1 --routing-time 1m".split()],
-    input="\n".join(map(json.dumps, events)),
-    env=dict(os.environ, ROUTING_URL=routing_service.start()),
-    text=True,
-)
-[report] = [notice for notice in map(json.loads, output.splitlines()) if notice["type"] == "round"]
+notices = run_worker(f"--window 1h --routing-rate {RIDERS} --routing-calls 1 --routing-time 1m", map(line_of, events))
+[report] = [notice for notice in notices if notice["type"] == "round"]
 assert pickups_asked_about == [n / 1000 for n in range(RIDERS)], pickups_asked_about
 assert report["calls"]["failed"] > 0 and report["calls"]["answered"] > 0, report

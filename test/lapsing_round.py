@@ -1,24 +1,19 @@
-#!/usr/bin/env python3
+#!/usr/bin/env -S python3 -B
 # lapsing_round.py [SIZE]
 #
 # SIZE riders ask at once, of as many cars, which report every 5 s and lose a tenth of their
 # positions. Two workers hear the same events side by side, one of them with --silence.
 import concurrent.futures
 import json
-import os
-import pathlib
 import random
-import subprocess
 import sys
 import threading
 import time
 
-sys.dont_write_bytecode = True
-sys.path.insert(0, str(pathlib.Path(__file__).resolve().parent.parent / "demo"))
-import routing_service
+from support import position_lines, request_lines, start_worker
 
 SIZE = int(sys.argv[1]) if sys.argv[1:] else 10_000
-OPTIONS = "--routing-rate 1000000 --routing-time 2m".split()
+OPTIONS = "--routing-rate 1000000 --routing-time 2m"
 TICK = 0.02
 TICKS_BETWEEN_REPORTS = 250
 REQUEST_TICK = 800
@@ -27,19 +22,9 @@ REQUEST_TICK = 800
 # Returns the seconds from the requests to the first offer, and the round's report.
 def first_round(options):
     rng = random.Random(1)
-
-    def event(**fields):
-        return json.dumps(dict(fields, at={"lat": rng.gauss(51.5, 0.03), "lon": rng.gauss(0, 0.05)})) + "\n"
-
-    positions = [event(type="position", driver=f"d{n}") for n in range(SIZE)]
-    requests = [event(type="request", rider=f"r{n}") for n in range(SIZE)]
-    worker = subprocess.Popen(
-        [os.environ["PROGRAM"], *OPTIONS, *options],
-        stdin=subprocess.PIPE,
-        stdout=subprocess.PIPE,
-        env=dict(os.environ, ROUTING_URL=routing_service.start()),
-        text=True,
-    )
+    positions = position_lines(rng, SIZE)
+    requests = request_lines(rng, SIZE)
+    worker = start_worker(f"{OPTIONS} {options}")
     started = time.monotonic()
     is_over = threading.Event()
 
@@ -66,7 +51,7 @@ def first_round(options):
 
 if __name__ == "__main__":
     with concurrent.futures.ProcessPoolExecutor(2) as pool:
-        (usual, _), (took, report) = pool.map(first_round, [[], ["--silence", "12s"]])
+        (usual, _), (took, report) = pool.map(first_round, ["", "--silence 12s"])
 
     print(f"{took:.1f} s with --silence, and {usual:.1f} s without:", report)
     assert took < 2 * usual

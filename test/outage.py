@@ -1,17 +1,13 @@
-#!/usr/bin/env python3
+#!/usr/bin/env -S python3 -B
 # Routing is down for 2,000 rounds while nobody reads standard error, and an accept is still confirmed.
 # The simulated machine doesn't show this: it takes a real pipe to fill up.
 import contextlib
 import json
 import os
-import pathlib
-import subprocess
 import sys
 import threading
 
-sys.dont_write_bytecode = True
-sys.path.insert(0, str(pathlib.Path(__file__).resolve().parent.parent / "demo"))
-import routing_service
+from support import routing_service, start_worker
 
 ROUNDS = 2000
 LINE = b'ride-rounds: some routing calls failed, the first with: "status 500"\n'
@@ -28,14 +24,7 @@ def route_only_ann(handler):
 
 
 def play_outage(errors):
-    worker = subprocess.Popen(
-        [os.environ["PROGRAM"], *"--window 1ms --offer-time 1h --routing-rate 1000000 --routing-time 1m".split()],
-        stdin=subprocess.PIPE,
-        stdout=subprocess.PIPE,
-        stderr=errors,
-        env=dict(os.environ, ROUTING_URL=url),
-        text=True,
-    )
+    worker = start_worker("--window 1ms --offer-time 1h --routing-rate 1000000 --routing-time 1m", stderr=errors)
     os.close(errors)
     watchdog = threading.Timer(45, worker.kill)
     watchdog.daemon = True
@@ -67,7 +56,6 @@ def play_outage(errors):
 
 
 routing_service.Handler.do_POST = route_only_ann
-url = routing_service.start()
 
 unread, errors = os.pipe()
 play_outage(errors)

@@ -1,37 +1,18 @@
-#!/usr/bin/env python3
+#!/usr/bin/env -S python3 -B
 # Of 20,000 cars, half keep reporting and half fall silent one by one, while 2,000 riders are matched.
 import json
-import os
-import pathlib
 import random
-import subprocess
-import sys
 import threading
 import time
 
-sys.dont_write_bytecode = True
-sys.path.insert(0, str(pathlib.Path(__file__).resolve().parent.parent / "demo"))
-import routing_service
+from support import position_lines, request_lines, start_worker
 
 CARS = 10_000
-OPTIONS = "--silence 6s --window 500ms --offer-time 1h --routing-rate 1000000".split()
-worker = subprocess.Popen(
-    [os.environ["PROGRAM"], *OPTIONS],
-    stdin=subprocess.PIPE,
-    stdout=subprocess.PIPE,
-    env=dict(os.environ, ROUTING_URL=routing_service.start()),
-    text=True,
-)
-random.seed(1)
-
-
-def event(**fields):
-    return json.dumps(dict(fields, at={"lat": random.gauss(51.5, 0.03), "lon": random.gauss(0, 0.05)})) + "\n"
-
-
-steady = [event(type="position", driver=f"steady{n}") for n in range(CARS)]
-dying = [event(type="position", driver=f"dying{n}") for n in range(CARS)]
-requests = [event(type="request", rider=f"r{n}") for n in range(2000)]
+worker = start_worker("--silence 6s --window 500ms --offer-time 1h --routing-rate 1000000")
+rng = random.Random(1)
+steady = position_lines(rng, CARS, "steady")
+dying = position_lines(rng, CARS, "dying")
+requests = request_lines(rng, 2000)
 lines = []
 reader = threading.Thread(target=lambda: lines.extend(worker.stdout))
 reader.start()
