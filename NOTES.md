@@ -46,7 +46,7 @@ Rules 1 to 4 hold in a replay as well as in the worker.
 - A rider is carried forward by each round that leaves them out, and by each offer or pickup that a
   driver lets fall. Riders wait until they cancel.
 - A driver is carried forward only by a round that knew a time for them, so a quiet hour earns no
-  weight. A dropoff, a decline, an ignored offer, signing off or a lapse resets it.
+  weight. A dropoff, a decline, an ignored offer or signing off resets it.
 - If two cars are equally quick, first come takes the one that's nearer in a straight line.
 
 ### Routing calls
@@ -82,10 +82,11 @@ Rules 1 to 4 hold in a replay as well as in the worker.
     or pickup. After the first, the two may be paired again. Each request counts each driver
     separately.
 - A position doesn't end a trip. Until the dropoff, a cancel or a sign-off cancels a confirmed
-  pickup, and after a sign-off the rider waits again. Only a replay knows of boarding.
+  pickup, and after a sign-off the rider waits again. Only a replay knows of boarding, and README.md
+  says what that changes.
 - Lapses and expiries come in the order that they fall due. At the same moment, an expiry comes
-  first, and drivers lapse in the order of their latest positions. A lapse waits for a trip to end,
-  so a rider whose driver goes silent after accepting stays with that driver until they cancel.
+  first, and drivers lapse in the order of their latest positions.
+- A rider whose driver goes silent after accepting stays with that driver until they cancel.
 - A reply or a position is timed when it's read. An accept exactly at the deadline, or at its
   driver's lapse, is too late. Reading stops while a million events (about 150 MB) wait to be
   handled, as they may if nobody reads the output. A reply behind those is timed late, and may be
